@@ -1,0 +1,124 @@
+// The craft, the tether and the net turn as one rigid body, which is called the rig. It stores its
+// momentum and its spin momentum, and its drift and its spin are worked out from those.
+import math { tau }
+import ./junk { Piece }
+import ./load { Load }
+import ./vector { Vector, meter, nearest, second }
+
+pub const craft_mass = 2400
+pub const net_mass = 360
+pub const tether_length = 23 * meter
+
+// The inertia of the craft and of the net, each about its own center.
+const own_inertia = 14_000 * meter * meter
+
+pub type Rig {
+  pub readonly load: Load,
+  // In kg·mm/s.
+  pub readonly momentum: Vector,
+  // About the balance point, in kg·mm²/s.
+  pub readonly spin_momentum: Int,
+  // The time of the last catch, and where the balance point was and the net pointed at that time.
+  since: Int,
+  start: Vector,
+  start_angle: F64,
+}
+
+// An empty rig that turns on the spot. Like every spin, `spin` is in tenths of a turn a minute.
+pub fn Rig.new(spin: Int) -> Rig {
+  claim result.load.pieces.is_empty()
+
+  spin_momentum = nearest(F64(spin) / 600.0 * tau * F64(inertia_with(0)))
+  Rig {
+    load: Load(),
+    momentum: Vector {},
+    spin_momentum,
+    since: 0,
+    start: Vector {},
+    start_angle: 0.0,
+  }
+}
+
+// How far the net is from the balance point. The load is packed at the middle of the net.
+pub fn reach_with(load_mass: Int) -> Int {
+  require load_mass >= 0
+
+  tether_length * craft_mass / (craft_mass + net_mass + load_mass)
+}
+
+fn inertia_with(load_mass: Int) -> Int {
+  reach = reach_with(load_mass)
+  craft_reach = tether_length - reach
+  (net_mass + load_mass) * reach * reach + craft_mass * craft_reach * craft_reach + own_inertia
+}
+
+pub fn Rig.mass(self) -> Int { craft_mass + net_mass + @load.mass }
+pub fn Rig.reach(self) -> Int { reach_with(@load.mass) }
+pub fn Rig.velocity(self) -> Vector { @momentum.over(@mass()) }
+
+pub fn Rig.radians_a_second(self) -> F64 { F64(@spin_momentum) / F64(inertia_with(@load.mass)) }
+
+// How fast the rig turns, whichever way that is. The gauge shows this figure and the ship judges
+// it, so those two can't disagree.
+pub fn Rig.spin(self) -> Int { nearest(@radians_a_second().abs() / tau * 600.0) }
+
+// The direction from the balance point to the net.
+pub fn Rig.angle(self, time: Int) -> F64 {
+  @start_angle + @radians_a_second() * F64(time - @since) / F64(second)
+}
+
+pub fn Rig.balance_point(self, time: Int) -> Vector {
+  @start.plus(@momentum.times(time - @since).over(@mass() * second))
+}
+
+pub fn Rig.net_position(self, time: Int) -> Vector {
+  @balance_point(time).plus(Vector.polar(@reach(), @angle(time)))
+}
+
+pub fn Rig.craft_position(self, time: Int) -> Vector {
+  @balance_point(time).plus(Vector.polar(@reach() - tether_length, @angle(time)))
+}
+
+// The spin momentum that a body at `position` has about `point`, just from moving past it.
+spec fn passing(position: Vector, momentum: Vector, point: Vector) -> Int {
+  (position.x - point.x) * momentum.y - (position.y - point.y) * momentum.x
+}
+
+pub spec fn rig_spin_about(rig: Rig, point: Vector, time: Int) -> Int {
+  rig.spin_momentum + passing(rig.balance_point(time), rig.momentum, point)
+}
+
+pub spec fn piece_spin_about(piece: Piece, point: Vector, time: Int) -> Int {
+  piece.spin_momentum() + passing(piece.position(time), piece.momentum(), point)
+}
+
+// Makes a piece part of the rig, as in a collision where the two stick together.
+pub fn Rig.absorb(edit self, piece: Piece, time: Int) {
+  claim @load.pieces == old @load.pieces + [piece]
+  claim @momentum.x == old @momentum.x + piece.kind.mass * piece.velocity.x
+  claim @momentum.y == old @momentum.y + piece.kind.mass * piece.velocity.y
+  claim every point: Vector {
+    rig_spin_about(self, point, time)
+      == rig_spin_about(old self, point, time) + piece_spin_about(piece, point, time)
+  }
+
+  // The new balance point is the center of mass that the two had, to within a millimeter.
+  spec was = old @balance_point(time)
+  spec moment_x = old @mass() * was.x + piece.kind.mass * piece.position(time).x
+  spec moment_y = old @mass() * was.y + piece.kind.mass * piece.position(time).y
+  claim -@mass() < @mass() * @balance_point(time).x - moment_x < @mass()
+  claim -@mass() < @mass() * @balance_point(time).y - moment_y < @mass()
+
+  rig_at = @balance_point(time)
+  piece_at = piece.position(time)
+  shift = piece_at.minus(rig_at).times(piece.kind.mass).over(@mass() + piece.kind.mass)
+  center = rig_at.plus(shift)
+
+  @start_angle = @angle(time)
+  @start = center
+  @since = time
+  @spin_momentum += rig_at.minus(center).cross(@momentum)
+  @spin_momentum += piece_at.minus(center).cross(piece.momentum()) + piece.spin_momentum()
+  @momentum = @momentum.plus(piece.momentum())
+  @load.add(piece)
+}
