@@ -34,7 +34,18 @@ pub data Piece {
   tumble: Int = 0,
 }
 
+// Where a piece is, for claims to use. Unlike the code's arithmetic, theirs can't overflow.
+pub spec fn x_at(piece: Piece, time: Int) -> Int {
+  piece.start.x + piece.velocity.x * (time - piece.since) / 1000
+}
+
+pub spec fn y_at(piece: Piece, time: Int) -> Int {
+  piece.start.y + piece.velocity.y * (time - piece.since) / 1000
+}
+
 pub fn Piece.position(self, time: Int) -> Vector {
+  claim result.x == x_at(self, time) and result.y == y_at(self, time)
+
   @start.plus(@velocity.times(time - @since).over(second))
 }
 

@@ -1,7 +1,7 @@
 // The craft, the tether and the net turn as one rigid body, which is called the rig. It stores its
 // momentum and its spin momentum, and its drift and its spin are worked out from those.
 import math { tau }
-import ./junk { Piece }
+import ./junk { Piece, x_at, y_at }
 import ./load { Load }
 import ./vector { Vector, meter, nearest, second }
 
@@ -79,17 +79,44 @@ pub fn Rig.craft_position(self, time: Int) -> Vector {
   @balance_point(time).plus(Vector.polar(@reach() - tether_length, @angle(time)))
 }
 
-// The spin momentum that a body at `position` has about `point`, just from moving past it.
-spec fn passing(position: Vector, momentum: Vector, point: Vector) -> Int {
-  (position.x - point.x) * momentum.y - (position.y - point.y) * momentum.x
+// A body's spin momentum about a point is its own, plus what it has from moving past that point.
+spec fn rig_spin_about(rig: Rig, point: Vector, time: Int) -> Int {
+  at = rig.balance_point(time)
+  rig.spin_momentum + (at.x - point.x) * rig.momentum.y - (at.y - point.y) * rig.momentum.x
 }
 
-pub spec fn rig_spin_about(rig: Rig, point: Vector, time: Int) -> Int {
-  rig.spin_momentum + passing(rig.balance_point(time), rig.momentum, point)
+spec fn piece_spin_about(piece: Piece, point: Vector, time: Int) -> Int {
+  opaque
+
+  (mass, radius) = (piece.kind.mass, piece.kind.radius)
+  own = mass * radius * radius / 2 * piece.tumble / 1000 + piece.kind.flywheel * 1_000_000
+  (x, y) = (x_at(piece, time) - point.x, y_at(piece, time) - point.y)
+  piece.turn.sign * own + x * (piece.velocity.y * mass) - y * (piece.velocity.x * mass)
 }
 
-pub spec fn piece_spin_about(piece: Piece, point: Vector, time: Int) -> Int {
-  piece.spin_momentum() + passing(piece.position(time), piece.momentum(), point)
+// Whether `after` has just the momentum that `before` and the pieces had between them, and just
+// their spin momentum, whichever point that's measured about.
+pub spec fn conserves(before: Rig, pieces: [Piece], after: Rig, time: Int) -> Bool {
+  after.momentum.x == before.momentum.x + pieces.sum(piece => piece.kind.mass * piece.velocity.x)
+    and after.momentum.y
+      == before.momentum.y + pieces.sum(piece => piece.kind.mass * piece.velocity.y)
+    and every point: Vector {
+      rig_spin_about(after, point, time)
+        == rig_spin_about(before, point, time)
+          + pieces.sum(piece => piece_spin_about(piece, point, time))
+    }
+}
+
+pub fn Rig.absorb_all(edit self, pieces: [Piece], time: Int) {
+  claim @load.pieces == old @load.pieces + pieces
+  claim conserves(old self, pieces, self, time)
+
+  for done, piece in pieces {
+    invariant @load.pieces == old @load.pieces + pieces[..done]
+    invariant conserves(old self, pieces[..done], self, time)
+
+    @absorb(piece, time)
+  }
 }
 
 // Makes a piece part of the rig, as in a collision where the two stick together.

@@ -1,0 +1,73 @@
+// How the net opens, and what it catches when it's cinched.
+import ./junk { Piece, x_at, y_at }
+import ./rig { Rig, conserves }
+import ./vector { Vector }
+
+pub const full_radius = 7200
+pub const opening_time = 400
+pub const cinching_time = 300
+
+// Each case has the time at which it began.
+pub type Net = furled | open(since: Int) | cinched(since: Int)
+
+// A net that's still being cinched has to finish before it starts to open.
+pub fn Net.opened(self, time: Int) -> Net {
+  match self {
+    :furled => :open(time)
+    :open(_) => self
+    :cinched(since) => :open(max(time, since + cinching_time))
+  }
+}
+
+pub fn Net.radius(self, time: Int) -> Int {
+  :open(since) = self else return 0
+
+  // The net springs out quickly, and then eases to its full size.
+  left = opening_time - (time - since).clamp(0, opening_time)
+  full_radius - full_radius * left * left / (opening_time * opening_time)
+}
+
+// The circle that the net's rim makes at one moment.
+pub data Mouth { center: Vector, radius: Int }
+
+pub spec fn is_within(x: Int, y: Int, radius: Int) -> Bool {
+  radius >= 0 and x * x + y * y <= radius * radius
+}
+
+// wholly_inside.stet proves that this leaves no part of the piece outside.
+pub spec fn is_wholly_inside(piece: Piece, mouth: Mouth, time: Int) -> Bool {
+  opaque
+
+  (x, y) = (x_at(piece, time) - mouth.center.x, y_at(piece, time) - mouth.center.y)
+  is_within(x, y, mouth.radius - piece.kind.radius)
+}
+
+pub fn Mouth.surrounds(self, piece: Piece, time: Int) -> Bool {
+  claim result == is_wholly_inside(piece, self, time)
+
+  room = @radius - piece.kind.radius
+  room >= 0 and piece.position(time).minus(@center).length_squared() <= room * room
+}
+
+// Whether a piece lies across the rim, partly in and partly out.
+pub fn Mouth.clips(self, piece: Piece, time: Int) -> Bool {
+  distance = piece.position(time).minus(@center).length()
+  @radius > 0 and distance < @radius + piece.kind.radius and not @surrounds(piece, time)
+}
+
+// Moves the pieces that are wholly inside from `junk` to the rig, and returns them.
+pub fn Mouth.close(self, edit rig: Rig, edit junk: List<Piece>, time: Int) -> List<Piece> {
+  claim result == (old junk).filter(piece => is_wholly_inside(piece, self, time))
+  claim junk == (old junk).filter(piece => not is_wholly_inside(piece, self, time))
+  claim rig.load.pieces == old rig.load.pieces + result
+  claim conserves(old rig, result, rig, time)
+
+  var caught = List<Piece>(), loose = List<Piece>()
+  for piece in junk {
+    if @surrounds(piece, time) { caught.push(piece) } else { loose.push(piece) }
+  }
+
+  junk = loose
+  rig.absorb_all(caught, time)
+  caught
+}
