@@ -1,0 +1,115 @@
+// One attempt at an orbit, from the first sweep to the collection ship's verdict.
+import ./junk { Piece }
+import ./net { Mouth, Net, is_wholly_inside }
+import ./orbits { Orbit }
+import ./rig { Rig, conserves }
+import ./traffic { Traffic, horizon }
+import ./vector { second }
+
+pub type Verdict = taken | too_fast | empty
+pub data Ending { verdict: Verdict, time: Int }
+
+pub type Flight {
+  pub readonly orbit: Orbit,
+  pub readonly rig: Rig,
+  pub readonly junk: List<Piece>,
+  pub readonly time: Int = 0,
+  pub readonly net: Net = :furled,
+  pub readonly ending: Ending? = none,
+  traffic: Traffic,
+}
+
+// What came of one cinch.
+pub data Haul { caught: List<Piece>, clipped: List<Piece>, before: Rig, time: Int }
+
+pub fn Flight.new(orbit: Orbit, seed: Int) -> Flight {
+  rig = Rig(orbit.start_spin)
+  var traffic = Traffic(orbit.stream(), seed)
+  junk = traffic.launch_until(0, rig)
+  Flight { orbit, rig, junk, traffic }
+}
+
+pub fn Flight.deadline(self) -> Int { @orbit.seconds * second }
+pub fn Flight.time_left(self) -> Int { @deadline() - (@ending?.time else @time) }
+
+pub fn Flight.mouth(self) -> Mouth {
+  Mouth { center: @rig.net_position(@time), radius: @net.radius(@time) }
+}
+
+// The sky goes on turning after the flight has ended, but nothing more can be caught.
+pub fn Flight.advance(edit self, elapsed: Size) {
+  claim identical(@rig, old @rig)
+  claim if old @ending is not none { @ending == old @ending }
+
+  @time += elapsed
+  @junk.append(@traffic.launch_until(@time, @rig))
+  (center, time) = (@rig.balance_point(@time), @time)
+  @junk.retain(piece => piece.position(time).minus(center).length() < horizon)
+  if @ending is none and @time >= @deadline() { @end(@deadline()) }
+}
+
+pub fn Flight.open_net(edit self) {
+  claim identical(@rig, old @rig)
+
+  if @ending is none { @net = @net.opened(@time) }
+}
+
+// Lets an open net go slack, without closing it on anything.
+pub fn Flight.furl_net(edit self) {
+  claim identical(@rig, old @rig)
+
+  if @net is :open(_) { @net = :furled }
+}
+
+// Returns none if the net wasn't open.
+pub fn Flight.cinch(edit self) -> Haul? {
+  spec rim = old @mouth()
+  spec inside = old @junk.filter(piece => is_wholly_inside(piece, rim, @time))
+  spec outside = old @junk.filter(piece => not is_wholly_inside(piece, rim, @time))
+  claim (result is not none) == (old @net is :open(_))
+  claim if result is none { identical(self, old self) }
+  claim if result is some(haul) { haul.caught == inside and @junk == outside }
+  claim if result is some(haul) { @rig.load.pieces == old @rig.load.pieces + haul.caught }
+  claim if result is some(haul) { conserves(old @rig, haul.caught, @rig, @time) }
+
+  if @net is not :open(_) { return none }
+  (mouth, time, before) = (@mouth(), @time, @rig)
+  caught = mouth.close(edit @rig, edit @junk, time)
+  @net = :cinched(time)
+
+  var clipped = List<Piece>()
+  for piece in @junk {
+    if mouth.clips(piece, time) { clipped.push(piece) }
+  }
+
+  Haul { caught, clipped, before, time }
+}
+
+// What the ship would say if it came now.
+pub fn Flight.verdict(self) -> Verdict {
+  claim (result == :empty) == @rig.load.pieces.is_empty()
+  claim (result == :taken) == (@rig.load.pieces.size > 0 and @rig.spin() <= @orbit.spin_limit)
+
+  if @rig.load.pieces.is_empty() { return :empty }
+  if @rig.spin() > @orbit.spin_limit { :too_fast } else { :taken }
+}
+
+pub fn Flight.can_hand_over(self) -> Bool { @ending is none and @verdict() == :taken }
+
+// Calls the ship early.
+pub fn Flight.hand_over(edit self) {
+  // Nobody can lose a load by calling too soon.
+  claim @ending == old @ending or @ending?.verdict == some(Verdict.taken)
+  claim identical(@rig, old @rig)
+
+  if @can_hand_over() { @end(@time) }
+}
+
+fn Flight.end(edit self, time: Int) {
+  @furl_net()
+  @ending = Ending { verdict: @verdict(), time }
+}
+
+pub fn Flight.pay(self) -> Int {
+  if @ending?.verdict == some(Verdict.taken) { @rig.load.value } else { 0 }
+}

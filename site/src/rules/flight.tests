@@ -1,0 +1,74 @@
+import ./junk { Kind }
+import ./vector { Vector }
+
+// A flight through an empty sky, but for one piece that's at rest where the net will be at 0.5 s.
+fn flight_toward(kind: Kind, spin: Int = 100, aside: Int = 0) -> Flight {
+  rig = Rig(spin)
+  start = rig.net_position(500).plus(Vector { x: aside })
+  Flight { ..Flight(:weather, 1), rig, junk: [Piece { id: -1, kind, start }] }
+}
+
+fn sweep(edit flight: Flight) -> Haul {
+  flight.open_net()
+  flight.advance(500)
+  flight.cinch() else panic("the net wasn't open")
+}
+
+test "a piece is caught when the net is cinched round it, and only once" {
+  var flight = flight_toward(:tank)
+  expect sweep(edit flight).caught.size == 1
+  expect flight.cinch() is none
+  expect flight.rig.load.mass == 150 and not flight.junk.any(piece => piece.id == -1)
+}
+
+test "a piece that passes through the open net isn't caught" {
+  var flight = flight_toward(:tank)
+  flight.open_net()
+  flight.advance(500)
+  expect sweep(edit flight).caught.is_empty()
+}
+
+test "a piece that lies across the rim slips out" {
+  var flight = flight_toward(:tank, aside: 7200 - 1900 + 1)
+  haul = sweep(edit flight)
+  expect haul.caught.is_empty() and haul.clipped.size == 1
+}
+
+test "a tap doesn't open the net far enough to catch anything" {
+  var flight = flight_toward(:tank)
+  flight.advance(460)
+  flight.open_net()
+  flight.advance(40)
+  expect flight.cinch()?.caught.size == some(0)
+}
+
+test "the ship takes a load that's at its limit, and refuses one that's a tenth over" {
+  // A fuel tank at rest takes 24% off the spin, and the limit here is 80.
+  (start, spin, verdict, pay) = each((105, 80, Verdict.taken, 20), (107, 81, Verdict.too_fast, 0))
+  var flight = flight_toward(:tank, spin: start)
+  _ = sweep(edit flight)
+  flight.advance(59_499)
+  expect flight.rig.spin() == spin and flight.ending is none and flight.pay() == 0
+  flight.advance(20)
+  expect flight.ending == Ending { verdict, time: 60_000 }
+  expect flight.pay() == pay and flight.time_left() == 0
+}
+
+test "the ship only comes early for a load that it would take" {
+  (kind, does_come) = each((Kind.booster, true), (Kind.relay, false))
+  var flight = flight_toward(kind)
+  flight.hand_over()
+  expect flight.ending is none
+  _ = sweep(edit flight)
+  flight.hand_over()
+  expect (flight.ending is not none) == does_come
+}
+
+test "a net that's open when the ship comes catches nothing, and can't be opened again" {
+  var flight = Flight(:weather, 1)
+  flight.open_net()
+  flight.advance(60_000)
+  expect flight.cinch() is none
+  flight.open_net()
+  expect flight.net == :furled and flight.ending?.verdict == some(Verdict.empty)
+}
