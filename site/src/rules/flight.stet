@@ -36,6 +36,12 @@ pub fn Flight.mouth(self) -> Mouth {
   Mouth { center: @rig.net_position(@time), radius: @net.radius(@time) }
 }
 
+// The pieces that a cinch would catch now.
+pub fn Flight.inside(self) -> List<Piece> {
+  mouth = @mouth()
+  @junk.filter(piece => mouth.surrounds(piece, @time))
+}
+
 // The sky goes on turning after the flight has ended, but nothing more can be caught.
 pub fn Flight.advance(edit self, elapsed: Size) {
   claim identical(@rig, old @rig)

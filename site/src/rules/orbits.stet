@@ -4,12 +4,12 @@ import ./junk { Kind }
 // The ship comes after `seconds`, and takes a load whose spin is no more than `spin_limit`. The
 // `goals` are what a load has to be worth for one, two and three stars.
 pub table Orbit | title: Str      | seconds: Int | start_spin: Int | spin_limit: Int | goals: [Int; 3] {
-  parking       | "Parking Orbit" | 45           | 95              | 80              | [200, 700, 1300]
-  weather       | "Weather Belt"  | 60           | 110             | 80              | [800, 1800, 3000]
-  crosstown     | "Crosstown"     | 60           | 120             | 70              | [1000, 2400, 4000]
-  graveyard     | "The Graveyard" | 75           | 110             | 50              | [1500, 3200, 5200]
-  storm         | "Kessler Storm" | 75           | 130             | 60              | [2000, 4400, 7000]
-  uncharted     | "Uncharted"     | 90           | 120             | 60              | [2000, 4400, 7000]
+  parking       | "Parking Orbit" | 45           | 95              | 80              | [200, 600, 1100]
+  weather       | "Weather Belt"  | 60           | 110             | 80              | [600, 1400, 2400]
+  crosstown     | "Crosstown"     | 60           | 120             | 70              | [700, 1800, 3000]
+  graveyard     | "The Graveyard" | 75           | 110             | 50              | [800, 1900, 3100]
+  storm         | "Kessler Storm" | 75           | 130             | 60              | [1200, 3000, 5000]
+  uncharted     | "Uncharted"     | 90           | 120             | 60              | [1200, 3000, 5000]
 }
 
 pub table briefing(orbit: Orbit) -> Str {
@@ -20,6 +20,18 @@ pub table briefing(orbit: Orbit) -> Str {
   :storm     => "Fast junk from every side, with golden probes among it."
   :uncharted => "A long shift, in a sky that's different every time."
 }
+
+// An orbit with a seed starts the same way each time, so it can be learned.
+pub table seed_of(orbit: Orbit) -> Int? {
+  :parking   => 3
+  :weather   => 5
+  :crosstown => 1
+  :graveyard => 5
+  :storm     => 3
+  :uncharted => none
+}
+
+pub fn Orbit.stars_for(self, pay: Int) -> Int { @goals.count(goal => pay >= goal) }
 
 pub type Flow = one_way | two_way | every_way
 
@@ -33,19 +45,19 @@ pub fn Orbit.stream(self) -> Stream {
 }
 
 table pace(orbit: Orbit) -> (Flow, Int, Int) {
-  :parking   => (:one_way, 1250, 5500)
-  :weather   => (:one_way, 950, 7000)
-  :crosstown => (:two_way, 850, 8500)
-  :graveyard => (:two_way, 1050, 6500)
-  :storm     => (:every_way, 600, 10_500)
-  :uncharted => (:every_way, 800, 8000)
+  :parking   => (:one_way, 1500, 5500)
+  :weather   => (:one_way, 1150, 7000)
+  :crosstown => (:two_way, 1050, 8500)
+  :graveyard => (:two_way, 1250, 6500)
+  :storm     => (:every_way, 800, 10_500)
+  :uncharted => (:every_way, 1000, 8000)
 }
 
 // There's a share for each orbit, in their order above.
 table shares(kind: Kind) -> [F64; 6] {
   :panel     => [3, 3, 2, 2, 5, 3]
-  :tank      => [1, 3, 3, 2, 3, 3]
-  :booster   => [0, 0, 1, 3, 1, 2]
+  :tank      => [2, 4, 3, 2, 3, 3]
+  :booster   => [0, 1, 2, 4, 3, 3]
   :cubesat   => [5, 3, 2, 1, 3, 3]
   :dish      => [3, 2, 2, 2, 2, 2]
   :weather   => [2, 7, 3, 1, 3, 4]

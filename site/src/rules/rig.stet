@@ -62,6 +62,13 @@ pub fn Rig.radians_a_second(self) -> F64 { F64(@spin_momentum) / F64(inertia_wit
 // it, so those two can't disagree.
 pub fn Rig.spin(self) -> Int { nearest(@radians_a_second().abs() / tau * 600.0) }
 
+// The spin that the rig would have if it caught these pieces.
+pub fn Rig.spin_with(self, pieces: [Piece], time: Int) -> Int {
+  var rig = copy self
+  rig.absorb_all(pieces, time)
+  rig.spin()
+}
+
 // The direction from the balance point to the net.
 pub fn Rig.angle(self, time: Int) -> F64 {
   @start_angle + @radians_a_second() * F64(time - @since) / F64(second)

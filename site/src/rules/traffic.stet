@@ -46,7 +46,7 @@ fn Traffic.launch(edit self, rig: Rig) -> Piece {
     since: @next_time,
     velocity,
     // Most flywheels turn the way that the rig does, so greed winds it up.
-    turn: if @rng.chance(0.9) { :clockwise } else { :counterclockwise },
+    turn: if @rng.chance(0.88) { :clockwise } else { :counterclockwise },
     tumble: 300 + @rng.below(1100),
   }
 }
