@@ -1,17 +1,44 @@
-// The canvases, which fill the window.
+// The canvases, which fill the window, and the loop that keeps them moving.
 import browser
+import ./game
+import ./picture/scene { draw_scene }
 import ./picture/shapes { Pen, Point, point }
 import ./picture/sky { draw_sky }
 
+// After a longer gap than this, the game slows down instead of jumping ahead.
+const longest_frame = 100
+
 pub view Stage() {
-  <canvas id="sky" aria-hidden="true" on.mount={await paint_sky(element)}></canvas>
+  <canvas
+    id="sky"
+    key={game.flight.orbit}
+    aria-hidden="true"
+    on.mount={await paint_sky(element)}
+  ></canvas>
+  <canvas
+    id="stage"
+    role="img"
+    aria-label="The craft and its net, whirling among the junk"
+    on.mount={await animate(element)}
+  ></canvas>
+}
+
+fn animate(canvas: HTMLCanvasElement) {
+  pen = canvas.get_context("2d") else return
+  var last_frame: Int? = none
+  loop {
+    now = (await Window.next_frame()).to_int_clamped()
+    game.tick((now - (last_frame else now)).clamp(0, longest_frame))
+    last_frame = now
+    draw_scene(pen, fit_to_window(canvas, pen), game.flight)
+  }
 }
 
 // The sky has a canvas of its own, so that it needn't be painted for each frame.
 fn paint_sky(canvas: HTMLCanvasElement) {
   pen = canvas.get_context("2d") else return
   loop {
-    draw_sky(pen, fit_to_window(canvas, pen), :parking)
+    draw_sky(pen, fit_to_window(canvas, pen), game.flight.orbit)
     await Window.wait_for(["resize"])
   }
 }
