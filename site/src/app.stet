@@ -1,6 +1,19 @@
 // A game in which a net on a whirling tether catches dead satellites.
+import ./game
 import ./stage { Stage }
 
 view Page() {
-  <main class="dark"><Stage/></main>
+  <main class="dark" on.keydown={key_down(event)} on.keyup={key_up(event)}><Stage/></main>
+}
+
+fn key_down(event: KeyEvent) {
+  if event.key != " " { return }
+  event.prevent_default()
+  if not event.repeat { game.hold(:space_bar) }
+}
+
+fn key_up(event: KeyEvent) {
+  if event.key != " " { return }
+  event.prevent_default()
+  game.release(:space_bar)
 }

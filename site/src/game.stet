@@ -1,6 +1,36 @@
 // The flight that's on the screen, and all that a player can do to it.
-import ./rules/flight { Flight }
+import ./rules/flight { Flight, Haul }
 
-pub var flight = Flight(:parking, 3)
+// How long a haul is remembered for, so that its effects can play out.
+const afterglow = 2500
 
-pub fn tick(elapsed: Size) { @flight.advance(elapsed) }
+// The net stays open for as long as any of these is holding it.
+pub type Grip = space_bar | pointer(id: Int)
+
+pub var flight = Flight(:parking, 75)
+pub var hauls: List<Haul> = []
+var grips = Set<Grip>()
+
+pub fn tick(elapsed: Size) {
+  @flight.advance(elapsed)
+  time = @flight.time
+  @hauls.retain(haul => time < haul.time + afterglow)
+}
+
+pub fn hold(grip: Grip) {
+  @grips.add(grip)
+  @flight.open_net()
+}
+
+pub fn release(grip: Grip) {
+  if @grips.swap_remove(grip) and @grips.is_empty() { cinch() }
+}
+
+// A touch that the system interrupts wasn't meant as a cinch.
+pub fn lose(grip: Grip) {
+  if @grips.swap_remove(grip) and @grips.is_empty() { @flight.furl_net() }
+}
+
+fn cinch() {
+  if @flight.cinch() is some(haul) { @hauls.push(haul) }
+}

@@ -1,7 +1,8 @@
 // The canvases, which fill the window, and the loop that keeps them moving.
 import browser
 import ./game
-import ./picture/scene { draw_scene }
+import ./picture/camera { Camera }
+import ./picture/scene { draw_scene, focus_of }
 import ./picture/shapes { Pen, Point, point }
 import ./picture/sky { draw_sky }
 
@@ -20,6 +21,12 @@ pub view Stage() {
     role="img"
     aria-label="The craft and its net, whirling among the junk"
     on.mount={await animate(element)}
+    on.pointerdown={if event.button == 0 { game.hold(:pointer(event.id)) }}
+    // With this handler, the canvas hears of a release that happens outside it.
+    on.pointermove={}
+    on.pointerup={game.release(:pointer(event.id))}
+    on.pointercancel={game.lose(:pointer(event.id))}
+    on.contextmenu.prevent={}
   ></canvas>
 }
 
@@ -30,8 +37,14 @@ fn animate(canvas: HTMLCanvasElement) {
     now = (await Window.next_frame()).to_int_clamped()
     game.tick((now - (last_frame else now)).clamp(0, longest_frame))
     last_frame = now
-    draw_scene(pen, fit_to_window(canvas, pen), game.flight)
+    draw_frame(pen, fit_to_window(canvas, pen))
   }
+}
+
+fn draw_frame(pen: Pen, size: Point) {
+  pen.clear_rect(0, 0, size.x, size.y)
+  camera = Camera(focus_of(game.flight, game.hauls), point(0.0, 40.0), size - point(0.0, 88.0))
+  draw_scene(pen, camera, game.flight, game.hauls)
 }
 
 // The sky has a canvas of its own, so that it needn't be painted for each frame.

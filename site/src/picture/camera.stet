@@ -1,5 +1,5 @@
 // Where things in the sky are on the screen.
-import ../rules/vector { Vector, meter }
+import ../rules/vector { Vector, in_meters }
 import ./shapes { Point, point }
 
 // An empty rig's open net just fits in a circle of this many meters.
@@ -19,4 +19,4 @@ pub fn Camera.show(self, place: Vector) -> Point {
   @center + point(@pixels(place.x - @focus.x), @pixels(place.y - @focus.y))
 }
 
-pub fn Camera.pixels(self, length: Int) -> F64 { F64(length) / F64(meter) * @scale }
+pub fn Camera.pixels(self, length: Int) -> F64 { in_meters(length) * @scale }

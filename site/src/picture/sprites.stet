@@ -122,3 +122,15 @@ fn draw_probe(pen: Pen) {
   ring(pen, Point {}, 0.36, 0.07, bronze)
   disc(pen, Point {}, 0.14, "#fffbe8")
 }
+
+// The cleanup craft, in meters, with its tether leaving along the x axis.
+pub fn draw_craft(pen: Pen) {
+  line(pen, point(-0.6, -2.4), point(-0.6, 2.4), 0.24, steel)
+  for side in [-3.1, 3.1] { draw_cells(pen, -0.6, side, 2, 3, 0.85) }
+  polygon(pen, [(-2.0, -0.5), (-3.1, -0.95), (-3.1, 0.95), (-2.0, 0.5)], slate)
+  polygon(pen, [(0.8, -0.9), (1.8, -0.35), (1.8, 0.35), (0.8, 0.9)], steel)
+  slab(pen, -0.6, 0.0, 3.4, 2.9, white, round: 1.0)
+  slab(pen, -1.45, 0.0, 0.5, 2.84, "#ff7a45", round: 0.1)
+  slab(pen, 0.0, 0.0, 1.3, 1.9, "#12264d", round: 0.6)
+  for side in [-0.4, 0.4] { slab(pen, 0.1, side, 0.55, 0.3, "#7ff5e0", round: 0.15) }
+}

@@ -20,7 +20,14 @@ pub type Flight {
 }
 
 // What came of one cinch.
-pub data Haul { caught: List<Piece>, clipped: List<Piece>, before: Rig, time: Int }
+pub data Haul {
+  caught: List<Piece>,
+  clipped: List<Piece>,
+  mouth: Mouth,
+  before: Rig,
+  after: Rig,
+  time: Int,
+}
 
 pub fn Flight.new(orbit: Orbit, seed: Int) -> Flight {
   rig = Rig(orbit.start_spin)
@@ -88,7 +95,7 @@ pub fn Flight.cinch(edit self) -> Haul? {
     if mouth.clips(piece, time) { clipped.push(piece) }
   }
 
-  Haul { caught, clipped, before, time }
+  Haul { caught, clipped, mouth, before, after: @rig, time }
 }
 
 // What the ship would say if it came now.

@@ -4,7 +4,7 @@ import ./junk { Kind }
 // The ship comes after `seconds`, and takes a load whose spin is no more than `spin_limit`. The
 // `goals` are what a load has to be worth for one, two and three stars.
 pub table Orbit | title: Str      | seconds: Int | start_spin: Int | spin_limit: Int | goals: [Int; 3] {
-  parking       | "Parking Orbit" | 45           | 95              | 80              | [200, 600, 1100]
+  parking       | "Parking Orbit" | 45           | 95              | 80              | [200, 700, 1300]
   weather       | "Weather Belt"  | 60           | 110             | 80              | [600, 1400, 2400]
   crosstown     | "Crosstown"     | 60           | 120             | 70              | [700, 1800, 3000]
   graveyard     | "The Graveyard" | 75           | 110             | 50              | [800, 1900, 3100]
@@ -23,7 +23,7 @@ pub table briefing(orbit: Orbit) -> Str {
 
 // An orbit with a seed starts the same way each time, so it can be learned.
 pub table seed_of(orbit: Orbit) -> Int? {
-  :parking   => 3
+  :parking   => 75
   :weather   => 5
   :crosstown => 1
   :graveyard => 5
@@ -58,9 +58,9 @@ table shares(kind: Kind) -> [F64; 6] {
   :panel     => [3, 3, 2, 2, 5, 3]
   :tank      => [2, 4, 3, 2, 3, 3]
   :booster   => [0, 1, 2, 4, 3, 3]
-  :cubesat   => [5, 3, 2, 1, 3, 3]
+  :cubesat   => [4, 3, 2, 1, 3, 3]
   :dish      => [3, 2, 2, 2, 2, 2]
-  :weather   => [2, 7, 3, 1, 3, 4]
+  :weather   => [3, 7, 3, 1, 3, 4]
   :relay     => [0, 0, 5, 3, 4, 4]
   :telescope => [0, 0, 0, 4, 2, 2]
   :probe     => [0, 0, 0, 0, 1, 1]

@@ -27,3 +27,5 @@ pub fn Vector.length(self) -> Int { nearest(F64(@length_squared()).sqrt()) }
 pub fn nearest(number: F64) -> Int {
   number.round().to_int() else panic("the number isn't finite")
 }
+
+pub fn in_meters(length: Int) -> F64 { F64(length) / F64(meter) }
