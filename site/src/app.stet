@@ -1,9 +1,10 @@
 // A game in which a net on a whirling tether catches dead satellites.
+import ./cockpit { Cockpit }
 import ./game
 import ./stage { Stage }
 
 view Page() {
-  <main class="dark" on.keydown={key_down(event)} on.keyup={key_up(event)}><Stage/></main>
+  <main class="dark" on.keydown={key_down(event)} on.keyup={key_up(event)}><Stage/><Cockpit/></main>
 }
 
 fn key_down(event: KeyEvent) {

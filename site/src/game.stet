@@ -31,6 +31,8 @@ pub fn lose(grip: Grip) {
   if @grips.swap_remove(grip) and @grips.is_empty() { @flight.furl_net() }
 }
 
+pub fn hand_over() { @flight.hand_over() }
+
 fn cinch() {
   if @flight.cinch() is some(haul) { @hauls.push(haul) }
 }

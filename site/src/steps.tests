@@ -18,3 +18,5 @@ pub fn color_round(tab: BrowserTab, meters: F64, turns: F64) -> TestColor {
 pub fn is_green(color: TestColor) -> Bool {
   color.a > 0 and color.g > color.r + 100 and color.g > color.b
 }
+
+pub fn reading(tab: BrowserTab, id: Str) -> Text { tab.texts(css("#{id}")).join("") }

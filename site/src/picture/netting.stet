@@ -17,7 +17,7 @@ const golden_angle = 2.39996
 // Pieces are crushed to this share of their size.
 const packed_scale = 0.58
 
-pub fn draw_net(pen: Pen, flight: Flight, last_haul: Haul?) {
+pub fn draw_net(pen: Pen, flight: Flight, last_haul: read Haul?) {
   var radius = in_meters(flight.mouth().radius), twist = 0.0
   if last_haul is some(haul) and flight.time < haul.time + cinching_time {
     twist = ease_out(progress(flight.time, haul.time, cinching_time))
@@ -53,7 +53,7 @@ fn draw_web(pen: Pen, radius: F64, twist: F64, has_catch: Bool) {
   }
 }
 
-pub fn draw_bundle(pen: Pen, load: Load, time: Int, last_haul: Haul?) {
+pub fn draw_bundle(pen: Pen, load: Load, time: Int, last_haul: read Haul?) {
   var radius = 1.0
   for index, piece in load.pieces {
     radius = max(radius, packing_distance(index) + in_meters(piece.kind.radius) * packed_scale)
@@ -78,7 +78,7 @@ pub fn draw_bundle(pen: Pen, load: Load, time: Int, last_haul: Haul?) {
 fn packing_distance(index: Int) -> F64 { 2.6 * (F64(index).sqrt() * 0.3).tanh() }
 
 // A piece that's just been caught is pulled in from where it was.
-fn draw_packed(pen: Pen, piece: Piece, index: Int, time: Int, last_haul: Haul?) {
+fn draw_packed(pen: Pen, piece: Piece, index: Int, time: Int, last_haul: read Haul?) {
   var place = polar(packing_distance(index), F64(index) * golden_angle), scale = packed_scale
   var angle = F64(piece.id)
   if last_haul is some(haul) and haul.caught.has(piece) {

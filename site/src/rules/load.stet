@@ -1,5 +1,5 @@
 // What the net has caught.
-import ./junk { Piece }
+import ./junk { Kind, Piece }
 
 pub type Load {
   pub readonly pieces: List<Piece> = [],
@@ -23,4 +23,27 @@ pub fn Load.add(edit self, piece: Piece) {
   @pieces.push(piece)
   @mass += piece.kind.mass
   @value += piece.kind.value
+}
+
+pub data Group { kind: Kind, count: Int, mass: Int }
+
+// The pieces by kind, in the order that each kind was first caught.
+pub fn Load.groups(self) -> List<Group> {
+  claim result.sum(group => group.mass) == @mass
+  claim result.sum(group => group.count) == @pieces.size
+
+  var groups = List<Group>()
+  for done, piece in @pieces {
+    invariant groups.sum(group => group.mass) == @pieces[..done].sum(each => each.kind.mass)
+    invariant groups.sum(group => group.count) == done
+
+    if groups.find_where(group => group.kind == piece.kind) is some(index) {
+      groups[index].count += 1
+      groups[index].mass += piece.kind.mass
+    } else {
+      groups.push(Group { kind: piece.kind, count: 1, mass: piece.kind.mass })
+    }
+  }
+
+  groups
 }

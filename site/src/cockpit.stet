@@ -1,0 +1,65 @@
+// The instruments that lie over the sky during a flight.
+import icons { Icon }
+import ./dial { Dial }
+import ./game
+import ./rules/load { Load }
+import ./rules/orbits { Orbit }
+import ./tokens { Portrait }
+import ./words { advice, countdown, dollars, is_urgent, kilograms }
+
+pub view Cockpit() {
+  <div class="cockpit">
+    <SpinPanel/>
+    <p id="advice" role="status" class.urgent={is_urgent(game.flight)}>
+      {advice(game.flight, game.hauls.last())}
+    </p>
+    <LoadPanel cargo={game.flight.rig.load} orbit={game.flight.orbit}/>
+  </div>
+}
+
+view SpinPanel() {
+  live next_spin = game.flight.rig.spin_with(game.flight.inside(), game.flight.time)
+
+  <section class="panel" aria-label="Spin">
+    <header>
+      <div>
+        <h2>"Ship arrives"</h2>
+        <p class="figure" role="timer" class.urgent={is_urgent(game.flight)}>
+          {countdown(game.flight.time_left())}
+        </p>
+      </div>
+    </header>
+    <Dial spin={game.flight.rig.spin()} limit={game.flight.orbit.spin_limit} next={@next_spin}/>
+  </section>
+}
+
+view LoadPanel(cargo: Load, orbit: Orbit) {
+  <section class="panel load" aria-label="Load">
+    <header>
+      <div><h2>"Load"</h2><p id="value" class="figure">{dollars(cargo.value)}</p></div>
+      <p id="mass">{kilograms(cargo.mass)}</p>
+    </header>
+    <ol class="goals" aria-label="Goals">
+      for index, goal in orbit.goals key index {
+        <li class.met={index < orbit.stars_for(cargo.value)}>
+          <Icon name={icons.star}/>{dollars(goal)}
+        </li>
+      }
+    </ol>
+    <button class="primary" disabled={not game.flight.can_hand_over()} on.click={game.hand_over()}>
+      "Call the ship now"
+    </button>
+    <ul id="pieces" aria-label="Pieces in the net">
+      for group in cargo.groups() key group.kind {
+        <li>
+          <Portrait kind={group.kind}/>
+          <span>
+            {group.kind.label} if group.count > 1 { " ×{group.count}" }
+          </span>
+          <small>{kilograms(group.mass)}</small>
+        </li>
+      }
+      if cargo.pieces.is_empty() { <li class="muted">"The net is empty."</li> }
+    </ul>
+  </section>
+}

@@ -1,0 +1,77 @@
+// In the first orbit, a radio dish is inside the open net from 2.3 to 2.9 seconds.
+import test_tabs { css, role, wait }
+import ./steps { reading, start_flying }
+
+with test_tabs
+
+const sky = css("#stage")
+
+test "the instruments start with an empty net that's over the limit" {
+  tab = start_flying()
+  expect (reading(tab, "value"), reading(tab, "mass"), reading(tab, "spin"))
+    == ("$0", "0 kg", "9.5 rpm")
+  expect reading(tab, "limit") == "Over the 8.0 rpm limit"
+  expect tab.attribute(css(".safe"), "stroke-dasharray") == "72 180"
+  expect tab.attribute(css(".needle"), "style") == "rotate: 85.5deg;"
+  expect tab.is_visible("The net is empty.") and tab.is_disabled("Call the ship now")
+  wait(2500ms)
+  expect tab.texts(role(:timer)) == ["0:43"]
+}
+
+test "doing as the advice says catches a piece" {
+  tab = start_flying()
+  expect reading(tab, "advice").starts_with("Hold Space")
+  tab.key_down("space")
+  expect reading(tab, "advice") == "Keep holding until a piece is wholly inside."
+  wait(2600ms)
+  expect reading(tab, "advice") == "Let go!" and reading(tab, "mass") == "0 kg"
+  expect tab.attribute(css(".next"), "style") == "rotate: 78.3deg;"
+  tab.key_up("space")
+  expect reading(tab, "advice") == "Caught a radio dish."
+  expect (reading(tab, "value"), reading(tab, "mass"), reading(tab, "spin"))
+    == ("$120", "55 kg", "8.7 rpm")
+  expect tab.texts(css("#pieces li")) == ["Radio dish 55 kg"]
+}
+
+test "letting go too soon catches nothing, and the page says why" {
+  (time, why) = each(
+    (200ms, "The net closed on nothing."),
+    (2160ms, "It slipped out. A piece has to be wholly inside."),
+  )
+  tab = start_flying()
+  tab.key_down("space")
+  wait(time)
+  tab.key_up("space")
+  expect reading(tab, "advice") == why and reading(tab, "mass") == "0 kg"
+}
+
+test "the mouse works the net, even if it's let go over a button" {
+  tab = start_flying()
+  tab.point_at(sky, 600.0, 300.0)
+  tab.pointer_down()
+  wait(2600ms)
+  tab.point_at(sky, 1140.0, 140.0)
+  tab.pointer_up()
+  expect reading(tab, "mass") == "55 kg"
+}
+
+test "the net stays open until the last finger or key lets go" {
+  tab = start_flying()
+  tab.finger_down(sky, 500.0, 300.0)
+  tab.finger_down(sky, 700.0, 300.0, finger: 2)
+  wait(1s)
+  tab.finger_up()
+  tab.press("space")
+  wait(1600ms)
+  expect reading(tab, "advice") == "Let go!"
+  tab.finger_up(finger: 2)
+  expect reading(tab, "mass") == "55 kg"
+}
+
+test "an interrupted touch lets the net go slack, and catches nothing" {
+  tab = start_flying()
+  tab.finger_down(sky, 500.0, 300.0)
+  wait(2600ms)
+  tab.cancel_touch()
+  expect reading(tab, "mass") == "0 kg" and reading(tab, "advice").starts_with("Hold Space")
+}

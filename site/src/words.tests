@@ -1,0 +1,6 @@
+expect (dollars(12_340), kilograms(1005), rpm(80), rpm(7))
+  == ("$12,340", "1,005 kg", "8.0 rpm", "0.7 rpm")
+
+test "the countdown only reaches zero when the ship comes" {
+  expect [75_000, 59_001, 1, 0].map(countdown) == ["1:15", "1:00", "0:01", "0:00"]
+}
