@@ -1,5 +1,6 @@
 // The flight that's on the screen, and all that a player can do to it.
 import ./rules/flight { Flight, Haul }
+import ./rules/forecast { Forecast }
 
 // How long a haul is remembered for, so that its effects can play out.
 const afterglow = 2500
@@ -8,11 +9,14 @@ const afterglow = 2500
 pub type Grip = space_bar | pointer(id: Int)
 
 pub var flight = Flight(:parking, 75)
+pub var forecast = Forecast(@flight)
 pub var hauls: List<Haul> = []
 var grips = Set<Grip>()
 
 pub fn tick(elapsed: Size) {
-  @flight.advance(elapsed)
+  is_slowed = @flight.orbit == :parking and not @flight.inside().is_empty()
+  @flight.advance(if is_slowed { elapsed.ceil_div(3) } else { elapsed })
+  @forecast.follow(@flight)
   time = @flight.time
   @hauls.retain(haul => time < haul.time + afterglow)
 }

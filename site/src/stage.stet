@@ -1,6 +1,7 @@
 // The canvases, which fill the window, and the loop that keeps them moving.
 import browser
 import ./game
+import ./picture/beats { draw_strip, draw_tags }
 import ./picture/camera { Camera }
 import ./picture/scene { draw_scene, focus_of }
 import ./picture/shapes { Pen, Point, point }
@@ -45,6 +46,8 @@ fn draw_frame(pen: Pen, size: Point) {
   pen.clear_rect(0, 0, size.x, size.y)
   camera = Camera(focus_of(game.flight, game.hauls), point(0.0, 40.0), size - point(0.0, 88.0))
   draw_scene(pen, camera, game.flight, game.hauls)
+  draw_tags(pen, camera, game.flight, game.forecast.chances)
+  draw_strip(pen, size, game.flight, game.forecast.chances)
 }
 
 // The sky has a canvas of its own, so that it needn't be painted for each frame.

@@ -1,4 +1,4 @@
-import test_tabs { css, open_tab, wait }
+import test_tabs { BrowserTab, TestColor, css, open_tab, wait }
 import ./steps { color_round, is_green, start_flying }
 
 with test_tabs
@@ -28,4 +28,26 @@ test "the net is spread while it's held, and is green while a piece is inside" {
   tab.key_up("space")
   wait(560ms)
   expect color_round(tab, 26.5, 0.5).a == 0
+}
+
+// The strip has the present at 356 pixels, and 120 pixels to a second.
+fn has_note(tab: BrowserTab, seconds_ahead: F64) -> Bool {
+  tab.color_at(css("#stage"), 356.0 + 120.0 * seconds_ahead, 777.0).a == 255
+}
+
+test "the strip shows when the dish will be in the net, in blue because it will slow the spin" {
+  tab = start_flying()
+  wait(1s)
+  expect [1.2, 1.4, 1.8, 2.0].map(ahead => has_note(tab, ahead)) == [false, true, true, false]
+  expect tab.color_at(css("#stage"), 548.0, 777.0) == TestColor { r: 108, g: 199, b: 255, a: 255 }
+}
+
+test "in the first orbit, time slows while a piece is inside the net" {
+  tab = start_flying()
+  tab.key_down("space")
+
+  // At full speed, the dish would have gone by now, and the next piece wouldn't have come.
+  wait(3160ms)
+  tab.key_up("space")
+  expect tab.is_visible("Caught a radio dish.")
 }

@@ -10,6 +10,10 @@ pub fn kilograms(mass: Int) -> Text { "{mass.with_commas()} kg" }
 pub fn tenths(spin: Int) -> Text { "{spin / 10}.{spin % 10}" }
 pub fn rpm(spin: Int) -> Text { "{tenths(spin)} rpm" }
 
+pub fn spin_change(from: Int, to: Int) -> Text {
+  if to > from { "▲ {rpm(to - from)}" } else { "▼ {rpm(from - to)}" }
+}
+
 pub fn countdown(time_left: Int) -> Text {
   seconds = time_left.ceil_div(second)
   "{seconds / 60}:{(seconds % 60).zero_pad(2)}"

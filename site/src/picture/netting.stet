@@ -15,7 +15,7 @@ const spokes = 14
 const golden_angle = 2.39996
 
 // Pieces are crushed to this share of their size.
-const packed_scale = 0.58
+const packed_scale = 0.7
 
 pub fn draw_net(pen: Pen, flight: Flight, last_haul: read Haul?) {
   var radius = in_meters(flight.mouth().radius), twist = 0.0
@@ -70,7 +70,7 @@ pub fn draw_bundle(pen: Pen, load: Load, time: Int, last_haul: read Haul?) {
     }
   }
 
-  stroke(pen, 0.08, "{ink}b0")
+  stroke(pen, 0.06, "{ink}90")
   ring(pen, Point {}, radius, 0.16, ink)
 }
 

@@ -5,6 +5,7 @@ import ./camera { Camera }
 import ./loose_junk { draw_piece }
 import ./netting { draw_bundle, draw_net }
 import ./shapes { Pen, ease_out, placed, progress }
+import ./sparks { draw_sparks }
 import ./tether { Pose, draw_sweep, draw_tether }
 
 // The camera follows the balance point, but takes a moment to catch up when a catch moves it.
@@ -37,4 +38,5 @@ pub fn draw_scene(pen: Pen, camera: Camera, flight: Flight, hauls: [Haul]) {
 
   // Junk passes behind the rig, unless it's in the net.
   for piece in inside { draw_piece(pen, camera, piece, time) }
+  for haul in hauls { draw_sparks(pen, camera, haul, time) }
 }

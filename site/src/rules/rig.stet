@@ -74,6 +74,8 @@ pub fn Rig.angle(self, time: Int) -> F64 {
   @start_angle + @radians_a_second() * F64(time - @since) / F64(second)
 }
 
+pub fn Rig.quarter_turns(self, time: Int) -> Int { nearest((@angle(time) / tau * 4.0).floor()) }
+
 pub fn Rig.balance_point(self, time: Int) -> Vector {
   @start.plus(@momentum.times(time - @since).over(@mass() * second))
 }

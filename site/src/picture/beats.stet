@@ -1,0 +1,97 @@
+// Shows the forecast in two ways: as a tag on each piece, and as notes on a moving strip.
+import ../rules/flight { Flight }
+import ../rules/forecast { Chance, look_ahead }
+import ../words { dollars, spin_change }
+import ./camera { Camera }
+import ./shapes {
+  Pen, Point, ember, faded, gold, ice, ink, label, line, mint, night, placed, point, progress, ring,
+  slab,
+}
+import ./sprites { draw_sprite }
+
+// A ring closes in on a piece for this long, and meets it as the piece enters the net.
+const approach = 1100
+
+fn color_of(chance: Chance, flight: Flight) -> Str {
+  if flight.mouth().surrounds(chance.piece, flight.time) { return mint }
+  if chance.spin > flight.rig.spin() { ember } else { ice }
+}
+
+pub fn draw_tags(pen: Pen, camera: Camera, flight: Flight, chances: [Chance]) {
+  for index, chance in chances {
+    // A piece that the net will pass twice is tagged for the first pass.
+    if chances[..index].any(earlier => earlier.piece.id == chance.piece.id) { continue }
+    opacity = progress(flight.time, chance.from - 3600, 500)
+    faded(pen, opacity, () => draw_tag(pen, camera, flight, chance))
+  }
+}
+
+fn draw_tag(pen: Pen, camera: Camera, flight: Flight, chance: Chance) {
+  (kind, color) = (chance.piece.kind, color_of(chance, flight))
+  (place, radius) = (camera.show(chance.piece.position(flight.time)), camera.pixels(kind.radius))
+  ring(pen, place, radius, 2.0, color)
+
+  near = progress(flight.time, chance.from - approach, approach)
+  faded(
+    pen,
+    near * 0.8,
+    () => ring(pen, place, radius + (1.0 - near) * camera.scale * 4.5, 1.5, color),
+  )
+  label(pen, dollars(kind.value), place - point(0.0, radius + 14.0), 14, gold)
+  label(
+    pen,
+    spin_change(flight.rig.spin(), chance.spin),
+    place + point(0.0, radius + 16.0),
+    13,
+    color,
+  )
+}
+
+// Time runs from right to left along the strip, and the present is at `now`.
+data Strip { now: Point, length: F64, time: Int }
+
+fn Strip.place(self, time: Int) -> Point {
+  @now + point(@length * F64(time - @time) / F64(look_ahead), 0.0)
+}
+
+pub fn draw_strip(pen: Pen, size: Point, flight: Flight, chances: [Chance]) {
+  (width, y) = (min(size.x - 16.0, 680.0), size.y - 42.0)
+  strip = Strip {
+    now: point((size.x - width) / 2.0 + 56.0, y),
+    length: width - 80.0,
+    time: flight.time,
+  }
+
+  slab(pen, size.x / 2.0, y, width, 56.0, "{night}d8", round: 28.0)
+  draw_bar_lines(pen, strip, flight)
+  for chance in reverse chances { draw_note(pen, strip, chance, color_of(chance, flight)) }
+  line(pen, strip.now - point(0.0, 22.0), strip.now + point(0.0, 22.0), 3.0, ink)
+  label(pen, "NOW", strip.now - point(28.0, 0.0), 11, ink)
+}
+
+// There's a line for each quarter turn, so they spread or crowd together when the spin changes.
+fn draw_bar_lines(pen: Pen, strip: Strip, flight: Flight) {
+  first = strip.time / 10 * 10
+  for time in first..first + look_ahead by 10 {
+    if flight.rig.quarter_turns(time) == flight.rig.quarter_turns(time + 10) { continue }
+    line(
+      pen,
+      strip.place(time) - point(0.0, 10.0),
+      strip.place(time) + point(0.0, 10.0),
+      2.0,
+      "{ink}38",
+    )
+  }
+}
+
+// A note is as long as the time that its piece will spend wholly inside the net.
+fn draw_note(pen: Pen, strip: Strip, chance: Chance, color: Str) {
+  last = strip.time + look_ahead
+  (left, right) = (strip.place(max(chance.from, strip.time)), strip.place(min(chance.until, last)))
+  middle = (left + right) / 2.0
+  faded(pen, progress(last, chance.from, 300), () => {
+    slab(pen, middle.x, middle.y, right.x - left.x, 42.0, "{color}48", round: 7.0)
+    slab(pen, middle.x, middle.y + 19.0, right.x - left.x, 4.0, color, round: 2.0)
+    placed(pen, middle - point(0.0, 2.0), -0.5, 16.0, () => draw_sprite(pen, chance.piece.kind))
+  })
+}
