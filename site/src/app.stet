@@ -1,20 +1,24 @@
 // A game in which a net on a whirling tether catches dead satellites.
 import ./cockpit { Cockpit }
 import ./game
+import ./menu { Menu }
 import ./stage { Stage }
 
 view Page() {
-  <main class="dark" on.keydown={key_down(event)} on.keyup={key_up(event)}><Stage/><Cockpit/></main>
+  <main class="dark" on.keydown={key_down(event)} on.keyup={key_up(event)}>
+    <Stage/>
+    if game.screen == :menu { <Menu/> } else { <Cockpit/> }
+  </main>
 }
 
 fn key_down(event: KeyEvent) {
-  if event.key != " " { return }
+  if event.key != " " or game.screen != :flying { return }
   event.prevent_default()
   if not event.repeat { game.hold(:space_bar) }
 }
 
 fn key_up(event: KeyEvent) {
-  if event.key != " " { return }
+  if event.key != " " or game.screen != :flying { return }
   event.prevent_default()
   game.release(:space_bar)
 }

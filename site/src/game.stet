@@ -1,17 +1,45 @@
 // The flight that's on the screen, and all that a player can do to it.
+import storage
 import ./rules/flight { Flight, Haul }
 import ./rules/forecast { Forecast }
+import ./rules/orbits { Orbit, seed_of }
+import ./rules/pilot { next_move }
+import ./rules/records { Records }
 
 // How long a haul is remembered for, so that its effects can play out.
 const afterglow = 2500
 
+pub type Screen = menu | flying
+
 // The net stays open for as long as any of these is holding it.
 pub type Grip = space_bar | pointer(id: Int)
 
-pub var flight = Flight(:parking, 75)
+pub var screen = Screen.menu
+pub var flight = Flight(:crosstown, 7)
 pub var forecast = Forecast(@flight)
 pub var hauls: List<Haul> = []
 var grips = Set<Grip>()
+
+pub live records = storage.slot("records", Records {})
+
+pub fn launch(orbit: Orbit) {
+  begin(Flight(orbit, seed_of(orbit) else any_seed()))
+  @screen = :flying
+}
+
+pub fn show_menu() {
+  begin(Flight(:crosstown, any_seed()))
+  @screen = :menu
+}
+
+fn any_seed() -> Int { Random.below(1_000_000_000) }
+
+fn begin(take next: Flight) {
+  @flight = next
+  @forecast = Forecast(@flight)
+  @hauls = []
+  @grips = Set<Grip>()
+}
 
 pub fn tick(elapsed: Size) {
   is_slowed = @flight.orbit == :parking and not @flight.inside().is_empty()
@@ -19,9 +47,20 @@ pub fn tick(elapsed: Size) {
   @forecast.follow(@flight)
   time = @flight.time
   @hauls.retain(haul => time < haul.time + afterglow)
+  if @screen == :menu { let_pilot_fly() }
+}
+
+fn let_pilot_fly() {
+  if @flight.ending is not none { show_menu() }
+  match next_move(@flight, @forecast) {
+    :wait => return
+    :open => @flight.open_net()
+    :cinch => cinch()
+  }
 }
 
 pub fn hold(grip: Grip) {
+  if @screen != :flying { return }
   @grips.add(grip)
   @flight.open_net()
 }

@@ -44,10 +44,25 @@ fn animate(canvas: HTMLCanvasElement) {
 
 fn draw_frame(pen: Pen, size: Point) {
   pen.clear_rect(0, 0, size.x, size.y)
-  camera = Camera(focus_of(game.flight, game.hauls), point(0.0, 40.0), size - point(0.0, 88.0))
+  (top_left, bottom_right) = room_for_rig(size)
+  camera = Camera(focus_of(game.flight, game.hauls), top_left, bottom_right)
   draw_scene(pen, camera, game.flight, game.hauls)
   draw_tags(pen, camera, game.flight, game.forecast.chances)
-  draw_strip(pen, size, game.flight, game.forecast.chances)
+  if game.screen != :menu and game.flight.ending is none {
+    draw_strip(pen, size, game.flight, game.forecast.chances)
+  }
+}
+
+// The corners of the part of the window that the menu or the instruments leave clear.
+fn room_for_rig(size: Point) -> (Point, Point) {
+  is_upright = size.y >= size.x
+  match game.screen {
+    :menu if is_upright => (Point {}, point(size.x, size.y * 0.4))
+    :menu => (point(min(500.0, size.x * 0.6), 0.0), size)
+    _ if is_upright => (point(0.0, 210.0), size - point(0.0, 70.0))
+    _ if size.y < 540.0 => (Point {}, size - point(0.0, 40.0))
+    else => (point(0.0, 40.0), size - point(0.0, 88.0))
+  }
 }
 
 // The sky has a canvas of its own, so that it needn't be painted for each frame.

@@ -1,10 +1,10 @@
-import test_tabs { BrowserTab, TestColor, css, open_tab, wait }
+import test_tabs { BrowserTab, TestColor, css, wait }
 import ./steps { color_round, is_green, start_flying }
 
 with test_tabs
 
 test "the Earth is below, and space is above" {
-  tab = open_tab("/")
+  tab = start_flying()
   wait(100ms)
   expect tab.color_at(css("#sky"), 330.0, 565.0).b > 150
   expect tab.color_at(css("#sky"), 330.0, 5.0).b < 40

@@ -2,9 +2,10 @@
 import math { tau }
 import test_tabs { BrowserTab, TestColor, css, open_tab }
 
-pub fn start_flying() -> BrowserTab {
+pub fn start_flying(orbit: Str = "parking") -> BrowserTab {
   tab = open_tab("/")
   tab.set_frame_rate(25)
+  tab.click(css(".orbit-{orbit}"))
   tab
 }
 

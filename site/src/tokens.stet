@@ -1,8 +1,15 @@
 // Small pictures that several screens use.
 import browser
+import icons { Icon }
 import ./picture/shapes { placed, point }
 import ./picture/sprites { draw_sprite }
 import ./rules/junk { Kind }
+
+pub view Stars(count: Int) {
+  <span class="stars" role="img" aria-label="{count} of 3 stars">
+    for index in 0..3 { <Icon name={icons.star} class.earned={index < count}/> }
+  </span>
+}
 
 pub view Portrait(kind: Kind) {
   <canvas

@@ -1,0 +1,38 @@
+import test_tabs { css, open_blank_tab, open_tab, role, wait }
+import ./steps { reading }
+
+with test_tabs
+
+test "a flight starts afresh, whatever the pilot behind the menu has caught" {
+  tab = open_tab("/")
+  tab.set_frame_rate(10)
+  wait(8s)
+  tab.press("space")
+  expect tab.texts(role(:timer)) == ["0:45"] and reading(tab, "mass") == "0 kg"
+  expect reading(tab, "advice").starts_with("Hold Space")
+}
+
+test "an orbit has the time and the limit that its button gives" {
+  tab = open_tab("/")
+  expect tab.texts(css(".orbit-graveyard small")) == ["75 s · limit 5.0 rpm"]
+  tab.click(css(".orbit-graveyard"))
+  expect tab.texts(role(:timer)) == ["1:15"] and reading(tab, "limit") == "Over the 5.0 rpm limit"
+}
+
+test "the menu shows each orbit's record, and offers the first that has no star" {
+  tab = open_blank_tab()
+  tab.store(:local, "records", `{"by_orbit":{"parking":700,"weather":599,"storm":5000}}`)
+  tab.visit("/")
+  expect tab.texts(css(".orbit-storm small")) == ["Best $5,000"]
+  stars = ["parking", "weather", "storm"].map(name => tab.name_of(css(".orbit-{name} .stars")))
+  expect stars == ["2 of 3 stars", "0 of 3 stars", "3 of 3 stars"]
+  expect tab.is_visible("Launch into Weather Belt")
+}
+
+test "records that can't be read don't stop the game" {
+  tab = open_blank_tab()
+  tab.store(:local, "records", "not json")
+  tab.visit("/")
+  tab.click("Launch into Parking Orbit")
+  expect reading(tab, "spin") == "9.5 rpm"
+}

@@ -1,0 +1,20 @@
+// The best pay that a player has had from each orbit.
+import json { Json }
+import ./orbits { Orbit }
+
+pub data Records { by_orbit: Map<Text, Int> = Map() }
+pub Records is Json
+
+pub fn Records.best(self, orbit: Orbit) -> Int { @by_orbit.get(orbit.name) else 0 }
+
+pub fn Records.note(edit self, orbit: Orbit, pay: Int) {
+  claim @best(orbit) == max(old @best(orbit), pay)
+  claim every other: Orbit { @best(other) >= (old self).best(other) }
+
+  if pay > @best(orbit) { @by_orbit[orbit.name] = pay }
+}
+
+// The first orbit that has no star yet.
+pub fn Records.next_orbit(self) -> Orbit {
+  Orbit.all.first_where(orbit => orbit.stars_for(@best(orbit)) == 0) else Orbit.uncharted
+}
