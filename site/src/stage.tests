@@ -14,7 +14,7 @@ test "the net and the craft are drawn on opposite sides, and turn at 9.5 turns a
   tab = start_flying()
   wait(1600ms)
   expect color_round(tab, 20.0, 0.25).a > 150 and color_round(tab, 3.5, 0.75).a == 255
-  expect color_round(tab, 20.5, 0.75).a == 0
+  expect color_round(tab, 20.5, 0.0).a == 0
 }
 
 test "the net is spread while it's held, and is green while a piece is inside" {

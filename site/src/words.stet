@@ -11,7 +11,7 @@ pub fn tenths(spin: Int) -> Text { "{spin / 10}.{spin % 10}" }
 pub fn rpm(spin: Int) -> Text { "{tenths(spin)} rpm" }
 
 pub fn spin_change(from: Int, to: Int) -> Text {
-  if to > from { "▲ {rpm(to - from)}" } else { "▼ {rpm(from - to)}" }
+  if to > from { "▲{tenths(to - from)}" } else { "▼{tenths(from - to)}" }
 }
 
 pub fn countdown(time_left: Int) -> Text {

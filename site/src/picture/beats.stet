@@ -12,39 +12,48 @@ import ./sprites { draw_sprite }
 // A ring closes in on a piece for this long, and meets it as the piece enters the net.
 const approach = 1100
 
+// A piece gets its tag this long before that.
+const notice = 3200
+const tag_size = point(94.0, 21.0)
+
 fn color_of(chance: Chance, flight: Flight) -> Str {
   if flight.mouth().surrounds(chance.piece, flight.time) { return mint }
   if chance.spin > flight.rig.spin() { ember } else { ice }
 }
 
 pub fn draw_tags(pen: Pen, camera: Camera, flight: Flight, chances: [Chance]) {
+  var tags = List<Point>()
   for index, chance in chances {
     // A piece that the net will pass twice is tagged for the first pass.
     if chances[..index].any(earlier => earlier.piece.id == chance.piece.id) { continue }
-    opacity = progress(flight.time, chance.from - 3600, 500)
-    faded(pen, opacity, () => draw_tag(pen, camera, flight, chance))
+
+    place = camera.show(chance.piece.position(flight.time))
+    radius = camera.pixels(chance.piece.kind.radius)
+    tag = clear_of(tags, place - point(0.0, radius + 16.0))
+    tags.push(tag)
+
+    near = progress(flight.time, chance.from - approach, approach)
+    closing_radius = radius + (1.0 - near) * camera.scale * 4.5
+    color = color_of(chance, flight)
+    faded(pen, progress(flight.time, chance.from - notice, 400), () => {
+      ring(pen, place, radius, 2.0, color)
+      faded(pen, near * 0.8, () => ring(pen, place, closing_radius, 1.5, color))
+      slab(pen, tag.x, tag.y, tag_size.x, tag_size.y, "{night}d8", round: 10.0)
+      label(pen, dollars(chance.piece.kind.value), tag - point(23.0, 0.0), 13, gold)
+      label(pen, spin_change(flight.rig.spin(), chance.spin), tag + point(20.0, 0.0), 13, color)
+    })
   }
 }
 
-fn draw_tag(pen: Pen, camera: Camera, flight: Flight, chance: Chance) {
-  (kind, color) = (chance.piece.kind, color_of(chance, flight))
-  (place, radius) = (camera.show(chance.piece.position(flight.time)), camera.pixels(kind.radius))
-  ring(pen, place, radius, 2.0, color)
+// Lifts a tag until it covers none of the others.
+fn clear_of(others: [Point], wanted: Point) -> Point {
+  var place = wanted
+  for other in others.sorted_by(tag => -tag.y) {
+    gap = place - other
+    if gap.x.abs() < tag_size.x and gap.y.abs() < tag_size.y { place.y = other.y - tag_size.y }
+  }
 
-  near = progress(flight.time, chance.from - approach, approach)
-  faded(
-    pen,
-    near * 0.8,
-    () => ring(pen, place, radius + (1.0 - near) * camera.scale * 4.5, 1.5, color),
-  )
-  label(pen, dollars(kind.value), place - point(0.0, radius + 14.0), 14, gold)
-  label(
-    pen,
-    spin_change(flight.rig.spin(), chance.spin),
-    place + point(0.0, radius + 16.0),
-    13,
-    color,
-  )
+  place
 }
 
 // Time runs from right to left along the strip, and the present is at `now`.

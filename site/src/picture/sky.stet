@@ -40,10 +40,10 @@ pub fn draw_sky(pen: Pen, size: Point, orbit: Orbit) {
 
 fn draw_stars(pen: Pen, size: Point, light: Light) {
   var rng = random.new(Int(light))
-  for index in 0..900 {
+  for index in 0..(size.x * size.y / 1200.0).to_int_clamped() {
     // Most of them crowd along the Milky Way.
     x = rng.float()
-    y = if index < 350 { rng.float() } else { x * 0.7 - 0.05 + rng.normal() * 0.07 }
+    y = if index % 5 < 2 { rng.float() } else { x * 0.7 - 0.05 + rng.normal() * 0.07 }
     brightness = rng.float().powi(5)
     color = "rgb(223 233 255 / {0.2 + brightness * 0.7})"
     disc(pen, point(x * size.x, y * size.y), 0.6 + brightness * 0.7, color)
