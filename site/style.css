@@ -39,3 +39,35 @@ main {
   -webkit-user-select: none;
   -webkit-tap-highlight-color: transparent;
 }
+
+dialog {
+  --background: #0d142b;
+  --popover: #0d142b;
+  --card: #0d142b;
+  --border: var(--edge);
+  width: min(460px, 100vw - 20px);
+  border: 1px solid var(--edge);
+  border-radius: 18px;
+  padding: 22px clamp(14px, 4vw, 24px);
+  color: var(--ink);
+}
+
+.choices {
+  display: flex;
+  flex-wrap: wrap;
+  gap: 8px;
+  margin-top: 16px;
+}
+
+.choices button {
+  flex: 1;
+  white-space: nowrap;
+}
+
+.choices button:not(.primary) {
+  background: var(--edge);
+}
+
+.choices button:not(.primary):hover {
+  background: #8ea6ff48;
+}

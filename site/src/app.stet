@@ -2,12 +2,16 @@
 import ./cockpit { Cockpit }
 import ./game
 import ./menu { Menu }
+import ./report { Report }
 import ./stage { Stage }
 
 view Page() {
   <main class="dark" on.keydown={key_down(event)} on.keyup={key_up(event)}>
     <Stage/>
     if game.screen == :menu { <Menu/> } else { <Cockpit/> }
+    if game.is_report_due {
+      <Report verdict={game.flight.verdict()} orbit={game.flight.orbit} pay={game.flight.pay()}/>
+    }
   </main>
 }
 

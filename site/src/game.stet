@@ -9,6 +9,9 @@ import ./rules/records { Records }
 // How long a haul is remembered for, so that its effects can play out.
 const afterglow = 2500
 
+// How long the ship has to take the load or leave it, before its report comes up.
+const docking_time = 3000
+
 pub type Screen = menu | flying
 
 // The net stays open for as long as any of these is holding it.
@@ -21,6 +24,10 @@ pub var hauls: List<Haul> = []
 var grips = Set<Grip>()
 
 pub live records = storage.slot("records", Records {})
+pub var is_new_record = false
+
+pub live is_report_due =
+  @flight.ending is some(ending) and @flight.time >= ending.time + docking_time
 
 pub fn launch(orbit: Orbit) {
   begin(Flight(orbit, seed_of(orbit) else any_seed()))
@@ -38,16 +45,18 @@ fn begin(take next: Flight) {
   @flight = next
   @forecast = Forecast(@flight)
   @hauls = []
+  @is_new_record = false
   @grips = Set<Grip>()
 }
 
 pub fn tick(elapsed: Size) {
+  was_under_way = @flight.ending is none
   is_slowed = @flight.orbit == :parking and not @flight.inside().is_empty()
   @flight.advance(if is_slowed { elapsed.ceil_div(3) } else { elapsed })
   @forecast.follow(@flight)
   time = @flight.time
   @hauls.retain(haul => time < haul.time + afterglow)
-  if @screen == :menu { let_pilot_fly() }
+  if @screen == :menu { let_pilot_fly() } else if was_under_way { save_record() }
 }
 
 fn let_pilot_fly() {
@@ -74,7 +83,17 @@ pub fn lose(grip: Grip) {
   if @grips.swap_remove(grip) and @grips.is_empty() { @flight.furl_net() }
 }
 
-pub fn hand_over() { @flight.hand_over() }
+pub fn hand_over() {
+  @flight.hand_over()
+  save_record()
+}
+
+fn save_record() {
+  (orbit, pay) = (@flight.orbit, @flight.pay())
+  if pay <= @records.value.best(orbit) { return }
+  @is_new_record = true
+  @records.change(it => it.note(orbit, pay))
+}
 
 fn cinch() {
   if @flight.cinch() is some(haul) { @hauls.push(haul) }

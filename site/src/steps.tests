@@ -1,6 +1,6 @@
 // Steps that the page tests share.
 import math { tau }
-import test_tabs { BrowserTab, TestColor, css, open_tab }
+import test_tabs { BrowserTab, TestColor, css, open_tab, wait }
 
 pub fn start_flying(orbit: Str = "parking") -> BrowserTab {
   tab = open_tab("/")
@@ -21,3 +21,9 @@ pub fn is_green(color: TestColor) -> Bool {
 }
 
 pub fn reading(tab: BrowserTab, id: Str) -> Text { tab.texts(css("#{id}")).join("") }
+
+pub fn hold_for(tab: BrowserTab, time: Duration) {
+  tab.key_down("space")
+  wait(time)
+  tab.key_up("space")
+}

@@ -1,0 +1,78 @@
+// The spins here were worked out apart from the code, from each piece's place and velocity.
+import test_tabs { BrowserTab, css, role, wait }
+import ./steps { hold_for, reading, start_flying }
+
+with test_tabs
+
+// The booster that comes first in the Weather Belt slows the rig to 6.1 rpm.
+fn deliver_booster(tab: BrowserTab) {
+  hold_for(tab, 3040ms)
+  tab.click("Call the ship now")
+}
+
+test "a slow load is delivered, and the report lists and adds up its pieces" {
+  set_time_limit(2m)
+  tab = start_flying(orbit: "weather")
+  hold_for(tab, 3040ms)
+  hold_for(tab, 2080ms)
+  expect tab.texts(css("#pieces li")) == ["Spent booster 380 kg", "Solar panel 40 kg"]
+  tab.click("Call the ship now")
+  expect tab.is_disabled("Call the ship now")
+  wait(3100ms)
+  expect tab.is_visible("Load delivered") and reading(tab, "pay") == "$90"
+  expect reading(tab, "reason").ends_with("the limit is 8.0 rpm. The next star is at $600.")
+  expect tab.texts(css("tbody tr:has(.piece)"))
+    == ["Spent booster 380 kg $50", "Solar panel 40 kg $40"]
+  expect reading(tab, "totals") == "2 pieces · 420 kg · $90"
+  expect tab.is_visible("Your best yet") and not tab.is_visible("Next orbit")
+
+  // A poorer load leaves the record alone.
+  tab.click("Fly again")
+  deliver_booster(tab)
+  wait(3100ms)
+  expect reading(tab, "pay") == "$50" and not tab.is_visible("Your best yet")
+  tab.click("All orbits")
+  expect tab.texts(css(".orbit-weather small")) == ["Best $90"]
+}
+
+test "a record is saved as soon as the ship is called" {
+  tab = start_flying(orbit: "weather")
+  deliver_booster(tab)
+  expect (reading(tab, "spin"), reading(tab, "limit")) == ("6.1 rpm", "Within the 8.0 rpm limit")
+  tab.reload()
+  expect tab.texts(css(".orbit-weather small")) == ["Best $50"]
+}
+
+test "a load that's kept to the end earns its star, which leads to the next orbit" {
+  set_time_limit(2m)
+  tab = start_flying()
+  hold_for(tab, 3s)
+  wait(1600ms)
+  hold_for(tab, 600ms)
+  expect tab.texts(css("#pieces li")) == ["Radio dish ×2 110 kg"]
+  expect tab.texts(css(".met")) == ["$200"]
+  tab.set_frame_rate(10)
+  wait(45s)
+  expect tab.name_of(css(".outcome .stars")) == "1 of 3 stars"
+  expect tab.stored(:local, "records") == `{"by_orbit":{"parking":240}}`
+  tab.click("Next orbit")
+  expect tab.texts(role(:timer)) == ["1:00"] and reading(tab, "spin") == "11.0 rpm"
+}
+
+test "a fast load gets a warning, and is then refused" {
+  set_time_limit(2m)
+  tab = start_flying(orbit: "crosstown")
+  hold_for(tab, 1840ms)
+  tab.set_frame_rate(10)
+  wait(45s)
+  expect reading(tab, "advice").starts_with("Too fast") and tab.is_disabled("Call the ship now")
+
+  // Space is still down when the report comes up.
+  tab.key_down("space")
+  wait(17s)
+  tab.key_repeat("space")
+  tab.key_up("space")
+  expect tab.is_visible("Too fast to take") and reading(tab, "pay") == "$0"
+  expect reading(tab, "reason").starts_with("It was turning at 16.1 rpm, and the limit is 7.0 rpm.")
+  expect tab.stored(:local, "records") is none
+}
