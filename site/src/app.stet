@@ -1,28 +1,30 @@
 // A game in which a net on a whirling tether catches dead satellites.
+import widgets/tooltips
 import ./cockpit { Cockpit }
 import ./game
+import ./keys { key_down, key_up }
 import ./menu { Menu }
+import ./pause { Pause }
 import ./report { Report }
 import ./stage { Stage }
+
+// A key that's let go in another window is never reported, and nobody wants to lose a flight while
+// they're looking away.
+task pause_when_left {
+  loop {
+    await Window.wait_for(["blur", "visibilitychange"])
+    game.pause()
+  }
+}
 
 view Page() {
   <main class="dark" on.keydown={key_down(event)} on.keyup={key_up(event)}>
     <Stage/>
     if game.screen == :menu { <Menu/> } else { <Cockpit/> }
+    if game.screen == :paused { <Pause/> }
     if game.is_report_due {
       <Report verdict={game.flight.verdict()} orbit={game.flight.orbit} pay={game.flight.pay()}/>
     }
+    <tooltips.Tooltips/>
   </main>
-}
-
-fn key_down(event: KeyEvent) {
-  if event.key != " " or game.screen != :flying { return }
-  event.prevent_default()
-  if not event.repeat { game.hold(:space_bar) }
-}
-
-fn key_up(event: KeyEvent) {
-  if event.key != " " or game.screen != :flying { return }
-  event.prevent_default()
-  game.release(:space_bar)
 }

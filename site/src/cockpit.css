@@ -26,6 +26,7 @@ button:disabled { background: var(--edge); color: var(--dim) }
 }
 
 header { display: flex; align-items: start; justify-content: space-between; gap: 4px }
+.switches { display: flex; margin: -4px -6px 0 0 }
 h2 { color: var(--dim); font-size: 0.9em; font-weight: 500; line-height: 1.5 }
 .figure { font-size: 2.1em; font-weight: 700; line-height: 1.1 }
 .load header { position: relative }

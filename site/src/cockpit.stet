@@ -28,6 +28,17 @@ view SpinPanel() {
           {countdown(game.flight.time_left())}
         </p>
       </div>
+      <div class="switches">
+        <button
+          class="ghost icon"
+          aria-label="Pause"
+          data-tip="Pause"
+          data-tip-keys="Esc"
+          on.click={game.pause()}
+        >
+          <Icon name={icons.pause}/>
+        </button>
+      </div>
     </header>
     <Dial spin={game.flight.rig.spin()} limit={game.flight.orbit.spin_limit} next={@next_spin}/>
   </section>

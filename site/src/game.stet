@@ -12,7 +12,7 @@ const afterglow = 2500
 // How long the ship has to take the load or leave it, before its report comes up.
 const docking_time = 3000
 
-pub type Screen = menu | flying
+pub type Screen = menu | flying | paused
 
 // The net stays open for as long as any of these is holding it.
 pub type Grip = space_bar | pointer(id: Int)
@@ -49,7 +49,17 @@ fn begin(take next: Flight) {
   @grips = Set<Grip>()
 }
 
+pub fn pause() {
+  if @screen != :flying or @flight.ending is not none { return }
+  @screen = :paused
+  @grips = Set<Grip>()
+  @flight.furl_net()
+}
+
+pub fn resume() { @screen = :flying }
+
 pub fn tick(elapsed: Size) {
+  if @screen == :paused { return }
   was_under_way = @flight.ending is none
   is_slowed = @flight.orbit == :parking and not @flight.inside().is_empty()
   @flight.advance(if is_slowed { elapsed.ceil_div(3) } else { elapsed })

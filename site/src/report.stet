@@ -3,6 +3,7 @@ import fields
 import extra/data_table
 import widgets/dialog
 import ./game
+import ./keys { ignore_held_key }
 import ./rules/flight { Verdict }
 import ./rules/junk { Kind }
 import ./rules/load { Load }
@@ -23,8 +24,7 @@ pub view Report(verdict: Verdict, orbit: Orbit, pay: Int) {
   <dialog.AlertDialog
     aria-label={headline(verdict)}
     on.close={game.show_menu()}
-    // Space may still be held from the flight, and mustn't press a button.
-    on.keydown={if event.repeat and event.key == " " { event.prevent_default() }}
+    on.keydown={ignore_held_key(event)}
   >
     <div class="outcome">
       <h2>{headline(verdict)}</h2>

@@ -1,0 +1,43 @@
+// The keyboard. Space works the net, and the other keys are shortcuts.
+import widgets/shortcuts { Command }
+import ./game
+
+pub type Action = call_ship | pause | restart
+
+pub const commands: List<Command<Action>> = [
+  Command { id: Action.call_ship, label: "Call the ship now", keys: "c" },
+  Command { id: Action.pause, label: "Pause", keys: "escape" },
+  Command { id: Action.restart, label: "Start over", keys: "r" },
+]
+
+var listener = shortcuts.Listener()
+
+pub fn key_down(event: KeyEvent) {
+  if game.screen != :flying { return }
+  if event.key == " " {
+    event.prevent_default()
+    if not event.repeat { game.hold(:space_bar) }
+  } else if not event.repeat and @listener.press(event, commands) is some(chosen) {
+    event.prevent_default()
+    run(chosen)
+  }
+}
+
+pub fn key_up(event: KeyEvent) {
+  if game.screen != :flying or event.key != " " { return }
+  event.prevent_default()
+  game.release(:space_bar)
+}
+
+// A key may still be held from the flight when a dialog comes up, and mustn't answer it.
+pub fn ignore_held_key(event: KeyEvent) {
+  if event.repeat and event.key is " " | "Escape" { event.prevent_default() }
+}
+
+fn run(chosen: Action) {
+  match chosen {
+    :call_ship => game.hand_over()
+    :pause => game.pause()
+    :restart => game.launch(game.flight.orbit)
+  }
+}

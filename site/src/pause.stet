@@ -1,0 +1,25 @@
+// The pause screen, which is also the help.
+import widgets/dialog
+import widgets/shortcuts
+import ./game
+import ./keys { commands, ignore_held_key }
+import ./menu { Lessons }
+
+pub view Pause() {
+  <dialog.Dialog aria-label="Paused" on.close={game.resume()} on.keydown={ignore_held_key(event)}>
+    <div class="stack">
+      <h2>"Paused in {game.flight.orbit.title}"</h2>
+      <Lessons/>
+      <p class="muted">
+        "The strip along the bottom shows each piece that will fit in the net. Let go as it crosses the line. "
+        "A piece's tag gives its value, and about how many rpm it would add or take away."
+      </p>
+      <shortcuts.Sheet commands={commands}/>
+    </div>
+    <div class="choices">
+      <button on.click={game.show_menu()}>"All orbits"</button>
+      <button on.click={game.launch(game.flight.orbit)}>"Start over"</button>
+      <button class="primary" autofocus on.click={game.resume()}>"Resume"</button>
+    </div>
+  </dialog.Dialog>
+}

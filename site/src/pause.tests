@@ -1,0 +1,45 @@
+import test_tabs { role, wait }
+import ./steps { hold_for, reading, start_flying }
+
+with test_tabs
+
+test "pausing stops the clock, and drops an open net without catching anything" {
+  tab = start_flying()
+  tab.key_down("space")
+  wait(2600ms)
+  expect reading(tab, "advice") == "Let go!"
+  tab.press("escape")
+  tab.key_repeat("space")
+  tab.key_up("space")
+  wait(2s)
+  tab.click("Resume")
+  expect tab.texts(role(:timer)) == ["0:43"] and reading(tab, "mass") == "0 kg"
+  expect reading(tab, "advice").starts_with("Hold Space")
+}
+
+test "after the Pause button has been used, Space still works the net and not the button" {
+  tab = start_flying()
+  tab.click("Pause")
+  tab.press("escape")
+  hold_for(tab, 2600ms)
+  expect reading(tab, "mass") == "55 kg" and not tab.is_visible("Resume")
+}
+
+test "leaving the tab pauses the flight" {
+  tab = start_flying()
+  tab.hide()
+  tab.show()
+  expect tab.is_visible("Paused in Parking Orbit")
+  tab.click("All orbits")
+  expect tab.is_visible("Launch into Parking Orbit")
+}
+
+test "C calls the ship once the load is slow enough, and R starts over" {
+  tab = start_flying(orbit: "weather")
+  tab.press("c")
+  hold_for(tab, 3040ms)
+  tab.press("c")
+  expect reading(tab, "advice") == "“Nice and steady. We have it.”"
+  tab.press("r")
+  expect tab.texts(role(:timer)) == ["1:00"] and reading(tab, "mass") == "0 kg"
+}
