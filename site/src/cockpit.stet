@@ -4,6 +4,7 @@ import ./dial { Dial }
 import ./game
 import ./rules/load { Load }
 import ./rules/orbits { Orbit }
+import ./sound
 import ./tokens { Portrait }
 import ./words { advice, countdown, dollars, is_urgent, kilograms }
 
@@ -28,20 +29,35 @@ view SpinPanel() {
           {countdown(game.flight.time_left())}
         </p>
       </div>
-      <div class="switches">
-        <button
-          class="ghost icon"
-          aria-label="Pause"
-          data-tip="Pause"
-          data-tip-keys="Esc"
-          on.click={game.pause()}
-        >
-          <Icon name={icons.pause}/>
-        </button>
-      </div>
+      <Switches/>
     </header>
     <Dial spin={game.flight.rig.spin()} limit={game.flight.orbit.spin_limit} next={@next_spin}/>
   </section>
+}
+
+view Switches() {
+  live sound_label = if sound.is_muted.value { "Unmute" } else { "Mute" }
+
+  <div class="switches">
+    <button
+      class="ghost icon"
+      aria-label={@sound_label}
+      data-tip="Sound"
+      data-tip-keys="M"
+      on.click={sound.toggle()}
+    >
+      <Icon name={if sound.is_muted.value { icons.volume_x } else { icons.volume_2 }}/>
+    </button>
+    <button
+      class="ghost icon"
+      aria-label="Pause"
+      data-tip="Pause"
+      data-tip-keys="Esc"
+      on.click={game.pause()}
+    >
+      <Icon name={icons.pause}/>
+    </button>
+  </div>
 }
 
 view LoadPanel(cargo: Load, orbit: Orbit) {

@@ -5,6 +5,8 @@ import ./rules/forecast { Forecast }
 import ./rules/orbits { Orbit, seed_of }
 import ./rules/pilot { next_move }
 import ./rules/records { Records }
+import ./rules/vector { second }
+import ./sound
 
 // How long a haul is remembered for, so that its effects can play out.
 const afterglow = 2500
@@ -22,6 +24,7 @@ pub var flight = Flight(:crosstown, 7)
 pub var forecast = Forecast(@flight)
 pub var hauls: List<Haul> = []
 var grips = Set<Grip>()
+live is_in_control = @screen == :flying and @flight.ending is none
 
 pub live records = storage.slot("records", Records {})
 pub var is_new_record = false
@@ -50,7 +53,7 @@ fn begin(take next: Flight) {
 }
 
 pub fn pause() {
-  if @screen != :flying or @flight.ending is not none { return }
+  if not @is_in_control { return }
   @screen = :paused
   @grips = Set<Grip>()
   @flight.furl_net()
@@ -60,13 +63,31 @@ pub fn resume() { @screen = :flying }
 
 pub fn tick(elapsed: Size) {
   if @screen == :paused { return }
-  was_under_way = @flight.ending is none
+  before = copy @flight
   is_slowed = @flight.orbit == :parking and not @flight.inside().is_empty()
   @flight.advance(if is_slowed { elapsed.ceil_div(3) } else { elapsed })
   @forecast.follow(@flight)
-  time = @flight.time
-  @hauls.retain(haul => time < haul.time + afterglow)
-  if @screen == :menu { let_pilot_fly() } else if was_under_way { save_record() }
+  @hauls.retain(haul => before.time < haul.time + afterglow)
+  if @screen == :menu {
+    let_pilot_fly()
+  } else if before.ending is none {
+    save_record()
+    play_changes(before, @flight)
+  }
+}
+
+fn play_changes(before: Flight, now: Flight) {
+  if now.ending is some(ending) { return sound.verdict(ending.verdict) }
+
+  quarter_turns = now.rig.quarter_turns(now.time)
+  if quarter_turns != before.rig.quarter_turns(before.time) {
+    sound.beat(quarter_turns, now.verdict() == :too_fast)
+  }
+
+  if now.inside().size > before.inside().size { sound.piece_inside() }
+  if now.time_left() <= 5 * second and now.time / second != before.time / second {
+    sound.countdown()
+  }
 }
 
 fn let_pilot_fly() {
@@ -79,7 +100,8 @@ fn let_pilot_fly() {
 }
 
 pub fn hold(grip: Grip) {
-  if @screen != :flying { return }
+  if not @is_in_control { return }
+  if @grips.is_empty() { sound.opening() }
   @grips.add(grip)
   @flight.open_net()
 }
@@ -106,5 +128,7 @@ fn save_record() {
 }
 
 fn cinch() {
-  if @flight.cinch() is some(haul) { @hauls.push(haul) }
+  haul = @flight.cinch() else return
+  if @screen == :flying { sound.cinch(haul) }
+  @hauls.push(haul)
 }

@@ -1,13 +1,15 @@
 // The keyboard. Space works the net, and the other keys are shortcuts.
 import widgets/shortcuts { Command }
 import ./game
+import ./sound
 
-pub type Action = call_ship | pause | restart
+pub type Action = call_ship | pause | restart | mute
 
 pub const commands: List<Command<Action>> = [
   Command { id: Action.call_ship, label: "Call the ship now", keys: "c" },
   Command { id: Action.pause, label: "Pause", keys: "escape" },
   Command { id: Action.restart, label: "Start over", keys: "r" },
+  Command { id: Action.mute, label: "Sound on or off", keys: "m" },
 ]
 
 var listener = shortcuts.Listener()
@@ -39,5 +41,6 @@ fn run(chosen: Action) {
     :call_ship => game.hand_over()
     :pause => game.pause()
     :restart => game.launch(game.flight.orbit)
+    :mute => sound.toggle()
   }
 }
