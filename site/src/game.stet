@@ -116,7 +116,9 @@ pub fn lose(grip: Grip) {
 }
 
 pub fn hand_over() {
+  if not @flight.can_hand_over() { return }
   @flight.hand_over()
+  sound.verdict(:taken)
   save_record()
 }
 

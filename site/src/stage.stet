@@ -36,7 +36,11 @@ fn animate(canvas: HTMLCanvasElement) {
   var last_frame: Int? = none
   loop {
     now = (await Window.next_frame()).to_int_clamped()
-    game.tick((now - (last_frame else now)).clamp(0, longest_frame))
+    is_still = game.screen == :menu and Window.matches_media("(prefers-reduced-motion: reduce)")
+    if not is_still {
+      game.tick((now - (last_frame else now)).clamp(0, longest_frame))
+    }
+
     last_frame = now
     draw_frame(pen, fit_to_window(canvas, pen))
   }

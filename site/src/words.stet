@@ -11,6 +11,7 @@ pub fn tenths(spin: Int) -> Text { "{spin / 10}.{spin % 10}" }
 pub fn rpm(spin: Int) -> Text { "{tenths(spin)} rpm" }
 
 pub fn spin_change(from: Int, to: Int) -> Text {
+  if to == from { return "±0" }
   if to > from { "▲{tenths(to - from)}" } else { "▼{tenths(from - to)}" }
 }
 

@@ -1,5 +1,6 @@
 // Puts one frame together.
 import ../rules/flight { Flight, Haul }
+import ../rules/net { full_radius }
 import ../rules/vector { Vector, nearest }
 import ./camera { Camera }
 import ./loose_junk { draw_piece }
@@ -49,7 +50,10 @@ fn draw_rig(pen: Pen, pose: Pose, flight: Flight, last_haul: read Haul?) {
   draw_tether(pen, pose, flight.rig.load)
   placed(pen, pose.net(), pose.angle, pose.scale, () => {
     draw_net(pen, flight, last_haul)
-    draw_bundle(pen, flight.rig.load, flight.time, last_haul)
+
+    // The load dims as the net opens, so that a loose piece stands out against it.
+    opacity = 1.0 - 0.55 * F64(flight.mouth().radius) / F64(full_radius)
+    faded(pen, opacity, () => draw_bundle(pen, flight.rig.load, flight.time, last_haul))
   })
 }
 

@@ -16,7 +16,7 @@ pub table briefing(orbit: Orbit) -> Str {
   :parking   => "Learn the beat. Time slows while a piece is inside the net."
   :weather   => "These satellites pay well, but their flywheels wind you up."
   :crosstown => "Traffic runs both ways. Scrap that you meet head on brakes hardest."
-  :graveyard => "Heavy prizes and a timid ship. Save room for a booster."
+  :graveyard => "Heavy prizes and a timid ship. Brake with the boosters."
   :storm     => "Fast junk from every side, with golden probes among it."
   :uncharted => "A long shift, in a sky that's different every time."
 }
