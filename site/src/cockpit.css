@@ -33,7 +33,16 @@ h2 { color: var(--dim); font-size: 0.9em; font-weight: 500; line-height: 1.5 }
 #value { color: var(--gold) }
 #mass { position: absolute; right: 0; font-weight: 600 }
 
-#advice { font-size: 1.2em; font-weight: 600; text-align: center; text-shadow: 0 1px 6px var(--night) }
+#advice {
+  justify-self: center;
+  padding: 2px 12px;
+  border-radius: 14px;
+  background: var(--glass);
+  font-size: 1.2em;
+  font-weight: 600;
+  text-align: center;
+}
+
 .urgent { color: var(--ember) }
 
 ol, ul { margin: 0; padding: 0; list-style: none }

@@ -11,10 +11,13 @@ pub view Pause() {
       <h2>"Paused in {game.flight.orbit.title}"</h2>
       <Lessons/>
       <p class="muted">
-        "The strip along the bottom shows each piece that will fit in the net. Let go as it crosses the line. "
+        "The strip along the bottom shows the pieces that will fit in the net. Let go as one crosses the line. "
         "A piece's tag gives its value, and about how many rpm it would add or take away."
       </p>
-      <shortcuts.Sheet commands={commands}/>
+      <div class="wide-only">
+        <h3>"Keys while you fly"</h3>
+        <shortcuts.Sheet commands={commands}/>
+      </div>
     </div>
     <div class="choices">
       <button on.click={game.show_menu()}>"All orbits"</button>

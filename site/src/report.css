@@ -12,4 +12,12 @@ h2, p { margin: 0 }
 .piece { display: flex; align-items: center; gap: 8px }
 #totals { font-weight: 600; text-align: end }
 
-.manifest :global(td) { padding-inline: 0 }
+.manifest :global(td), .manifest :global(th) { padding-inline: 0 }
+
+/* A phone on its side has room for the buttons only if the rest is squeezed. */
+@media (height < 540px) {
+  .outcome { display: flex; flex-wrap: wrap; align-items: center; justify-content: center; gap: 4px 10px }
+  .outcome h2, #pay { font-size: 18px }
+  .outcome :global(.stars svg) { width: 18px; height: 18px }
+  .manifest { max-height: 28dvh; margin-block: 4px }
+}

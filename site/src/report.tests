@@ -76,3 +76,14 @@ test "a fast load gets a warning, and is then refused" {
   expect reading(tab, "reason").starts_with("It was turning at 16.1 rpm, and the limit is 7.0 rpm.")
   expect tab.stored(:local, "records") is none
 }
+
+test "a net that's still empty when the ship comes gets a hint, and another try" {
+  set_time_limit(2m)
+  tab = start_flying()
+  tab.resize(390, 700)
+  tab.set_frame_rate(10)
+  wait(49s)
+  expect tab.is_visible("An empty net") and reading(tab, "reason").starts_with("Hold to open")
+  tab.press("enter")
+  expect tab.texts(role(:timer)) == ["0:45"]
+}

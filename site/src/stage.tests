@@ -1,5 +1,5 @@
 import test_tabs { BrowserTab, TestColor, css, wait }
-import ./steps { color_round, is_green, start_flying }
+import ./steps { color_round, hold_for, is_green, start_flying }
 
 with test_tabs
 
@@ -50,4 +50,15 @@ test "in the first orbit, time slows while a piece is inside the net" {
   wait(3160ms)
   tab.key_up("space")
   expect tab.is_visible("Caught a radio dish.")
+}
+
+test "after a heavy catch, the craft is drawn further from the balance point, and the net nearer" {
+  tab = start_flying(orbit: "weather")
+  hold_for(tab, 3040ms)
+  wait(1600ms)
+
+  // It has made 0.557 turns at 11 rpm and 0.164 at 6.14. The booster moved the balance point from
+  // 3 m to 5.4 m along the tether, and the craft's body lies from 1.1 m in to 2.3 m out from there.
+  expect color_round(tab, 6.35, 0.221) == TestColor { r: 238, g: 242, b: 248, a: 255 }
+  expect color_round(tab, 16.0, 0.727).a > 150
 }
