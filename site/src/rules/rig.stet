@@ -84,10 +84,6 @@ pub fn Rig.net_position(self, time: Int) -> Vector {
   @balance_point(time).plus(Vector.polar(@reach(), @angle(time)))
 }
 
-pub fn Rig.craft_position(self, time: Int) -> Vector {
-  @balance_point(time).plus(Vector.polar(@reach() - tether_length, @angle(time)))
-}
-
 // A body's spin momentum about a point is its own, plus what it has from moving past that point.
 spec fn rig_spin_about(rig: Rig, point: Vector, time: Int) -> Int {
   at = rig.balance_point(time)

@@ -1,5 +1,9 @@
 import ./junk { Kind, Turn }
 
+fn Rig.craft_position(self, time: Int) -> Vector {
+  @balance_point(time).plus(Vector.polar(@reach() - tether_length, @angle(time)))
+}
+
 fn at_net(rig: Rig, kind: Kind, velocity: Vector = Vector {}) -> Piece {
   Piece { id: 0, kind, start: rig.net_position(0), velocity }
 }

@@ -20,6 +20,8 @@ proof fn lengths_add(a: Int, b: Int, r: Int, c: Int, d: Int, s: Int) {
   claim is_within(a + c, b + d, r + s)
 
   (dot, cross) = (a * c + b * d, a * d - b * c)
+
+  // Lagrange's identity shows that the dot product is at most the product of the lengths.
   prove dot * dot + cross * cross == (a * a + b * b) * (c * c + d * d)
   mul_monotonic(a * a + b * b, r * r, c * c + d * d)
   mul_monotonic(c * c + d * d, s * s, r * r)
@@ -29,6 +31,4 @@ proof fn lengths_add(a: Int, b: Int, r: Int, c: Int, d: Int, s: Int) {
 proof fn roots_keep_order(a: Int, b: Int) {
   require b >= 0, a * a <= b * b
   claim a <= b
-
-  if a > b { mul_monotonic(1, a - b, a + b) }
 }
