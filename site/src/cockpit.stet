@@ -31,7 +31,12 @@ view SpinPanel() {
       </div>
       <Switches/>
     </header>
-    <Dial spin={game.flight.rig.spin()} limit={game.flight.orbit.spin_limit} next={@next_spin}/>
+    <Dial
+      spin={game.flight.rig.spin()}
+      limit={game.flight.orbit.spin_limit}
+      is_over={game.flight.is_too_fast()}
+      next={@next_spin}
+    />
   </section>
 }
 

@@ -4,8 +4,8 @@ import ./words { rpm, tenths }
 const fastest_shown = 200
 
 // `next` is the spin that letting go now would give.
-pub view Dial(spin: Int, limit: Int, next: Int) {
-  <div class="dial" class.over={spin > limit}>
+pub view Dial(spin: Int, limit: Int, is_over: Bool, next: Int) {
+  <div class="dial" class.over={is_over}>
     <svg viewBox="-100 -100 200 112" aria-hidden="true">
       <path class="track" d="M -84 0 A 84 84 0 0 1 84 0"/>
       <path
@@ -19,7 +19,7 @@ pub view Dial(spin: Int, limit: Int, next: Int) {
     </svg>
     <p id="spin"><b>{tenths(spin)}</b>" rpm"</p>
     <p id="limit">
-      if spin > limit { "Over" } else { "Within" }" the {rpm(limit)} limit"
+      if is_over { "Over" } else { "Within" }" the {rpm(limit)} limit"
     </p>
   </div>
 }

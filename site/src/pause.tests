@@ -1,4 +1,4 @@
-import test_tabs { role, wait }
+import test_tabs { css, role, wait }
 import ./steps { hold_for, reading, start_flying }
 
 with test_tabs
@@ -42,4 +42,17 @@ test "C calls the ship once the load is slow enough, and R starts over" {
   expect reading(tab, "advice") == "“Nice and steady. We have it.”"
   tab.press("r")
   expect tab.texts(role(:timer)) == ["1:00"] and reading(tab, "mass") == "0 kg"
+}
+
+test "a key that was let go during a pause doesn't keep the net from closing afterward" {
+  tab = start_flying()
+  tab.key_down("space")
+  tab.click("Pause")
+  tab.key_up("space")
+  tab.click("Resume")
+  tab.point_at(css("#stage"), 600.0, 300.0)
+  tab.pointer_down()
+  wait(2600ms)
+  tab.pointer_up()
+  expect reading(tab, "mass") == "55 kg"
 }

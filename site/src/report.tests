@@ -67,9 +67,12 @@ test "a fast load gets a warning, and is then refused" {
   wait(45s)
   expect reading(tab, "advice").starts_with("Too fast") and tab.is_disabled("Call the ship now")
 
-  // Space is still down when the report comes up.
+  // Space and Escape are still down when the report comes up.
   tab.key_down("space")
-  wait(17s)
+  wait(14s)
+  tab.key_down("escape")
+  wait(3s)
+  tab.key_repeat("escape")
   tab.key_repeat("space")
   tab.key_up("space")
   expect tab.is_visible("Too fast to take") and reading(tab, "pay") == "$0"

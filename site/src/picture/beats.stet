@@ -35,14 +35,19 @@ pub fn draw_tags(pen: Pen, camera: Camera, flight: Flight, chances: [Chance]) {
     near = progress(flight.time, chance.from - approach, approach)
     closing_radius = radius + (1.0 - near) * camera.scale * 4.5
     color = color_of(chance, flight)
+    (value, change) = tag_words(chance, flight)
     faded(pen, progress(flight.time, chance.from - notice, 400), () => {
       ring(pen, place, radius, 2.0, color)
       faded(pen, near * 0.8, () => ring(pen, place, closing_radius, 1.5, color))
       slab(pen, tag.x, tag.y, tag_size.x, tag_size.y, "{night}d8", round: 10.0)
-      label(pen, dollars(chance.piece.kind.value), tag - point(23.0, 0.0), 13, gold)
-      label(pen, spin_change(flight.rig.spin(), chance.spin), tag + point(20.0, 0.0), 13, color)
+      label(pen, value, tag - point(23.0, 0.0), 13, gold)
+      label(pen, change, tag + point(20.0, 0.0), 13, color)
     })
   }
+}
+
+fn tag_words(chance: Chance, flight: Flight) -> (Text, Text) {
+  (dollars(chance.piece.kind.value), spin_change(flight.rig.spin(), chance.spin))
 }
 
 // Lifts a tag until it covers none of the others.

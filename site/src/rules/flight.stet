@@ -98,13 +98,15 @@ pub fn Flight.cinch(edit self) -> Haul? {
   Haul { caught, clipped, mouth, before, after: @rig, time }
 }
 
+pub fn Flight.is_too_fast(self) -> Bool { @rig.spin() > @orbit.spin_limit }
+
 // What the ship would say if it came now.
 pub fn Flight.verdict(self) -> Verdict {
   claim (result == :empty) == @rig.load.pieces.is_empty()
   claim (result == :taken) == (@rig.load.pieces.size > 0 and @rig.spin() <= @orbit.spin_limit)
 
   if @rig.load.pieces.is_empty() { return :empty }
-  if @rig.spin() > @orbit.spin_limit { :too_fast } else { :taken }
+  if @is_too_fast() { :too_fast } else { :taken }
 }
 
 pub fn Flight.can_hand_over(self) -> Bool { @ending is none and @verdict() == :taken }
