@@ -76,7 +76,20 @@ pub fn Rig.angle(self, time: Int) -> F64 {
 
 pub fn Rig.quarter_turns(self, time: Int) -> Int { nearest((@angle(time) / tau * 4.0).floor()) }
 
+// Where the balance point is, for claims to use. It drifts at the momentum over the mass.
+pub spec fn balance_x(rig: Rig, time: Int) -> Int {
+  rig.start.x + rig.momentum.x * (time - rig.since) / (mass_of(rig) * 1000)
+}
+
+pub spec fn balance_y(rig: Rig, time: Int) -> Int {
+  rig.start.y + rig.momentum.y * (time - rig.since) / (mass_of(rig) * 1000)
+}
+
+spec fn mass_of(rig: Rig) -> Int { craft_mass + net_mass + rig.load.mass }
+
 pub fn Rig.balance_point(self, time: Int) -> Vector {
+  claim result.x == balance_x(self, time) and result.y == balance_y(self, time)
+
   @start.plus(@momentum.times(time - @since).over(@mass() * second))
 }
 

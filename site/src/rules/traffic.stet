@@ -4,12 +4,16 @@ import math { pi, tau }
 import random { Rng }
 import ./junk { Kind, Piece, Turn }
 import ./orbits { Flow, Stream }
-import ./rig { Rig }
+import ./rig { Rig, balance_x, balance_y }
 import ./vector { Vector, meter, second }
 
 // Pieces set off from about this far away, and are forgotten once they're over the horizon.
 const launch_distance = 78 * meter
 pub const horizon = 115 * meter
+
+// No piece sets off nearer to the balance point than this. The open net sweeps out to 27.2 m, and
+// the widest piece has a radius of 3.4 m.
+const clearance = 35 * meter
 
 // The first pieces set off this long before the flight, so that it starts in the thick of them.
 const head_start = 20 * second
@@ -21,8 +25,18 @@ pub fn Traffic.new(take stream: Stream, seed: Int) -> Traffic {
   Traffic { stream, rng: random.new(seed) }
 }
 
+pub spec fn sets_off_out_of_reach(piece: Piece, rig: Rig) -> Bool {
+  opaque
+
+  x = piece.start.x - balance_x(rig, piece.since)
+  y = piece.start.y - balance_y(rig, piece.since)
+  x * x + y * y >= 35_000 * 35_000
+}
+
 // Returns the pieces that have set off since the last call.
 pub fn Traffic.launch_until(edit self, time: Int, rig: Rig) -> List<Piece> {
+  claim every piece in result { sets_off_out_of_reach(piece, rig) }
+
   var pieces = List<Piece>()
   while @next_time <= time {
     pieces.push(@launch(rig))
@@ -34,20 +48,35 @@ pub fn Traffic.launch_until(edit self, time: Int, rig: Rig) -> List<Piece> {
 }
 
 fn Traffic.launch(edit self, rig: Rig) -> Piece {
+  claim sets_off_out_of_reach(result, rig)
+
   speed = @stream.speed * (75 + @rng.below(50)) / 100
   velocity = Vector.polar(speed, @heading())
   closing_speed = max(velocity.minus(rig.velocity()).length(), 1)
   approach = min(launch_distance * second / closing_speed, longest_approach)
   target = @target(rig, @next_time + approach)
+  planned_start = target.minus(velocity.times(approach).over(second))
+  start = clear_of(rig.balance_point(@next_time), planned_start)
   Piece {
     id: @next_id,
     kind: @kind(),
-    start: target.minus(velocity.times(approach).over(second)),
+    start,
     since: @next_time,
-    velocity,
+    // A piece whose start was moved still gets to its target on time.
+    velocity: velocity.plus(planned_start.minus(start).times(second).over(approach)),
     // Most flywheels turn the way that the rig does, so greed winds it up.
     turn: if @rng.chance(0.88) { :clockwise } else { :counterclockwise },
     tumble: 300 + @rng.below(1100),
+  }
+}
+
+// A rig that drifts along with the traffic is hard to catch up with, so a piece that's aimed at it
+// would have to start right beside it. This moves such a start out to the left or the right.
+fn clear_of(center: Vector, start: Vector) -> Vector {
+  if start.minus(center).length_squared() >= clearance * clearance { return start }
+  Vector {
+    ..start,
+    x: if start.x < center.x { center.x - clearance } else { center.x + clearance },
   }
 }
 
