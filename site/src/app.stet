@@ -22,8 +22,8 @@ view Page() {
     <Stage/>
     if game.screen == :menu { <Menu/> } else { <Cockpit/> }
     if game.screen == :paused { <Pause/> }
-    if game.is_report_due {
-      <Report verdict={game.flight.verdict()} orbit={game.flight.orbit} pay={game.flight.pay()}/>
+    if game.is_report_due and game.flight.ending is some(ending) {
+      <Report verdict={ending.verdict} orbit={game.flight.orbit} pay={game.flight.pay()}/>
     }
     <tooltips.Tooltips/>
   </main>

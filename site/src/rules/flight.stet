@@ -18,6 +18,31 @@ pub type Flight {
   pub readonly ending: Ending? = none,
   traffic: Traffic,
 }
+  // The ship is never late, and working the net doesn't bring it early.
+  claim @ending is not none or @time < @orbit.seconds * second
+  claim every method except [advance, hand_over, end] { @ending == old @ending }
+  // Once it has come, the net stays shut, and the ending's verdict is true of the load.
+  claim if @ending is some(ending) {
+    @net is not :open(_) and is_fair(ending.verdict, @rig, @orbit)
+  }
+  // Nothing changes the load or the ending after that, and so nothing changes the pay.
+  claim every method {
+    if old @ending is not none { identical(@rig, old @rig) and @ending == old @ending }
+  }
+  claim every method {
+    if old @ending is not none { @pay() == old @pay() }
+  }
+  claim every method { @orbit == old @orbit }
+  // Only a cinch changes the load, the momentum or the spin momentum.
+  claim every method except [cinch] { identical(@rig, old @rig) }
+
+spec fn is_fair(verdict: Verdict, rig: Rig, orbit: Orbit) -> Bool {
+  match verdict {
+    :empty => rig.load.pieces.is_empty()
+    :taken => rig.load.pieces.size > 0 and rig.spin() <= orbit.spin_limit
+    :too_fast => rig.load.pieces.size > 0 and rig.spin() > orbit.spin_limit
+  }
+}
 
 // What came of one cinch.
 pub data Haul {
@@ -30,6 +55,8 @@ pub data Haul {
 }
 
 pub fn Flight.new(orbit: Orbit, seed: Int) -> Flight {
+  claim result.orbit == orbit and result.rig.load.pieces.is_empty() and result.ending is none
+
   rig = Rig(orbit.start_spin)
   var traffic = Traffic(orbit.stream(), seed)
   junk = traffic.launch_until(0, rig)
@@ -51,25 +78,25 @@ pub fn Flight.inside(self) -> List<Piece> {
 
 // The sky goes on turning after the flight has ended, but nothing more can be caught.
 pub fn Flight.advance(edit self, elapsed: Size) {
-  claim identical(@rig, old @rig)
-  claim if old @ending is not none { @ending == old @ending }
+  claim @time == old @time + elapsed
+  claim if old @ending is none { (@ending is none) == (@time < @orbit.seconds * second) }
 
+  if @ending is none and @time + elapsed >= @deadline() { @end(@deadline()) }
   @time += elapsed
   @junk.append(@traffic.launch_until(@time, @rig))
   (center, time) = (@rig.balance_point(@time), @time)
   @junk.retain(piece => piece.position(time).minus(center).length() < horizon)
-  if @ending is none and @time >= @deadline() { @end(@deadline()) }
 }
 
 pub fn Flight.open_net(edit self) {
-  claim identical(@rig, old @rig)
+  claim (@net is :open(_)) == (@ending is none)
 
   if @ending is none { @net = @net.opened(@time) }
 }
 
 // Lets an open net go slack, without closing it on anything.
 pub fn Flight.furl_net(edit self) {
-  claim identical(@rig, old @rig)
+  claim @net is not :open(_)
 
   if @net is :open(_) { @net = :furled }
 }
@@ -104,6 +131,7 @@ pub fn Flight.is_too_fast(self) -> Bool { @rig.spin() > @orbit.spin_limit }
 pub fn Flight.verdict(self) -> Verdict {
   claim (result == :empty) == @rig.load.pieces.is_empty()
   claim (result == :taken) == (@rig.load.pieces.size > 0 and @rig.spin() <= @orbit.spin_limit)
+  claim if @ending is some(ending) { result == ending.verdict }
 
   if @rig.load.pieces.is_empty() { return :empty }
   if @is_too_fast() { :too_fast } else { :taken }
@@ -115,16 +143,23 @@ pub fn Flight.can_hand_over(self) -> Bool { @ending is none and @verdict() == :t
 pub fn Flight.hand_over(edit self) {
   // Nobody can lose a load by calling too soon.
   claim @ending == old @ending or @ending?.verdict == some(Verdict.taken)
-  claim identical(@rig, old @rig)
+  claim if old @verdict() == :taken { @pay() == @rig.load.value }
 
   if @can_hand_over() { @end(@time) }
 }
 
 fn Flight.end(edit self, time: Int) {
+  proved require @ending is none
+
   @furl_net()
   @ending = Ending { verdict: @verdict(), time }
 }
 
 pub fn Flight.pay(self) -> Int {
+  claim result == if @ending is not none and @verdict() == :taken { @rig.load.value } else { 0 }
+
+  // Nobody is paid before the ship comes, or for a load that turns too fast.
+  claim result == 0 or (@ending is not none and @rig.spin() <= @orbit.spin_limit)
+
   if @ending?.verdict == some(Verdict.taken) { @rig.load.value } else { 0 }
 }

@@ -72,3 +72,20 @@ test "a net that's open when the ship comes catches nothing, and can't be opened
   flight.open_net()
   expect flight.net == :furled and flight.ending?.verdict == some(Verdict.empty)
 }
+
+test "once the ship has come, nothing that the player does changes the load or the pay" {
+  (kind, pay) = each((Kind.booster, 50), (Kind.relay, 0))
+  var flight = flight_toward(kind)
+  _ = sweep(edit flight)
+  flight.open_net()
+  flight.hand_over()
+  flight.advance(59_500)
+  for _ in 0..40 {
+    flight.open_net()
+    flight.advance(500)
+    expect flight.cinch() is none
+    flight.hand_over()
+  }
+
+  expect (flight.rig.load.mass, flight.pay()) == (kind.mass, pay)
+}
