@@ -1,8 +1,8 @@
 // One attempt at an orbit, from the first sweep to the collection ship's verdict.
 import ./junk { Piece }
-import ./net { Mouth, Net, is_wholly_inside }
+import ./net { Mouth, Net, those_inside, those_not_inside }
 import ./orbits { Orbit }
-import ./rig { Rig, conserves }
+import ./rig { Rig, balances, conserves }
 import ./traffic { Traffic, horizon }
 import ./vector { second }
 
@@ -104,13 +104,19 @@ pub fn Flight.furl_net(edit self) {
 // Returns none if the net wasn't open.
 pub fn Flight.cinch(edit self) -> Haul? {
   spec rim = old @mouth()
-  spec inside = old @junk.filter(piece => is_wholly_inside(piece, rim, @time))
-  spec outside = old @junk.filter(piece => not is_wholly_inside(piece, rim, @time))
+  spec inside = those_inside(old @junk, rim, old @time)
+  spec outside = those_not_inside(old @junk, rim, old @time)
   claim (result is not none) == (old @net is :open(_))
   claim if result is none { identical(self, old self) }
   claim if result is some(haul) { haul.caught == inside and @junk == outside }
   claim if result is some(haul) { @rig.load.pieces == old @rig.load.pieces + haul.caught }
   claim if result is some(haul) { conserves(old @rig, haul.caught, @rig, @time) }
+  claim if result is some(haul) { balances(old @rig, haul.caught, @rig, @time) }
+  claim if result is some(haul) and haul.caught.is_empty() { identical(@rig, old @rig) }
+
+  // A cinch takes no time, and the tether keeps its direction through it.
+  claim @time == old @time and @rig.angle(@time) == old @rig.angle(@time)
+  claim @net is not :open(_)
 
   if @net is not :open(_) { return none }
   (mouth, time, before) = (@mouth(), @time, @rig)

@@ -21,6 +21,21 @@ test "a piece is caught when the net is cinched round it, and only once" {
   expect flight.rig.load.mass == 150 and not flight.junk.any(piece => piece.id == -1)
 }
 
+test "two pieces that are caught at once both move the balance point, and don't turn the tether" {
+  // After 1.5 s the net is straight down, 20 m from the balance point.
+  booster = Piece { id: -1, kind: :booster, start: Vector { x: 3000, y: 20_000 } }
+  tank = Piece { id: -2, kind: :tank, start: Vector { x: -2000, y: 24_000 } }
+  junk: List<Piece> = if each(true, false) { [booster, tank] } else { [tank, booster] }
+  var flight = Flight { ..Flight(:weather, 1), rig: Rig(100), junk }
+  flight.advance(1000)
+  expect sweep(edit flight).caught == junk
+
+  // The three have 3,290 kg, and their center of mass is at (255.3, 3404.3).
+  center = flight.rig.balance_point(1500)
+  expect 254 <= center.x <= 257 and 3403 <= center.y <= 3406
+  expect flight.mouth().center.minus(center) == Vector { y: 23_000 * 2400 / 3290 }
+}
+
 test "a piece that passes through the open net isn't caught" {
   var flight = flight_toward(:tank)
   flight.open_net()

@@ -1,6 +1,6 @@
 // How the net opens, and what it catches when it's cinched.
 import ./junk { Piece, x_at, y_at }
-import ./rig { Rig, conserves }
+import ./rig { Rig, balances, conserves }
 import ./vector { Vector }
 
 pub const full_radius = 7200
@@ -42,6 +42,18 @@ pub spec fn is_wholly_inside(piece: Piece, mouth: Mouth, time: Int) -> Bool {
   is_within(x, y, mouth.radius - piece.kind.radius)
 }
 
+pub spec fn those_inside(junk: [Piece], mouth: Mouth, time: Int) -> [Piece] {
+  opaque
+
+  junk.filter(piece => is_wholly_inside(piece, mouth, time))
+}
+
+pub spec fn those_not_inside(junk: [Piece], mouth: Mouth, time: Int) -> [Piece] {
+  opaque
+
+  junk.filter(piece => not is_wholly_inside(piece, mouth, time))
+}
+
 pub fn Mouth.surrounds(self, piece: Piece, time: Int) -> Bool {
   claim result == is_wholly_inside(piece, self, time)
 
@@ -57,10 +69,13 @@ pub fn Mouth.clips(self, piece: Piece, time: Int) -> Bool {
 
 // Moves the pieces that are wholly inside from `junk` to the rig, and returns them.
 pub fn Mouth.close(self, edit rig: Rig, edit junk: List<Piece>, time: Int) -> List<Piece> {
-  claim result == (old junk).filter(piece => is_wholly_inside(piece, self, time))
-  claim junk == (old junk).filter(piece => not is_wholly_inside(piece, self, time))
+  claim result == those_inside(old junk, self, time)
+  claim junk == those_not_inside(old junk, self, time)
   claim rig.load.pieces == old rig.load.pieces + result
   claim conserves(old rig, result, rig, time)
+  claim balances(old rig, result, rig, time)
+  claim rig.angle(time) == (old rig).angle(time)
+  claim if result.is_empty() { identical(rig, old rig) }
 
   var caught = List<Piece>(), loose = List<Piece>()
   for piece in junk {

@@ -3,7 +3,7 @@
 import math { tau }
 import ./junk { Piece, x_at, y_at }
 import ./load { Load }
-import ./vector { Vector, meter, nearest, second }
+import ./vector { Vector, fits_a_float, meter, nearest, second }
 
 pub const craft_mass = 2400
 pub const net_mass = 360
@@ -23,6 +23,7 @@ pub type Rig {
   start: Vector,
   start_angle: F64,
 }
+  claim not @start_angle.is_nan()
 
 // An empty rig that turns on the spot. Like every spin, `spin` is in tenths of a turn a minute.
 pub fn Rig.new(spin: Int) -> Rig {
@@ -47,6 +48,8 @@ pub fn reach_with(load_mass: Int) -> Int {
 }
 
 fn inertia_with(load_mass: Int) -> Int {
+  claim result > 0
+
   reach = reach_with(load_mass)
   craft_reach = tether_length - reach
   (net_mass + load_mass) * reach * reach + craft_mass * craft_reach * craft_reach + own_inertia
@@ -56,7 +59,14 @@ pub fn Rig.mass(self) -> Int { craft_mass + net_mass + @load.mass }
 pub fn Rig.reach(self) -> Int { reach_with(@load.mass) }
 pub fn Rig.velocity(self) -> Vector { @momentum.over(@mass()) }
 
-pub fn Rig.radians_a_second(self) -> F64 { F64(@spin_momentum) / F64(inertia_with(@load.mass)) }
+pub fn Rig.radians_a_second(self) -> F64 {
+  claim -1e20 <= result <= 1e20  // This only serves to keep the angle a number.
+
+  inertia = inertia_with(@load.mass)
+  proof fits_a_float(@spin_momentum)
+  proof fits_a_float(inertia)
+  F64(@spin_momentum) / F64(inertia)
+}
 
 // How fast the rig turns, whichever way that is. The gauge shows this figure and the ship judges
 // it, so those two can't disagree.
@@ -71,7 +81,14 @@ pub fn Rig.spin_with(self, pieces: [Piece], time: Int) -> Int {
 
 // The direction from the balance point to the net.
 pub fn Rig.angle(self, time: Int) -> F64 {
-  @start_angle + @radians_a_second() * F64(time - @since) / F64(second)
+  claim not result.is_nan()
+  claim if time == @since { result == @start_angle }
+
+  turned = @radians_a_second() * F64(time - @since) / F64(second)
+  proof fits_a_float(time - @since)
+  prove turned.abs() <= 1e40
+  prove if time == @since { turned == 0.0 }
+  @start_angle + turned
 }
 
 pub fn Rig.quarter_turns(self, time: Int) -> Int { nearest((@angle(time) / tau * 4.0).floor()) }
@@ -99,8 +116,8 @@ pub fn Rig.net_position(self, time: Int) -> Vector {
 
 // A body's spin momentum about a point is its own, plus what it has from moving past that point.
 spec fn rig_spin_about(rig: Rig, point: Vector, time: Int) -> Int {
-  at = rig.balance_point(time)
-  rig.spin_momentum + (at.x - point.x) * rig.momentum.y - (at.y - point.y) * rig.momentum.x
+  (x, y) = (balance_x(rig, time) - point.x, balance_y(rig, time) - point.y)
+  rig.spin_momentum + x * rig.momentum.y - y * rig.momentum.x
 }
 
 spec fn piece_spin_about(piece: Piece, point: Vector, time: Int) -> Int {
@@ -125,16 +142,58 @@ pub spec fn conserves(before: Rig, pieces: [Piece], after: Rig, time: Int) -> Bo
     }
 }
 
+// Whether `after` balances at the center of mass that `before` and the pieces had between them. On
+// each axis, rounding may cost a millimeter for each piece.
+pub spec fn balances(before: Rig, pieces: [Piece], after: Rig, time: Int) -> Bool {
+  opaque
+
+  mass = mass_of(before) + pieces.sum(piece => piece.kind.mass)
+  moment_x = mass_of(before) * balance_x(before, time)
+    + pieces.sum(piece => piece.kind.mass * x_at(piece, time))
+  moment_y = mass_of(before) * balance_y(before, time)
+    + pieces.sum(piece => piece.kind.mass * y_at(piece, time))
+  slack = mass * pieces.size
+  mass_of(after) == mass
+    and -slack <= mass * balance_x(after, time) - moment_x <= slack
+    and -slack <= mass * balance_y(after, time) - moment_y <= slack
+}
+
 pub fn Rig.absorb_all(edit self, pieces: [Piece], time: Int) {
   claim @load.pieces == old @load.pieces + pieces
   claim conserves(old self, pieces, self, time)
+  claim balances(old self, pieces, self, time)
+  claim @angle(time) == old @angle(time)
+  claim if pieces.is_empty() { identical(self, old self) }
 
   for done, piece in pieces {
     invariant @load.pieces == old @load.pieces + pieces[..done]
     invariant conserves(old self, pieces[..done], self, time)
+    invariant balances(old self, pieces[..done], self, time)
+    invariant @angle(time) == old @angle(time)
+    invariant if done == 0 { identical(self, old self) }
 
+    spec so_far = self
     @absorb(piece, time)
+    proof balances_one_more(old self, pieces[..done], so_far, piece, self, time)
+    prove pieces[..done + 1] == pieces[..done] + [piece]
   }
+}
+
+proof fn balances_one_more(
+  first: Rig,
+  pieces: [Piece],
+  so_far: Rig,
+  piece: Piece,
+  last: Rig,
+  time: Int,
+) {
+  require balances(first, pieces, so_far, time), balances(so_far, [piece], last, time)
+  claim balances(first, pieces + [piece], last, time)
+
+  unfold balances(first, pieces, so_far, time)
+  unfold balances(so_far, [piece], last, time)
+  unfold balances(first, pieces + [piece], last, time)
+  mul_monotonic(mass_of(so_far), mass_of(last), pieces.size)
 }
 
 // Makes a piece part of the rig, as in a collision where the two stick together.
@@ -147,12 +206,16 @@ pub fn Rig.absorb(edit self, piece: Piece, time: Int) {
       == rig_spin_about(old self, point, time) + piece_spin_about(piece, point, time)
   }
 
+  // The tether keeps its direction.
+  claim @angle(time) == old @angle(time)
+
   // The new balance point is the center of mass that the two had, to within a millimeter.
   spec was = old @balance_point(time)
   spec moment_x = old @mass() * was.x + piece.kind.mass * piece.position(time).x
   spec moment_y = old @mass() * was.y + piece.kind.mass * piece.position(time).y
   claim -@mass() < @mass() * @balance_point(time).x - moment_x < @mass()
   claim -@mass() < @mass() * @balance_point(time).y - moment_y < @mass()
+  claim balances(old self, [piece], self, time)
 
   rig_at = @balance_point(time)
   piece_at = piece.position(time)
