@@ -27,15 +27,36 @@ pub fn Load.add(edit self, piece: Piece) {
 
 pub data Group { kind: Kind, count: Int, mass: Int }
 
+// Each kind among the pieces has one row, which counts and weighs just the pieces of that kind.
+spec fn lists_by_kind(groups: [Group], pieces: [Piece]) -> Bool {
+  are_right = every group in groups {
+    group.count > 0
+      and group.count == pieces.count(piece => piece.kind == group.kind)
+      and group.mass == group.count * group.kind.mass
+  }
+
+  are_distinct = every later in 0..groups.size {
+    every earlier in 0..later { groups[earlier].kind != groups[later].kind }
+  }
+
+  are_complete = every piece in pieces {
+    any group in groups { group.kind == piece.kind }
+  }
+
+  are_right and are_distinct and are_complete
+}
+
 // The pieces by kind, in the order that each kind was first caught.
 pub fn Load.groups(self) -> List<Group> {
   claim result.sum(group => group.mass) == @mass
   claim result.sum(group => group.count) == @pieces.size
+  claim lists_by_kind(result, @pieces)
 
   var groups = List<Group>()
   for done, piece in @pieces {
     invariant groups.sum(group => group.mass) == @pieces[..done].sum(each => each.kind.mass)
     invariant groups.sum(group => group.count) == done
+    invariant lists_by_kind(groups, @pieces[..done])
 
     if groups.find_where(group => group.kind == piece.kind) is some(index) {
       groups[index].count += 1
