@@ -1,9 +1,9 @@
 // One attempt at an orbit, from the first sweep to the collection ship's verdict.
-import ./junk { Piece }
+import ./junk { Piece, count_with_id }
 import ./net { Mouth, Net, those_inside, those_not_inside }
 import ./orbits { Orbit }
 import ./rig { Rig, balances, conserves }
-import ./traffic { Traffic, horizon }
+import ./traffic { Traffic, forget_distant, is_inside_horizon, sets_off_out_of_reach }
 import ./vector { second }
 
 pub type Verdict = taken | too_fast | empty
@@ -35,6 +35,14 @@ pub type Flight {
   claim every method { @orbit == old @orbit }
   // Only a cinch changes the load, the momentum or the spin momentum.
   claim every method except [cinch] { identical(@rig, old @rig) }
+  claim every method except [advance, cinch] { @junk == old @junk and @time == old @time }
+  // No piece is listed twice, in the sky and the load together, so none can be caught twice.
+  claim every id: Int {
+    count_with_id(@junk, id) + count_with_id(@rig.load.pieces, id)
+      <= if id < @traffic.next_id { 1 } else { 0 }
+  }
+  // Every piece that's due has set off.
+  claim @traffic.next_time > @time
 
 spec fn is_fair(verdict: Verdict, rig: Rig, orbit: Orbit) -> Bool {
   match verdict {
@@ -56,6 +64,7 @@ pub data Haul {
 
 pub fn Flight.new(orbit: Orbit, seed: Int) -> Flight {
   claim result.orbit == orbit and result.rig.load.pieces.is_empty() and result.ending is none
+  claim every piece in result.junk { sets_off_out_of_reach(piece, result.rig) }
 
   rig = Rig(orbit.start_spin)
   var traffic = Traffic(orbit.stream(), seed)
@@ -81,11 +90,19 @@ pub fn Flight.advance(edit self, elapsed: Size) {
   claim @time == old @time + elapsed
   claim if old @ending is none { (@ending is none) == (@time < @orbit.seconds * second) }
 
+  // A loose piece stays, on the same course, for just as long as it's inside the horizon.
+  claim every piece in old @junk { @junk.has(piece) == is_inside_horizon(piece, @rig, @time) }
+
+  // Any other piece has only now set off, from out of reach.
+  claim every piece in @junk {
+    (old @junk).has(piece)
+      or (old @time < piece.since <= @time and sets_off_out_of_reach(piece, @rig))
+  }
+
   if @ending is none and @time + elapsed >= @deadline() { @end(@deadline()) }
   @time += elapsed
   @junk.append(@traffic.launch_until(@time, @rig))
-  (center, time) = (@rig.balance_point(@time), @time)
-  @junk.retain(piece => piece.position(time).minus(center).length() < horizon)
+  forget_distant(edit @junk, @rig, @time)
 }
 
 pub fn Flight.open_net(edit self) {

@@ -49,6 +49,21 @@ test "a piece that lies across the rim slips out" {
   expect haul.caught.is_empty() and haul.clipped.size == 1
 }
 
+test "a loose piece is kept until it reaches the horizon" {
+  leaving = Piece {
+    id: -1,
+    kind: :tank,
+    start: Vector { y: 114_000 },
+    velocity: Vector { y: 1000 },
+  }
+
+  var flight = Flight { ..Flight(:weather, 1), junk: [leaving] }
+  flight.advance(999)
+  expect flight.junk.has(leaving)
+  flight.advance(1)
+  expect not flight.junk.has(leaving)
+}
+
 test "a tap doesn't open the net far enough to catch anything" {
   var flight = flight_toward(:tank)
   flight.advance(460)

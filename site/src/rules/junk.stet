@@ -34,6 +34,8 @@ pub data Piece {
   tumble: Int = 0,
 }
 
+pub spec fn count_with_id(pieces: [Piece], id: Int) -> Int { pieces.count(piece => piece.id == id) }
+
 // Where a piece is, for claims to use. Unlike the code's arithmetic, theirs can't overflow.
 pub spec fn x_at(piece: Piece, time: Int) -> Int {
   piece.start.x + piece.velocity.x * (time - piece.since) / 1000

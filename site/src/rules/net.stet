@@ -1,5 +1,5 @@
 // How the net opens, and what it catches when it's cinched.
-import ./junk { Piece, x_at, y_at }
+import ./junk { Piece, count_with_id, x_at, y_at }
 import ./rig { Rig, balances, conserves }
 import ./vector { Vector }
 
@@ -71,6 +71,10 @@ pub fn Mouth.clips(self, piece: Piece, time: Int) -> Bool {
 pub fn Mouth.close(self, edit rig: Rig, edit junk: List<Piece>, time: Int) -> List<Piece> {
   claim result == those_inside(old junk, self, time)
   claim junk == those_not_inside(old junk, self, time)
+  claim every id: Int {
+    count_with_id(result, id) + count_with_id(junk, id) == count_with_id(old junk, id)
+  }
+
   claim rig.load.pieces == old rig.load.pieces + result
   claim conserves(old rig, result, rig, time)
   claim balances(old rig, result, rig, time)

@@ -2,14 +2,14 @@
 // things.
 import math { pi, tau }
 import random { Rng }
-import ./junk { Kind, Piece, Turn }
+import ./junk { Kind, Piece, Turn, count_with_id, x_at, y_at }
 import ./orbits { Flow, Stream }
 import ./rig { Rig, balance_x, balance_y }
 import ./vector { Vector, meter, second }
 
 // Pieces set off from about this far away, and are forgotten once they're over the horizon.
 const launch_distance = 78 * meter
-pub const horizon = 115 * meter
+const horizon = 115 * meter
 
 // No piece sets off nearer to the balance point than this. The open net sweeps out to 27.2 m, and
 // the widest piece has a radius of 3.4 m.
@@ -19,10 +19,37 @@ const clearance = 35 * meter
 const head_start = 20 * second
 const longest_approach = 16 * second
 
-pub type Traffic { stream: Stream, rng: Rng, next_id: Int = 0, next_time: Int = -head_start }
+pub type Traffic {
+  stream: Stream,
+  rng: Rng,
+  pub readonly next_id: Int = 0,
+  pub readonly next_time: Int = -head_start,
+}
 
 pub fn Traffic.new(take stream: Stream, seed: Int) -> Traffic {
   Traffic { stream, rng: random.new(seed) }
+}
+
+pub spec fn is_inside_horizon(piece: Piece, rig: Rig, time: Int) -> Bool {
+  opaque
+
+  (x, y) = (x_at(piece, time) - balance_x(rig, time), y_at(piece, time) - balance_y(rig, time))
+  x * x + y * y < 115_000 * 115_000
+}
+
+pub fn forget_distant(edit junk: List<Piece>, rig: Rig, time: Int) {
+  claim junk == (old junk).filter(piece => is_inside_horizon(piece, rig, time))
+  claim every id: Int { count_with_id(junk, id) <= count_with_id(old junk, id) }
+
+  center = rig.balance_point(time)
+  var near = List<Piece>()
+  for piece in junk {
+    is_near = piece.position(time).minus(center).length_squared() < horizon * horizon
+    prove is_near == is_inside_horizon(piece, rig, time)
+    if is_near { near.push(piece) }
+  }
+
+  junk = near
 }
 
 pub spec fn sets_off_out_of_reach(piece: Piece, rig: Rig) -> Bool {
@@ -35,7 +62,16 @@ pub spec fn sets_off_out_of_reach(piece: Piece, rig: Rig) -> Bool {
 
 // Returns the pieces that have set off since the last call.
 pub fn Traffic.launch_until(edit self, time: Int, rig: Rig) -> List<Piece> {
-  claim every piece in result { sets_off_out_of_reach(piece, rig) }
+  claim result.is_empty() == (old @next_time > time) and @next_time > time
+  claim every piece in result {
+    old @next_time <= piece.since <= time and sets_off_out_of_reach(piece, rig)
+  }
+
+  // Each gets a number that no piece has had.
+  claim @next_id == old @next_id + result.size
+  claim every id: Int {
+    count_with_id(result, id) == if old @next_id <= id < @next_id { 1 } else { 0 }
+  }
 
   var pieces = List<Piece>()
   while @next_time <= time {
@@ -48,7 +84,7 @@ pub fn Traffic.launch_until(edit self, time: Int, rig: Rig) -> List<Piece> {
 }
 
 fn Traffic.launch(edit self, rig: Rig) -> Piece {
-  claim sets_off_out_of_reach(result, rig)
+  claim result.id == @next_id and result.since == @next_time and sets_off_out_of_reach(result, rig)
 
   speed = @stream.speed * (75 + @rng.below(50)) / 100
   velocity = Vector.polar(speed, @heading())
