@@ -1,8 +1,8 @@
-// A drawing of each kind of junk. Each fits in a circle of radius 1, so that a piece which counts
-// as wholly inside the net looks it too.
-import browser
+// A drawing of each kind of junk, and of the craft.
+import math { tau }
 import ../rules/junk { Kind }
-import ./shapes { Pen, Point, arc, disc, gold, line, point, polygon, ring, slab }
+import ./parts { Part, draw_cells }
+import ./shapes { Pen, Point, gold, line, point, polygon, slab }
 
 const white = "#eef2f8"
 const steel = "#aab6c8"
@@ -12,115 +12,97 @@ const foil = "#e9ae3f"
 const bronze = "#b47a26"
 const rust = "#c8623e"
 
+const sprites = Kind.all.map(parts_of)
+const oversized = Kind.all.filter(kind => not sprites[Int(kind)].all(part => part.extent() <= 1.0))
+
+// Each drawing fits in a circle of radius 1, so a piece that counts as wholly inside the net looks
+// it too.
+claim oversized.is_empty()
+
 pub fn draw_sprite(pen: Pen, kind: Kind) {
+  for part in sprites[Int(kind)] { part.draw(pen) }
+}
+
+fn parts_of(kind: Kind) -> List<Part> {
   match kind {
-    :panel => draw_panel(pen)
-    :tank => draw_tank(pen)
-    :booster => draw_booster(pen)
-    :cubesat => draw_cubesat(pen)
-    :dish => draw_dish(pen)
-    :weather => draw_weather_satellite(pen)
-    :relay => draw_relay(pen)
-    :telescope => draw_telescope(pen)
-    :probe => draw_probe(pen)
+    :panel => [
+      :line(point(-0.94, 0.14), point(-0.6, 0.0), 0.09, steel),
+      :cells(-0.08, 0.0, 3, 2, 0.38),
+      :cells(0.68, -0.19, 1, 1, 0.38),
+      :polygon([(0.52, 0.04), (0.8, 0.04), (0.52, 0.34)], "#2853bd"),
+    ]
+    :tank => [
+      :slab(0.0, 0.0, 1.94, 0.3, slate, 0.06),
+      :disc(Point {}, 0.8, slate),
+      :disc(point(-0.07, -0.07), 0.7, steel),
+      :slab(0.0, 0.0, 0.24, 1.6, rust, 0.06),
+      :arc(Point {}, 0.54, 3.3, 4.1, 0.1, white),
+    ]
+    :booster => [
+      :polygon([(-0.55, -0.12), (-0.94, -0.3), (-0.94, 0.3), (-0.55, 0.12)], slate),
+      :slab(0.13, 0.0, 1.5, 0.72, steel, 0.1),
+      :slab(0.5, 0.0, 0.24, 0.72, rust, 0.0),
+      :slab(-0.4, 0.0, 0.08, 0.72, soot, 0.0),
+      :slab(0.86, 0.0, 0.1, 0.6, soot, 0.03),
+      :slab(0.11, 0.25, 1.42, 0.22, "#0a102455", 0.06),
+      :slab(0.1, -0.2, 1.3, 0.07, "#ffffff77", 0.03),
+    ]
+    :cubesat => [
+      :line(point(-0.67, -0.67), point(0.67, 0.67), 0.08, steel),
+      :line(point(0.67, -0.67), point(-0.67, 0.67), 0.08, steel),
+      :slab(0.0, 0.0, 1.06, 1.06, foil, 0.1),
+      :cells(0.0, 0.0, 2, 2, 0.36),
+    ]
+    :dish => [
+      :slab(-0.6, 0.0, 0.56, 0.52, foil, 0.08),
+      :line(point(0.12, -0.72), point(0.8, 0.0), 0.06, steel),
+      :line(point(0.12, 0.72), point(0.8, 0.0), 0.06, steel),
+      :bowl(0.14, 0.6, 0.92, white),
+      :slab(0.14, 0.0, 0.12, 1.86, steel, 0.06),
+      :disc(point(0.8, 0.0), 0.14, rust),
+    ]
+    :weather => [
+      :cells(-0.48, 0.0, 3, 3, 0.25),
+      :line(point(0.34, -0.85), point(0.34, 0.8), 0.06, steel),
+      :disc(point(0.34, 0.78), 0.11, white),
+      :slab(0.36, 0.0, 0.88, 0.96, foil, 0.18),
+      :disc(point(0.36, 0.0), 0.31, white),
+      :disc(point(0.36, 0.0), 0.2, "#14628a"),
+    ]
+    :relay => [
+      :line(point(-0.5, 0.0), point(0.5, 0.0), 0.07, steel),
+      :cells(-0.64, 0.0, 3, 3, 0.19),
+      :cells(0.64, 0.0, 3, 3, 0.19),
+      :slab(0.0, 0.0, 0.52, 0.76, foil, 0.06),
+      :slab(0.14, 0.0, 0.22, 0.72, bronze, 0.04),
+      :disc(point(0.0, -0.58), 0.27, white),
+      :arc(point(0.0, -0.58), 0.11, 0.0, tau, 0.05, slate),
+      :disc(point(0.0, 0.58), 0.27, white),
+      :arc(point(0.0, 0.58), 0.11, 0.0, tau, 0.05, slate),
+    ]
+    :telescope => [
+      :line(point(-0.2, -0.5), point(-0.2, 0.5), 0.05, steel),
+      :cells(-0.2, -0.58, 5, 2, 0.165),
+      :cells(-0.2, 0.58, 5, 2, 0.165),
+      :slab(0.28, 0.0, 1.04, 0.5, white, 0.03),
+      :slab(-0.54, 0.0, 0.76, 0.64, foil, 0.08),
+      :slab(-0.05, 0.17, 1.68, 0.16, "#0a102440", 0.0),
+      :slab(0.3, 0.0, 0.07, 0.5, gold, 0.0),
+      :slab(0.78, 0.0, 0.1, 0.5, soot, 0.04),
+      :line(point(0.74, -0.26), point(0.8, -0.53), 0.07, white),
+    ]
+    :probe => [
+      :line(Point {}, point(0.84, 0.0), 0.09, foil),
+      :disc(point(0.84, 0.0), 0.15, gold),
+      :line(Point {}, point(-0.42, 0.72), 0.09, foil),
+      :disc(point(-0.42, 0.72), 0.15, gold),
+      :line(Point {}, point(-0.42, -0.72), 0.09, foil),
+      :disc(point(-0.42, -0.72), 0.15, gold),
+      :disc(Point {}, 0.58, gold),
+      :arc(Point {}, 0.36, 0.0, tau, 0.07, bronze),
+      :disc(Point {}, 0.14, "#fffbe8"),
+    ]
   }
-}
-
-// Solar cells in a frame that's centered on (x, y).
-pub fn draw_cells(pen: Pen, x: F64, y: F64, columns: Int, rows: Int, cell: F64) {
-  (width, height) = (F64(columns) * cell, F64(rows) * cell)
-  slab(pen, x, y, width + cell * 0.12, height + cell * 0.12, "#9db9ee")
-  for index in 0..columns * rows {
-    left = x - width / 2.0 + (F64(index % columns) + 0.07) * cell
-    top = y - height / 2.0 + (F64(index / columns) + 0.07) * cell
-    pen.fill_style = if index % 5 == 1 { "#4a80ea" } else { "#2853bd" }
-    pen.fill_rect(left, top, cell * 0.86, cell * 0.86)
-  }
-}
-
-fn draw_panel(pen: Pen) {
-  line(pen, point(-0.94, 0.14), point(-0.6, 0.0), 0.09, steel)
-  draw_cells(pen, -0.08, 0.0, 3, 2, 0.38)
-  draw_cells(pen, 0.68, -0.19, 1, 1, 0.38)
-  polygon(pen, [(0.52, 0.04), (0.8, 0.04), (0.52, 0.34)], "#2853bd")
-}
-
-fn draw_tank(pen: Pen) {
-  slab(pen, 0.0, 0.0, 1.94, 0.3, slate, round: 0.06)
-  disc(pen, Point {}, 0.8, slate)
-  disc(pen, point(-0.07, -0.07), 0.7, steel)
-  slab(pen, 0.0, 0.0, 0.24, 1.6, rust, round: 0.06)
-  arc(pen, Point {}, 0.54, 3.3, 4.1, 0.1, white)
-}
-
-fn draw_booster(pen: Pen) {
-  polygon(pen, [(-0.55, -0.12), (-0.94, -0.3), (-0.94, 0.3), (-0.55, 0.12)], slate)
-  slab(pen, 0.13, 0.0, 1.5, 0.72, steel, round: 0.1)
-  slab(pen, 0.5, 0.0, 0.24, 0.72, rust)
-  slab(pen, -0.4, 0.0, 0.08, 0.72, soot)
-  slab(pen, 0.86, 0.0, 0.1, 0.6, soot, round: 0.03)
-  slab(pen, 0.11, 0.25, 1.42, 0.22, "#0a102455", round: 0.06)
-  slab(pen, 0.1, -0.2, 1.3, 0.07, "#ffffff77", round: 0.03)
-}
-
-fn draw_cubesat(pen: Pen) {
-  line(pen, point(-0.67, -0.67), point(0.67, 0.67), 0.08, steel)
-  line(pen, point(0.67, -0.67), point(-0.67, 0.67), 0.08, steel)
-  slab(pen, 0.0, 0.0, 1.06, 1.06, foil, round: 0.1)
-  draw_cells(pen, 0.0, 0.0, 2, 2, 0.36)
-}
-
-fn draw_dish(pen: Pen) {
-  slab(pen, -0.6, 0.0, 0.56, 0.52, foil, round: 0.08)
-  for side in [-0.72, 0.72] { line(pen, point(0.12, side), point(0.8, 0.0), 0.06, steel) }
-  pen.begin_path()
-  pen.ellipse(0.14, 0, 0.6, 0.92, 0, 1.57, 4.71)
-  pen.fill_style = white
-  pen.fill()
-  slab(pen, 0.14, 0.0, 0.12, 1.86, steel, round: 0.06)
-  disc(pen, point(0.8, 0.0), 0.14, rust)
-}
-
-fn draw_weather_satellite(pen: Pen) {
-  draw_cells(pen, -0.48, 0.0, 3, 3, 0.25)
-  line(pen, point(0.34, -0.85), point(0.34, 0.8), 0.06, steel)
-  disc(pen, point(0.34, 0.78), 0.11, white)
-  slab(pen, 0.36, 0.0, 0.88, 0.96, foil, round: 0.18)
-  disc(pen, point(0.36, 0.0), 0.31, white)
-  disc(pen, point(0.36, 0.0), 0.2, "#14628a")
-}
-
-fn draw_relay(pen: Pen) {
-  line(pen, point(-0.5, 0.0), point(0.5, 0.0), 0.07, steel)
-  for side in [-0.64, 0.64] { draw_cells(pen, side, 0.0, 3, 3, 0.19) }
-  slab(pen, 0.0, 0.0, 0.52, 0.76, foil, round: 0.06)
-  slab(pen, 0.14, 0.0, 0.22, 0.72, bronze, round: 0.04)
-  for side in [-0.58, 0.58] {
-    disc(pen, point(0.0, side), 0.27, white)
-    ring(pen, point(0.0, side), 0.11, 0.05, slate)
-  }
-}
-
-fn draw_telescope(pen: Pen) {
-  line(pen, point(-0.2, -0.5), point(-0.2, 0.5), 0.05, steel)
-  for side in [-0.58, 0.58] { draw_cells(pen, -0.2, side, 5, 2, 0.165) }
-  slab(pen, 0.28, 0.0, 1.04, 0.5, white, round: 0.03)
-  slab(pen, -0.54, 0.0, 0.76, 0.64, foil, round: 0.08)
-  slab(pen, -0.05, 0.17, 1.68, 0.16, "#0a102440")
-  slab(pen, 0.3, 0.0, 0.07, 0.5, gold)
-  slab(pen, 0.78, 0.0, 0.1, 0.5, soot, round: 0.04)
-  line(pen, point(0.74, -0.26), point(0.8, -0.53), 0.07, white)
-}
-
-fn draw_probe(pen: Pen) {
-  for tip in [point(0.84, 0.0), point(-0.42, 0.72), point(-0.42, -0.72)] {
-    line(pen, Point {}, tip, 0.09, foil)
-    disc(pen, tip, 0.15, gold)
-  }
-
-  disc(pen, Point {}, 0.58, gold)
-  ring(pen, Point {}, 0.36, 0.07, bronze)
-  disc(pen, Point {}, 0.14, "#fffbe8")
 }
 
 // The cleanup craft, in meters, with its tether leaving along the x axis.
