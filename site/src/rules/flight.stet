@@ -1,6 +1,6 @@
 // One attempt at an orbit, from the first sweep to the collection ship's verdict.
 import ./junk { Piece, count_with_id }
-import ./net { Mouth, Net, those_inside, those_not_inside }
+import ./net { Mouth, Net, shut_until, those_inside, those_not_inside }
 import ./orbits { Orbit }
 import ./rig { Rig, balances, conserves }
 import ./traffic { Traffic, forget_distant, is_inside_horizon, sets_off_out_of_reach }
@@ -36,6 +36,10 @@ pub type Flight {
   // Only a cinch changes the load, the momentum or the spin momentum.
   claim every method except [cinch] { identical(@rig, old @rig) }
   claim every method except [advance, cinch] { @junk == old @junk and @time == old @time }
+  // Nothing shortens the wait after a cinch, and only another cinch lengthens it.
+  claim every method except [cinch] {
+    shut_until(@net, @time) == max(@time, shut_until(old @net, old @time))
+  }
   // No piece is listed twice, in the sky and the load together, so none can be caught twice.
   claim every id: Int {
     count_with_id(@junk, id) + count_with_id(@rig.load.pieces, id)
@@ -115,7 +119,7 @@ pub fn Flight.open_net(edit self) {
 pub fn Flight.furl_net(edit self) {
   claim @net is not :open(_)
 
-  if @net is :open(_) { @net = :furled }
+  @net = @net.slackened(@time)
 }
 
 // Returns none if the net wasn't open.
@@ -133,7 +137,9 @@ pub fn Flight.cinch(edit self) -> Haul? {
 
   // A cinch takes no time, and the tether keeps its direction through it.
   claim @time == old @time and @rig.angle(@time) == old @rig.angle(@time)
-  claim @net is not :open(_)
+  claim if result is not none {
+    @net is not :open(_) and shut_until(@net, @time) == @time + 300
+  }
 
   if @net is not :open(_) { return none }
   (mouth, time, before) = (@mouth(), @time, @rig)

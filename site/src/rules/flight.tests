@@ -72,6 +72,19 @@ test "a tap doesn't open the net far enough to catch anything" {
   expect flight.cinch()?.caught.size == some(0)
 }
 
+test "letting the net go slack doesn't cut short the wait after a cinch" {
+  var flight = flight_toward(:tank)
+  _ = sweep(edit flight)
+  flight.open_net()
+  flight.advance(100)
+  flight.furl_net()
+  flight.open_net()
+  flight.advance(200)
+  expect flight.mouth().radius == 0
+  flight.advance(200)
+  expect flight.mouth().radius == 5400
+}
+
 test "the ship takes a load that's at its limit, and refuses one that's a tenth over" {
   // A fuel tank at rest takes 24% off the spin, and the limit here is 80.
   (start, spin, verdict, pay) = each((105, 80, Verdict.taken, 20), (107, 81, Verdict.too_fast, 0))

@@ -10,6 +10,15 @@ pub const cinching_time = 300
 // Each case has the time at which it began.
 pub type Net = furled | open(since: Int) | cinched(since: Int)
 
+// Until this time, the net stays shut. It's `time` itself if there's nothing to wait for.
+pub spec fn shut_until(net: Net, time: Int) -> Int {
+  match net {
+    :furled => time
+    :open(since) => max(time, since)
+    :cinched(since) => max(time, since + 300)
+  }
+}
+
 // A net that's still being cinched has to finish before it starts to open.
 pub fn Net.opened(self, time: Int) -> Net {
   match self {
@@ -19,7 +28,17 @@ pub fn Net.opened(self, time: Int) -> Net {
   }
 }
 
+// A net that was waiting to open goes back to finishing its cinch.
+pub fn Net.slackened(self, time: Int) -> Net {
+  :open(since) = self else return self
+  if since > time { :cinched(since - cinching_time) } else { :furled }
+}
+
 pub fn Net.radius(self, time: Int) -> Int {
+  claim 0 <= result <= 7200
+  claim if self is not :open(_) or time < shut_until(self, time) { result == 0 }
+  claim if self is :open(since) and time >= since + 400 { result == 7200 }
+
   :open(since) = self else return 0
 
   // The net springs out quickly, and then eases to its full size.
