@@ -85,8 +85,15 @@ pub fn Flight.mouth(self) -> Mouth {
 
 // The pieces that a cinch would catch now.
 pub fn Flight.inside(self) -> List<Piece> {
+  claim result == those_inside(@junk, @mouth(), @time)
+
   mouth = @mouth()
-  @junk.filter(piece => mouth.surrounds(piece, @time))
+  var inside = List<Piece>()
+  for piece in @junk {
+    if mouth.surrounds(piece, @time) { inside.push(piece) }
+  }
+
+  inside
 }
 
 // The sky goes on turning after the flight has ended, but nothing more can be caught.
