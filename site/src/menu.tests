@@ -12,6 +12,15 @@ test "a flight starts afresh, whatever the pilot behind the menu has caught" {
   expect reading(tab, "advice").starts_with("Hold Space")
 }
 
+test "the pilot behind the menu earns the player no record" {
+  set_time_limit(2m)
+  tab = open_tab("/")
+  tab.resize(390, 700)
+  tab.set_frame_rate(10)
+  wait(62s)
+  expect tab.stored(:local, "records") is none and tab.is_visible("Launch into Parking Orbit")
+}
+
 test "an orbit has the time and the limit that its button gives" {
   tab = open_tab("/")
   expect tab.texts(css(".orbit-graveyard small")) == ["75 s · limit 5.0 rpm"]

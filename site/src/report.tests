@@ -43,6 +43,20 @@ test "a record is saved as soon as the ship is called" {
   expect tab.texts(css(".orbit-weather small")) == ["Best $50"]
 }
 
+test "two tabs that fly at once keep the better record" {
+  set_time_limit(2m)
+  better = start_flying(orbit: "weather")
+  poorer = start_flying(orbit: "weather")
+  poorer.key_down("space")
+  hold_for(better, 3040ms)
+  poorer.key_up("space")
+  hold_for(better, 2080ms)
+  expect (reading(better, "value"), reading(poorer, "value")) == ("$90", "$50")
+  better.click("Call the ship now")
+  poorer.click("Call the ship now")
+  expect poorer.stored(:local, "records") == `{"by_orbit":{"weather":90}}`
+}
+
 test "a load that's kept to the end earns its star, which leads to the next orbit" {
   set_time_limit(2m)
   tab = start_flying()

@@ -9,7 +9,7 @@ pub fn Records.best(self, orbit: Orbit) -> Int { @by_orbit.get(orbit.name) else 
 
 pub fn Records.note(edit self, orbit: Orbit, pay: Int) {
   claim @best(orbit) == max(old @best(orbit), pay)
-  claim every other: Orbit { @best(other) >= (old self).best(other) }
+  claim every other: Orbit { other == orbit or @best(other) == (old self).best(other) }
 
   if pay > @best(orbit) { @by_orbit[orbit.name] = pay }
 }
