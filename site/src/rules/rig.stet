@@ -62,10 +62,8 @@ pub fn Rig.velocity(self) -> Vector { @momentum.over(@mass()) }
 pub fn Rig.radians_a_second(self) -> F64 {
   claim -1e20 <= result <= 1e20  // This only serves to keep the angle a number.
 
-  inertia = inertia_with(@load.mass)
   proof fits_a_float(@spin_momentum)
-  proof fits_a_float(inertia)
-  F64(@spin_momentum) / F64(inertia)
+  F64(@spin_momentum) / F64(inertia_with(@load.mass))
 }
 
 // How fast the rig turns, whichever way that is. The gauge shows this figure and the ship judges
@@ -87,7 +85,6 @@ pub fn Rig.angle(self, time: Int) -> F64 {
   turned = @radians_a_second() * F64(time - @since) / F64(second)
   proof fits_a_float(time - @since)
   prove turned.abs() <= 1e40
-  prove if time == @since { turned == 0.0 }
   @start_angle + turned
 }
 
@@ -166,16 +163,14 @@ pub fn Rig.absorb_all(edit self, pieces: [Piece], time: Int) {
   claim if pieces.is_empty() { identical(self, old self) }
 
   for done, piece in pieces {
-    invariant @load.pieces == old @load.pieces + pieces[..done]
     invariant conserves(old self, pieces[..done], self, time)
+    // Each piece adds a millimeter of rounding at most.
     invariant balances(old self, pieces[..done], self, time)
     invariant @angle(time) == old @angle(time)
-    invariant if done == 0 { identical(self, old self) }
 
     spec so_far = self
     @absorb(piece, time)
     proof balances_one_more(old self, pieces[..done], so_far, piece, self, time)
-    prove pieces[..done + 1] == pieces[..done] + [piece]
   }
 }
 

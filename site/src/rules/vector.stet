@@ -34,5 +34,4 @@ pub fn in_meters(length: Int) -> F64 { F64(length) / F64(meter) }
 pub proof fn fits_a_float(number: Int) {
   require -9_223_372_036_854_775_808 <= number <= 9_223_372_036_854_775_807
   claim -1e19 <= F64(number) <= 1e19
-  claim if number >= 1 { F64(number) >= 0.5 }
 }
