@@ -164,6 +164,7 @@ pub fn Rig.absorb_all(edit self, pieces: [Piece], time: Int) {
 
   for done, piece in pieces {
     invariant conserves(old self, pieces[..done], self, time)
+
     // Each piece adds a millimeter of rounding at most.
     invariant balances(old self, pieces[..done], self, time)
     invariant @angle(time) == old @angle(time)

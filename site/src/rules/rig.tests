@@ -56,7 +56,7 @@ test "a rig that's thrown into reverse still has a spin above zero" {
 data Totals { x: F64, y: F64, spin: F64 }
 Totals is vector
 
-const blink = 20
+const blink = 32
 
 fn observe(mass: Int, position: fn(Int) -> Vector, time: Int) -> Totals {
   at = position(time)
@@ -84,6 +84,33 @@ data Throw { kind: Kind, turn: Turn, offset: (i8, i8), velocity: (i8, i8), tumbl
 test "the motion that can be seen has the same momentum and spin momentum after each catch" (
   throws: [Throw; 6],
 ) {
+  expect_conserved_motion(throws)
+}
+
+test "catches whose roundings all fall the same way still look conserved" {
+  satellite = Throw {
+    kind: :weather,
+    turn: :clockwise,
+    offset: (-77, 0),
+    velocity: (4, -36),
+    tumble: 184,
+    wait: 114,
+  }
+
+  cubesat = Throw {
+    kind: :cubesat,
+    turn: :counterclockwise,
+    offset: (73, 27),
+    velocity: (-36, -95),
+    tumble: 0,
+    wait: 59,
+  }
+
+  last = Throw { ..cubesat, offset: (0, 0), velocity: (-15, -93), wait: 60 }
+  expect_conserved_motion([satellite, satellite, cubesat, last])
+}
+
+fn expect_conserved_motion(throws: [Throw]) {
   var rig = Rig(100), time = 0
   for throw in throws {
     time += Int(throw.wait) * 30
@@ -102,8 +129,9 @@ test "the motion that can be seen has the same momentum and spin momentum after 
     rig.absorb(piece, time)
     error = observe_rig(rig, origin, time) - apart
 
-    // Positions are whole millimeters, so a speed that's measured over 40 ms may be 0.05 m/s out,
-    // both before and after. The masses are 20 m from the origin at most, on average.
+    // A position may be 1.5 mm out: 1 from the balance point and 0.5 from the tether. So a speed
+    // that's measured over 64 ms may be 0.05 m/s out, both before and after. The masses are 20 m
+    // from the origin at most, on average.
     slack = F64(rig.mass()) * 0.1
     expect error.x.abs() < slack and error.y.abs() < slack
     expect error.spin.abs() < slack * 20.0
