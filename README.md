@@ -22,23 +22,46 @@ There are six orbits, with three stars each. Five start the same way every time,
 
 The rules are in site/src/rules. They count in whole millimeters, kilograms and milliseconds, so the sums below are exact.
 
-**Proved,** for every call that returns. A number too large for 64 bits would stop the call instead.
+### Proved
 
-- After a cinch, the craft, net and load have just the momentum that they and the caught pieces had before it. The same goes for their spin momentum, about any point.
-- Each piece that's caught moves the balance point to the shared center of mass, to within a millimeter on each axis.
-- A cinch catches every loose piece that's wholly inside the net, and no other. A piece counts as the circle that it fits in, and no point of a caught piece's circle is outside the rim.
-- The load's mass and value are the sums of its listed pieces. The list by kind adds up to that mass too.
-- Waiting, opening the net and letting it go slack don't change the load, the momentum or the spin momentum.
-- The ship's verdict is to take a load just when it isn't empty and its spin is within the limit. Calling the ship early never ends in a refusal.
-- Noting a flight's pay never lowers a record.
+These hold for every call that returns. A number too large for 64 bits would stop the call instead.
 
-**Only tested:**
+**A cinch**
 
-- Turning that momentum into motion: the spin in rpm, and where the craft and the net's rim are. One test measures both kinds of momentum from positions alone, before and after random catches.
-- That the ship comes on time, and pays by its verdict.
+- Afterward, the craft, net and load have just the momentum that they and the caught pieces had before it. The same goes for their spin momentum, about any point.
+- It moves the balance point to the center of mass that they shared. On each axis, rounding may cost a millimeter for each piece that it caught.
+- The tether keeps its direction through it, and a cinch that catches nothing leaves the motion alone.
+- It catches every loose piece that's wholly inside the net, and no other. A piece counts as its circle, and no point of a caught piece's circle is outside the rim. The list that the green glow goes by has just those pieces.
+- The net then stays shut for 0.3 seconds, whatever is pressed. It's fully open 0.4 seconds after it starts to open.
+- Nothing but a cinch changes a flight's load, momentum or spin momentum.
+
+**The junk**
+
+- A piece sets off at least 35 m from the balance point, however the rig is loaded or drifting.
+- It stays on its course until it's caught, or is 115 m from the balance point. The only pieces that appear are those that have just set off.
+- No piece is listed twice, in the sky and the load together, so none comes back or is caught twice.
+- The parts of each piece's drawing, as `Part.extent` measures them, fit in its circle.
+
+**The load and the ship**
+
+- The load's mass and value are the sums of its listed pieces. The list by kind has one row for each kind that was caught, with just that kind's count and mass.
+- The ship comes when the time is up, and no sooner unless it's called. Calling it early never ends in a refusal, and always delivers a load that it would take.
+- Its verdict is to take a load just when it isn't empty and its spin is within the limit. It pays the load's value if it takes it, and otherwise nothing.
+- Once it has come, the verdict, the load and the pay never change.
+- Noting a flight's pay never lowers a record, or changes another orbit's.
+
+### Only tested
+
+The proofs stop at the rules' own values. They take the spin, the net's place and the drawing as given.
+
+- Turning momentum into motion: the spin in rpm, and where the craft and the net's rim are. One test measures both kinds of momentum from positions alone, before and after random catches.
+- That 35 m is out of reach. In flights that catch all they can, a new piece's edge is over 3 m outside the open net's sweep.
+- That pieces set off inside the horizon, and that every third one heads for the net of a rig that drifts with the traffic.
+- That `Part.extent` measures rightly, and that the canvas agrees. A test reads 48 pixels just outside the circle of a piece of each kind, and 48 just inside. A flywheel's arrows and a probe's glow are marks that lie outside the circle, and needn't be in the net.
 - That cinching on a forecast beat catches that piece, and leaves the forecast spin if it's caught alone.
 - That a careful automatic pilot earns three stars in each of the five fixed orbits, and a greedy one is refused in all but the first.
-- The page: keys, mouse and touch, interrupted gestures, pausing, the instruments' figures, the report, saving, phone layouts, and a few pixels of the rig and the strip.
+- That the page saves a flight's pay, keeps the better of two tabs' records, and saves nothing for the pilot behind the menu.
+- The rest of the page: keys, mouse and touch, interrupted gestures, pausing, the instruments' figures, the order of the load's rows, the report, phone layouts, and a few pixels of the rig and the strip.
 
 The rest of the drawing has only been looked at. Nobody has listened to the sound, and only its switch is tested.
 
@@ -47,6 +70,7 @@ The rest of the drawing has only been looked at. Nobody has listened to the soun
 - The craft, tether and net turn as one rigid body, with the load packed at the net's middle. There's no gravity or drag, and loose pieces pass behind the rig and each other without colliding.
 - The net closes at the instant that you let go. It takes 0.4 seconds to open, and can't start until 0.3 seconds after the last cinch.
 - If the game is paused, a touch is interrupted or the ship arrives while the net is open, it goes slack and catches nothing. Leaving the window pauses the game.
+- A piece that would have to start within 35 m to reach its target starts further out, and moves a little differently to get there on time. A wide window can see it fade in.
 - The ship judges the spin as the dial shows it, to a tenth of a turn a minute, in either direction.
 
 ## The code
