@@ -100,6 +100,7 @@ pub fn Flight.inside(self) -> List<Piece> {
 pub fn Flight.advance(edit self, elapsed: Size) {
   claim @time == old @time + elapsed
   claim if old @ending is none { (@ending is none) == (@time < @orbit.seconds * second) }
+  claim if @ending is none { @net == old @net }
 
   // A loose piece stays, on the same course, for just as long as it's inside the horizon.
   claim every piece in old @junk { @junk.has(piece) == is_inside_horizon(piece, @rig, @time) }
@@ -118,6 +119,10 @@ pub fn Flight.advance(edit self, elapsed: Size) {
 
 pub fn Flight.open_net(edit self) {
   claim (@net is :open(_)) == (@ending is none)
+  claim if old @net is :open(_) { @net == old @net }
+  claim if old @net is not :open(_) and @net is :open(since) {
+    since == shut_until(old @net, @time)
+  }
 
   if @ending is none { @net = @net.opened(@time) }
 }
