@@ -1,6 +1,6 @@
 // In the first orbit, a radio dish is inside the open net from 2.3 to 2.9 seconds.
 import test_tabs { css, role, wait }
-import ./steps { reading, start_flying }
+import ./steps { hold_for, reading, start_flying }
 
 with test_tabs
 
@@ -43,6 +43,13 @@ test "letting go too soon catches nothing, and the page says why" {
   wait(time)
   tab.key_up("space")
   expect reading(tab, "advice") == why and reading(tab, "mass") == "0 kg"
+}
+
+test "a stray tap just after a catch isn't reported as a miss" {
+  tab = start_flying()
+  hold_for(tab, 2600ms)
+  hold_for(tab, 80ms)
+  expect reading(tab, "advice") == "Caught a radio dish."
 }
 
 test "the mouse works the net, even if it's let go over a button" {

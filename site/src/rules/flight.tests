@@ -85,6 +85,18 @@ test "letting the net go slack doesn't cut short the wait after a cinch" {
   expect flight.mouth().radius == 5400
 }
 
+test "a tap during the wait after a cinch doesn't make the wait longer" {
+  var flight = flight_toward(:tank)
+  _ = sweep(edit flight)
+  flight.open_net()
+  flight.advance(299)
+  haul = flight.cinch()
+  flight.open_net()
+  flight.advance(201)
+  expect flight.mouth().radius == 5400
+  expect haul is none
+}
+
 test "the ship takes a load that's at its limit, and refuses one that's a tenth over" {
   // A fuel tank at rest takes 24% off the spin, and the limit here is 80.
   (start, spin, verdict, pay) = each((105, 80, Verdict.taken, 20), (107, 81, Verdict.too_fast, 0))
