@@ -40,6 +40,12 @@ pub type Flight {
   claim every method except [cinch] {
     shut_until(@net, @time) == max(@time, shut_until(old @net, old @time))
   }
+  // A wait that's under way ends on time, whatever is pressed or let go.
+  claim every method {
+    if shut_until(old @net, old @time) > old @time {
+      shut_until(@net, @time) == max(@time, shut_until(old @net, old @time))
+    }
+  }
   // No piece is listed twice, in the sky and the load together, so none can be caught twice.
   claim every id: Int {
     count_with_id(@junk, id) + count_with_id(@rig.load.pieces, id)
