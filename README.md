@@ -32,7 +32,7 @@ These hold for every call that returns. A number too large for 64 bits would sto
 - It moves the balance point to the center of mass that they shared. On each axis, rounding may cost a millimeter for each piece that it caught.
 - The tether keeps its direction through it, and a cinch that catches nothing leaves the motion alone.
 - It catches every loose piece that's wholly inside the net, and no other. A piece counts as its circle, and no point of a caught piece's circle is outside the rim. The list that the green glow goes by has just those pieces.
-- The net then stays shut for 0.3 seconds, whatever is pressed. It's fully open 0.4 seconds after it starts to open.
+- The net then stays shut for 0.3 seconds, and nothing that's pressed makes that shorter or longer. It's fully open 0.4 seconds after it starts to open.
 - Nothing but a cinch changes a flight's load, momentum or spin momentum.
 
 **The junk**
@@ -68,7 +68,7 @@ The rest of the drawing has only been looked at. Nobody has listened to the soun
 ## Where the brief was silent
 
 - The craft, tether and net turn as one rigid body, with the load packed at the net's middle. There's no gravity or drag, and loose pieces pass behind the rig and each other without colliding.
-- The net closes at the instant that you let go. It takes 0.4 seconds to open, and can't start until 0.3 seconds after the last cinch.
+- The net closes at the instant that you let go. It takes 0.4 seconds to open, and can't start until 0.3 seconds after the last cinch. Letting go before it has started isn't a cinch.
 - If the game is paused, a touch is interrupted or the ship arrives while the net is open, it goes slack and catches nothing. Leaving the window pauses the game.
 - A piece that would have to start within 35 m to reach its target starts further out, and moves a little differently to get there on time. A wide window can see it fade in.
 - The ship judges the spin as the dial shows it, to a tenth of a turn a minute, in either direction.

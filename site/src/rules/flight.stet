@@ -36,7 +36,7 @@ pub type Flight {
   // Only a cinch changes the load, the momentum or the spin momentum.
   claim every method except [cinch] { identical(@rig, old @rig) }
   claim every method except [advance, cinch] { @junk == old @junk and @time == old @time }
-  // Nothing shortens the wait after a cinch, and only another cinch lengthens it.
+  // Only a cinch starts a wait.
   claim every method except [cinch] {
     shut_until(@net, @time) == max(@time, shut_until(old @net, old @time))
   }
@@ -140,13 +140,15 @@ pub fn Flight.furl_net(edit self) {
   @net = @net.slackened(@time)
 }
 
-// Returns none if the net wasn't open.
+// Returns none if the net wasn't open. One that was still waiting to open just goes slack.
 pub fn Flight.cinch(edit self) -> Haul? {
   spec rim = old @mouth()
   spec inside = those_inside(old @junk, rim, old @time)
   spec outside = those_not_inside(old @junk, rim, old @time)
-  claim (result is not none) == (old @net is :open(_))
-  claim if result is none { identical(self, old self) }
+  claim (result is not none) == (old @net is :open(since) and since <= old @time)
+  claim @net is not :open(_)
+  claim if old @net is not :open(_) { identical(self, old self) }
+  claim if result is none { identical(@rig, old @rig) and @junk == old @junk }
   claim if result is some(haul) { haul.caught == inside and @junk == outside }
   claim if result is some(haul) { @rig.load.pieces == old @rig.load.pieces + haul.caught }
   claim if result is some(haul) { conserves(old @rig, haul.caught, @rig, @time) }
@@ -155,11 +157,14 @@ pub fn Flight.cinch(edit self) -> Haul? {
 
   // A cinch takes no time, and the tether keeps its direction through it.
   claim @time == old @time and @rig.angle(@time) == old @rig.angle(@time)
-  claim if result is not none {
-    @net is not :open(_) and shut_until(@net, @time) == @time + 300
+  claim if result is not none { shut_until(@net, @time) == @time + 300 }
+
+  :open(opens_at) = @net else return none
+  if opens_at > @time {
+    @furl_net()
+    return none
   }
 
-  if @net is not :open(_) { return none }
   (mouth, time, before) = (@mouth(), @time, @rig)
   caught = mouth.close(edit @rig, edit @junk, time)
   @net = :cinched(time)
