@@ -25,6 +25,15 @@ test "after the Pause button has been used, Space still works the net and not th
   expect reading(tab, "mass") == "55 kg" and not tab.is_visible("Resume")
 }
 
+test "Escape pauses while the Pause button's tip, which names that key, is showing" {
+  tab = start_flying()
+  tab.hover("Pause")
+  wait(400ms)
+  expect tab.is_visible(role(:tooltip))
+  tab.press("escape")
+  expect tab.is_visible("Resume")
+}
+
 test "leaving the tab pauses the flight" {
   tab = start_flying()
   tab.hide()
