@@ -1,0 +1,20 @@
+import test_tabs { role, wait }
+import ./steps { hold_for, reading, start_flying }
+
+test "every shortcut works at the first press, even while a tip is showing" with test_tabs {
+  set_time_limit(2m)
+  command = each(commands)
+  tab = start_flying(orbit: "weather")
+  hold_for(tab, 3040ms)
+  if each(true, false) { tab.hover("Pause") } else { tab.focus("Mute") }
+  wait(400ms)
+  expect tab.is_visible(role(:tooltip))
+
+  tab.press(command.keys)
+  match command.id {
+    :call_ship => expect reading(tab, "advice") == "“Nice and steady. We have it.”"
+    :pause => expect tab.is_visible("Resume")
+    :restart => expect reading(tab, "mass") == "0 kg"
+    :mute => expect tab.is_visible("Unmute")
+  }
+}
