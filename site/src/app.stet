@@ -2,7 +2,7 @@
 import widgets/tooltips
 import ./cockpit { Cockpit }
 import ./game
-import ./keys { key_down, key_up }
+import ./keys { key_down, key_up, listen_for_escape }
 import ./menu { Menu }
 import ./pause { Pause }
 import ./report { Report }
@@ -18,7 +18,12 @@ task pause_when_left {
 }
 
 view Page() {
-  <main class="dark" on.keydown={key_down(event)} on.keyup={key_up(event)}>
+  <main
+    class="dark"
+    on.mount={listen_for_escape()}
+    on.keydown={key_down(event)}
+    on.keyup={key_up(event)}
+  >
     <Stage/>
     if game.screen == :menu { <Menu/> } else { <Cockpit/> }
     if game.screen == :paused { <Pause/> }

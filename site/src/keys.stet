@@ -1,4 +1,5 @@
 // The keyboard. Space works the net, and the other keys are shortcuts.
+import browser
 import widgets/shortcuts { Command }
 import ./game
 import ./sound
@@ -29,6 +30,15 @@ pub fn key_up(event: KeyEvent) {
   if game.screen != :flying or event.key != " " { return }
   event.prevent_default()
   game.release(:space_bar)
+}
+
+// A tip that's showing keeps Escape from `key_down`, so this hears that key before the tip can.
+pub fn listen_for_escape() {
+  window.on_keydown(event => {
+    if game.screen != :flying or event.key != "Escape" or event.repeat { return }
+    event.prevent_default()
+    run(:pause)
+  }, capture: true)
 }
 
 // A key may still be held from the flight when a dialog comes up, and mustn't answer it.

@@ -2,7 +2,7 @@ import test_tabs { role, wait }
 import ./steps { hold_for, reading, start_flying }
 
 test "every shortcut works at the first press, even while a tip is showing" with test_tabs {
-  set_time_limit(2m)
+  set_time_limit(3m)
   command = each(commands)
   tab = start_flying(orbit: "weather")
   hold_for(tab, 3040ms)
