@@ -1,14 +1,24 @@
 import ./orbits { Orbit }
 import ./vector { Vector }
 
-test "a piece at rest in the net's path is a chance, for as long as it takes the net to pass" {
-  rig = Rig(100)
+fn early_chances_at(piece: Piece, rig: Rig) -> List<Chance> {
   sweep =
     List.filled_by(150, i => (i * step, Mouth { center: rig.net_position(i * step), radius: 7200 }))
+  chances_at(piece, rig, sweep)
+}
+
+test "a piece at rest in the net's path is a chance, for as long as it takes the net to pass" {
   piece = Piece { id: 0, kind: :booster, start: Vector { y: 20_000 } }
 
   // The net is there after 1.5 s. It has 3.8 m to spare, and at 20.9 m/s that's 182 ms each way.
-  expect chances_at(piece, rig, sweep) == [Chance { piece, from: 1320, until: 1680, spin: 57 }]
+  expect early_chances_at(piece, Rig(100)) == [Chance { piece, from: 1320, until: 1680, spin: 57 }]
+}
+
+test "at a high spin, a piece in the middle of the net's path is a chance, but a graze isn't" {
+  // At 30 turns a minute, the net is there after 0.5 s and 2.5 s, and it passes in 121 ms.
+  piece = Piece { id: 0, kind: :booster, start: Vector { y: 20_000 } }
+  expect early_chances_at(piece, Rig(300)).map(chance => chance.beat()) == [500, 2500]
+  expect early_chances_at(Piece { ..piece, start: Vector { y: 23_000 } }, Rig(300)).is_empty()
 }
 
 test "cinching on a beat catches that piece, and leaves the spin that was forecast" (
