@@ -1,3 +1,4 @@
+import ./junk { Kind }
 import ./orbits { Orbit }
 import ./vector { Vector }
 
@@ -34,6 +35,29 @@ test "cinching on a beat catches that piece, and leaves the spin that was foreca
     haul = flight.cinch() else panic("the net wasn't open")
     expect haul.caught.has(chance.piece)
     if haul.caught.size == 1 { expect flight.rig.spin() == chance.spin }
+  }
+}
+
+test "a piece that's well inside the net's rim is always in the forecast" (
+  orbit: Orbit,
+  seed: u32,
+  cheapest: Kind,
+) {
+  var flight = Flight(orbit, seed)
+  var forecast = Forecast(flight)
+
+  // The ship may cut the very last chance down to a graze.
+  while flight.time_left() > 200 {
+    flight.open_net()
+    flight.advance(40)
+    forecast.follow(flight)
+    middle = Mouth { center: flight.mouth().center, radius: 5700 }
+    for piece in flight.junk.filter(piece => middle.surrounds(piece, flight.time)) {
+      expect forecast.chances.any(it => it.piece == piece and it.from <= flight.time <= it.until)
+    }
+
+    // A player who takes only the best pieces winds the rig up to 50 turns a minute.
+    if flight.inside().any(piece => piece.kind.value >= cheapest.value) { _ = flight.cinch() }
   }
 }
 
