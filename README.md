@@ -12,7 +12,7 @@ It's written in Stet, whose pages are experimental. It has only been tried in Ch
 
 - **Hold** Space, the mouse button or a finger to open the net. **Let go** to cinch it. It glows green while a piece is wholly inside.
 - Satellites pay best, but most have a flywheel that speeds you up. Heavy scrap slows you down, most of all when you meet it head on.
-- A tag gives a piece's value, and about how much it would change your spin. The strip along the bottom shows the next five seconds of chances.
+- A tag gives a piece's value, and about how much it would change your spin. The strip along the bottom shows the next five seconds of chances, but not a piece that would only graze the net.
 - When the time is up, the ship takes the load if its spin is within the limit, and otherwise pays nothing. You can call it early with a load that it would take.
 - **C** calls the ship, **Esc** pauses, **R** starts over and **M** mutes.
 
@@ -58,7 +58,7 @@ The proofs stop at the rules' own values. They take the spin, the net's place an
 - That 35 m is out of reach. In flights that catch all they can, a new piece's edge is over 3 m outside the open net's sweep.
 - That pieces set off inside the horizon, and that every third one heads for the net of a rig that drifts with the traffic.
 - That `Part.extent` measures rightly, and that the canvas agrees. A test reads 48 pixels just outside the circle of a piece of each kind, and 48 just inside. A flywheel's arrows and a probe's glow are marks that lie outside the circle, and needn't be in the net.
-- That cinching on a forecast beat catches that piece, and leaves the forecast spin if it's caught alone.
+- That cinching on a forecast beat catches that piece, and leaves the forecast spin if it's caught alone. That the forecast has every piece that's 1.5 m inside the rim, at any spin.
 - That a careful automatic pilot earns three stars in each of the five fixed orbits, and a greedy one is refused in all but the first.
 - That the page saves a flight's pay, keeps the better of two tabs' records, and saves nothing for the pilot behind the menu.
 - The rest of the page: keys, mouse and touch, interrupted gestures, pausing, the instruments' figures, the order of the load's rows, the report, phone layouts, and a few pixels of the rig and the strip.

@@ -12,8 +12,10 @@ const look_back = 1500
 const step = 20
 const shelf_life = 400
 
-// A piece that only grazes the net isn't worth announcing.
-const shortest_chance = 140
+// A piece that only grazes the net isn't worth announcing. That's one that's inside for less than
+// this time, and by less than this depth.
+const graze_time = 140
+const graze_depth = 1000
 
 // The piece fits between `from` and `until`, and catching it on the beat would leave this `spin`.
 pub data Chance { piece: Piece, from: Int, until: Int, spin: Int }
@@ -47,7 +49,7 @@ fn chances_at(piece: Piece, rig: Rig, sweep: [(Int, Mouth)]) -> List<Chance> {
   for index, (time, mouth) in sweep {
     if index + 1 < sweep.size and mouth.surrounds(piece, time) {
       from = from else time
-    } else if from.take() is some(start) and time - step - start >= shortest_chance {
+    } else if from.take() is some(start) and not is_graze(piece, rig, start, time - step) {
       until = time - step
       spin = rig.spin_with([piece], (start + until) / 2)
       chances.push(Chance { piece, from: start, until, spin })
@@ -55,4 +57,10 @@ fn chances_at(piece: Piece, rig: Rig, sweep: [(Int, Mouth)]) -> List<Chance> {
   }
 
   chances
+}
+
+fn is_graze(piece: Piece, rig: Rig, from: Int, until: Int) -> Bool {
+  beat = (from + until) / 2
+  middle = Mouth { center: rig.net_position(beat), radius: full_radius - graze_depth }
+  until - from < graze_time and not middle.surrounds(piece, beat)
 }
