@@ -5,6 +5,7 @@ import ./rules/forecast { Forecast }
 import ./rules/orbits { Orbit, seed_of }
 import ./rules/pilot { next_move }
 import ./rules/records { Records }
+import ./rules/slow_motion { slowed_time }
 import ./rules/vector { second }
 import ./sound
 
@@ -61,11 +62,11 @@ pub fn pause() {
 
 pub fn resume() { @screen = :flying }
 
-pub fn tick(elapsed: Size) {
+pub fn tick(now: Int, elapsed: Size) {
   if @screen == :paused { return }
   before = copy @flight
   is_slowed = @flight.orbit == :parking and not @flight.inside().is_empty()
-  @flight.advance(if is_slowed { elapsed.ceil_div(3) } else { elapsed })
+  @flight.advance(if is_slowed { slowed_time(now - elapsed, now) } else { elapsed })
   @forecast.follow(@flight)
   @hauls.retain(haul => before.time < haul.time + afterglow)
   if @screen == :menu {

@@ -38,7 +38,7 @@ fn animate(canvas: HTMLCanvasElement) {
     now = (await Window.next_frame()).to_int_clamped()
     is_still = game.screen == :menu and Window.matches_media("(prefers-reduced-motion: reduce)")
     if not is_still {
-      game.tick((now - (last_frame else now)).clamp(0, longest_frame))
+      game.tick(now, (now - (last_frame else now)).clamp(0, longest_frame))
     }
 
     last_frame = now
