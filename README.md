@@ -50,6 +50,10 @@ These hold for every call that returns. A number too large for 64 bits would sto
 - Once it has come, the verdict, the load and the pay never change.
 - Noting a flight's pay never lowers a record, or changes another orbit's.
 
+**Slow motion**
+
+- In the first orbit it runs at a third of the speed, to the millisecond, however that time is cut into frames. When it's switched on is only tested.
+
 ### Only tested
 
 The proofs stop at the rules' own values. They take the spin, the net's place and the drawing as given.

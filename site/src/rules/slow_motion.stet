@@ -4,7 +4,7 @@
 pub fn slowed_time(from: Int, to: Int) -> Int {
   claim -3 < 3 * result - (to - from) < 3
 
-  (to - from).ceil_div(3)
+  to.floor_div(3) - from.floor_div(3)
 }
 
 // Drawing one more frame never changes how much time passes.
