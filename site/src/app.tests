@@ -5,7 +5,7 @@ with test_tabs
 
 test "the instruments, the report and the menu fit a phone, either way up" {
   set_time_limit(2m)
-  (width, height) = each((360, 640), (844, 390))
+  (width, height) = each((320, 568), (360, 640), (844, 390))
   tab = start_flying(orbit: "weather")
   tab.resize(width, height)
   hold_for(tab, 3040ms)
