@@ -21,6 +21,22 @@ test "the instruments, the report and the menu fit a phone, either way up" {
   expect not tab.overflows_horizontally(css(".welcome"))
 }
 
+test "nothing in the report is cut off at any width, even beside the longest name" {
+  set_time_limit(2m)
+  tab = start_flying(orbit: "weather")
+  hold_for(tab, 3040ms)
+  hold_for(tab, 1440ms)
+  tab.click("Call the ship now")
+  wait(3200ms)
+  expect tab.texts(css(".piece")) == ["Spent booster", "Weather satellite"]
+  for width in 320..=520 by 10 {
+    tab.resize(width, 568)
+    for part in ["dialog", ".manifest", ".manifest td"] {
+      expect not tab.overflows_horizontally(css(part))
+    }
+  }
+}
+
 test "nothing that's pressed at random breaks the page" {
   set_time_limit(3m)
   tab = open_tab("/")
