@@ -69,9 +69,9 @@ fn entries_of(cargo: Load) -> List<Entry> {
 
 view Manifest(cargo: Load) {
   live columns = [
-    data_table.column("name", "Piece", width: 150),
-    data_table.column("mass", "Mass", width: 72, numeric: true),
-    data_table.column("value", "Value", width: 60, numeric: true),
+    data_table.column("name", "Piece"),
+    data_table.column("mass", "Mass", width: 56, numeric: true),
+    data_table.column("value", "Value", width: 56, numeric: true),
   ]
   live table =
     data_table.table(entries_of(cargo), entry => "{entry.number}", @columns, is_paged: false)
