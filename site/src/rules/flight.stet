@@ -25,6 +25,12 @@ pub type Flight {
   claim if @ending is some(ending) {
     @net is not :open(_) and is_fair(ending.verdict, @rig, @orbit)
   }
+  // The report and the countdown go by the time at which it came.
+  claim every method except [end] {
+    if old @ending is none and @ending is some(ending) {
+      ending.time == min(@time, @orbit.seconds * second)
+    }
+  }
   // Nothing changes the load or the ending after that, and so nothing changes the pay.
   claim every method {
     if old @ending is not none { identical(@rig, old @rig) and @ending == old @ending }
@@ -74,6 +80,7 @@ pub data Haul {
 
 pub fn Flight.new(orbit: Orbit, seed: Int) -> Flight {
   claim result.orbit == orbit and result.rig.load.pieces.is_empty() and result.ending is none
+  claim result.time == 0 and result.net == :furled
   claim every piece in result.junk { sets_off_out_of_reach(piece, result.rig) }
 
   rig = Rig(orbit.start_spin)
@@ -86,6 +93,9 @@ pub fn Flight.deadline(self) -> Int { @orbit.seconds * second }
 pub fn Flight.time_left(self) -> Int { @deadline() - (@ending?.time else @time) }
 
 pub fn Flight.mouth(self) -> Mouth {
+  // The claims about what's caught go by this rim, so it has to be the net's own.
+  claim result.center == @rig.net_position(@time) and result.radius == @net.radius(@time)
+
   Mouth { center: @rig.net_position(@time), radius: @net.radius(@time) }
 }
 
@@ -154,6 +164,14 @@ pub fn Flight.cinch(edit self) -> Haul? {
   claim if result is some(haul) { conserves(old @rig, haul.caught, @rig, @time) }
   claim if result is some(haul) { balances(old @rig, haul.caught, @rig, @time) }
   claim if result is some(haul) and haul.caught.is_empty() { identical(@rig, old @rig) }
+
+  // The flash that says what a catch was worth, and the ring that shows a miss, go by the haul.
+  claim if result is some(haul) {
+    identical(haul.before, old @rig)
+      and identical(haul.after, @rig)
+      and haul.mouth == rim
+      and haul.time == @time
+  }
 
   // A cinch takes no time, and the tether keeps its direction through it.
   claim @time == old @time and @rig.angle(@time) == old @rig.angle(@time)

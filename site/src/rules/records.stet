@@ -11,6 +11,9 @@ pub fn Records.note(edit self, orbit: Orbit, pay: Int) {
   claim @best(orbit) == max(old @best(orbit), pay)
   claim every other: Orbit { other == orbit or @best(other) == (old self).best(other) }
 
+  // Nothing that's saved is dropped or lowered, even for an orbit that this version doesn't have.
+  claim every name, best in old @by_orbit { @by_orbit.get(name) is some(kept) and kept >= best }
+
   if pay > @best(orbit) { @by_orbit[orbit.name] = pay }
 }
 
