@@ -44,11 +44,22 @@ pub fn Rig.new(spin: Int) -> Rig {
 pub fn reach_with(load_mass: Int) -> Int {
   require load_mass >= 0
 
+  // The craft and the loaded net balance there like a seesaw, to within a millimeter.
+  spec net_end = net_mass + load_mass
+  claim 0 <= craft_mass * (tether_length - result) - net_end * result < craft_mass + net_end
+  claim 0 <= result <= 20_000
+
   tether_length * craft_mass / (craft_mass + net_mass + load_mass)
 }
 
 fn inertia_with(load_mass: Int) -> Int {
-  claim result > 0
+  claim result >= own_inertia
+
+  // Two masses on a rod have the inertia of their reduced mass at the rod's full length.
+  spec net_end = net_mass + load_mass
+  spec mass = craft_mass + net_end
+  spec exact = craft_mass * net_end * tether_length * tether_length
+  claim 0 <= mass * (result - own_inertia) - exact < mass * mass
 
   reach = reach_with(load_mass)
   craft_reach = tether_length - reach
@@ -68,7 +79,13 @@ pub fn Rig.radians_a_second(self) -> F64 {
 
 // How fast the rig turns, whichever way that is. The gauge shows this figure and the ship judges
 // it, so those two can't disagree.
-pub fn Rig.spin(self) -> Int { nearest(@radians_a_second().abs() / tau * 600.0) }
+pub fn Rig.spin(self) -> Int {
+  // It's the spin momentum over the inertia, to the nearest tenth. A radian a second is 9.549 rpm.
+  spec exact = (F64(@spin_momentum) / F64(inertia_with(@load.mass))).abs() * 95.4929658551372
+  claim (F64(result) - exact).abs() <= 0.501
+
+  nearest(@radians_a_second().abs() / tau * 600.0)
+}
 
 // The spin that the rig would have if it caught these pieces.
 pub fn Rig.spin_with(self, pieces: [Piece], time: Int) -> Int {
