@@ -8,6 +8,19 @@ It's written in Stet, whose pages are experimental. It has only been tried in Ch
     stet test           # needs Chromium too
     stet prove
 
+## Questions for the owner
+
+The brief doesn't settle these. Each says what the game does today, and then the alternative.
+
+1. **Should a piece count as its circle?** A booster that lies along the rim can look more than a meter inside it, and still slip out. Judging each piece by its outline would catch it.
+2. **May a piece's marks cross the rim?** A caught piece's flywheel arrows can stick out by 0.85 m, and a probe's glow by 2.4 m. They could be drawn inside the circle.
+3. **Should the arrows' color follow the rig?** Orange means clockwise, which usually speeds you up. Once a rig has been thrown into reverse, orange arrows brake it, though the tag is still right. They could take the tag's color.
+4. **May a load be a hair over the limit?** The ship goes by the dial, so it takes 8.04 rpm where the limit is 8.0. The dial could round up instead.
+5. **Should the ship's arrival cinch an open net?** A piece that's inside at that moment is lost. Catching it could also push a good load over the limit.
+6. **Should starting over ask first?** R, the pause screen's buttons and a reload all drop a flight at once, even with a load that the ship would take.
+7. **May the rig jump at a catch?** A piece is packed at the net's middle at once, so a booster that's caught near the rim moves the craft by up to 0.46 m. The drawing could ease that.
+8. **May pieces appear in view?** In a 1280 by 800 window, up to one piece in six fades in on the screen, and some reach the strip with 2.5 seconds' notice and not five. Starting them further out would change the five fixed orbits.
+
 ## How to play
 
 - **Hold** Space, the mouse button or a finger to open the net. **Let go** to cinch it. It glows green while a piece is wholly inside.
@@ -35,6 +48,11 @@ These hold for every call that returns. A number too large for 64 bits would sto
 - The net then stays shut for 0.3 seconds, and nothing that's pressed makes that shorter or longer. It's fully open 0.4 seconds after it starts to open.
 - Nothing but a cinch changes a flight's load, momentum or spin momentum.
 
+**The spin**
+
+- The craft and the loaded net balance like a seesaw, to within a millimeter along the tether.
+- The spin that the ship judges is the spin momentum over that rig's inertia, to the nearest tenth of a turn a minute, whichever way it turns.
+
 **The junk**
 
 - A piece sets off at least 35 m from the balance point, however the rig is loaded or drifting.
@@ -52,13 +70,13 @@ These hold for every call that returns. A number too large for 64 bits would sto
 
 **Slow motion**
 
-- In the first orbit it runs at a third of the speed, to the millisecond, however that time is cut into frames. When it's switched on is only tested.
+- A stretch of slow motion passes at a third of the speed, to the millisecond, however it's cut into frames. When it's switched on is only tested.
 
 ### Only tested
 
-The proofs stop at the rules' own values. They take the spin, the net's place and the drawing as given.
+The proofs stop at the rules' own values. They take the net's place in its sweep, and the drawing, as given.
 
-- Turning momentum into motion: the spin in rpm, and where the craft and the net's rim are. One test measures both kinds of momentum from positions alone, before and after random catches.
+- Turning momentum into motion: how far the tether has turned, and so where the craft and the net are. One test measures both kinds of momentum from positions alone, before and after random catches.
 - That 35 m is out of reach. In flights that catch all they can, a new piece's edge is over 3 m outside the open net's sweep.
 - That pieces set off inside the horizon, and that every third one heads for the net of a rig that drifts with the traffic.
 - That `Part.extent` measures rightly, and that the canvas agrees. A test reads 48 pixels just outside the circle of a piece of each kind, and 48 just inside. A flywheel's arrows and a probe's glow are marks that lie outside the circle, and needn't be in the net.
@@ -74,11 +92,12 @@ The rest of the drawing has only been looked at. Nobody has listened to the soun
 - The craft, tether and net turn as one rigid body, with the load packed at the net's middle. There's no gravity or drag, and loose pieces pass behind the rig and each other without colliding.
 - The net closes at the instant that you let go. It takes 0.4 seconds to open, and can't start until 0.3 seconds after the last cinch. Letting go before it has started isn't a cinch.
 - If the game is paused, a touch is interrupted or the ship arrives while the net is open, it goes slack and catches nothing. Leaving the window pauses the game.
-- A piece that would have to start within 35 m to reach its target starts further out, and moves a little differently to get there on time. A wide window can see it fade in.
+- A piece that would have to start within 35 m to reach its target starts further out, and moves a little differently to get there on time.
 - The ship judges the spin as the dial shows it, to a tenth of a turn a minute, in either direction.
+- Below ten frames a second, the game slows down instead of jumping ahead.
 
 ## The code
 
 site/src/rules has the rules, and site/src/picture draws them. site/src/game.stet holds the state, and the files beside it are the views, the keys and the sound.
 
-It uses Stet's look, dialog, data_table, shortcuts, tooltips and icons. It leaves out toasts, since a catch comes every few seconds and they would pile up over the play, so one status line does that job. Space isn't among the shortcuts, because they don't report a key's release.
+It uses Stet's look, dialog, data_table, shortcuts, tooltips and icons. It leaves out toasts, since a catch comes every few seconds and they would pile up over the play, so one status line does that job. Space isn't among the shortcuts, because they don't report a key's release. Esc is also heard at the window, because a tooltip that's showing would keep it.

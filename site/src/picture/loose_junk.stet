@@ -8,7 +8,7 @@ import ./sprites { draw_sprite }
 pub fn draw_piece(pen: Pen, camera: Camera, piece: Piece, time: Int) {
   (place, radius) = (camera.show(piece.position(time)), camera.pixels(piece.kind.radius))
 
-  // A very wide window can see a piece set off, so it fades in.
+  // A piece may set off within view, so it fades in.
   faded(pen, progress(time, piece.since, 1000), () => {
     if piece.kind == :probe { glow(pen, place, radius * 2.4, gold) }
     if piece.kind.flywheel > 0 { draw_flywheel(pen, place, radius, piece, time) }
