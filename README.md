@@ -8,19 +8,6 @@ It's written in Stet, whose pages are experimental. It has only been tried in Ch
     stet test           # needs Chromium too
     stet prove
 
-## Questions for the owner
-
-The brief doesn't settle these. Each says what the game does today, and then the alternative.
-
-1. **Should a piece count as its circle?** A booster that lies along the rim can look more than a meter inside it, and still slip out. Judging each piece by its outline would catch it.
-2. **May a piece's marks cross the rim?** A caught piece's flywheel arrows can stick out by 0.85 m, and a probe's glow by 2.4 m. They could be drawn inside the circle.
-3. **Should the arrows' color follow the rig?** Orange means clockwise, which usually speeds you up. Once a rig has been thrown into reverse, orange arrows brake it, though the tag is still right. They could take the tag's color.
-4. **May a load be a hair over the limit?** The ship goes by the dial, so it takes 8.04 rpm where the limit is 8.0. The dial could round up instead.
-5. **Should the ship's arrival cinch an open net?** A piece that's inside at that moment is lost. Catching it could also push a good load over the limit.
-6. **Should starting over ask first?** R, the pause screen's buttons and a reload all drop a flight at once, even with a load that the ship would take.
-7. **May the rig jump at a catch?** A piece is packed at the net's middle at once, so a booster that's caught near the rim moves the craft by up to 0.46 m. The drawing could ease that.
-8. **May pieces appear in view?** In a 1280 by 800 window, up to one piece in six fades in on the screen, and some reach the strip with 2.5 seconds' notice and not five. Starting them further out would change the five fixed orbits.
-
 ## How to play
 
 - **Hold** Space, the mouse button or a finger to open the net. **Let go** to cinch it. It glows green while a piece is wholly inside.
@@ -87,13 +74,23 @@ The proofs stop at the rules' own values. They take the net's place in its sweep
 
 The rest of the drawing has only been looked at. Nobody has listened to the sound, and only its switch is tested.
 
+## What the owner has decided
+
+- A piece counts as its circle. While any piece lies across the open net's rim, partly in and partly out, that circle is drawn, even if it has no tag. That ring is never green.
+- A flywheel's arrows and a probe's glow are marks, and no part of the piece, so they may cross the rim.
+- A flywheel's arrows run the way that it turns. They're orange when that's the way that the rig turns, and blue when it isn't. A rig with no spin momentum counts as clockwise.
+- The ship goes by the dial, to a tenth of a turn a minute, in either direction. So it takes 8.04 rpm where the limit is 8.0.
+- The ship's arrival cinches nothing.
+- Starting over doesn't ask first.
+- The rig may jump at a catch, and pieces may fade in within view.
+- Shortcuts go by letter, and not by a key's place.
+
 ## Where the brief was silent
 
 - The craft, tether and net turn as one rigid body, with the load packed at the net's middle. There's no gravity or drag, and loose pieces pass behind the rig and each other without colliding.
 - The net closes at the instant that you let go. It takes 0.4 seconds to open, and can't start until 0.3 seconds after the last cinch. Letting go before it has started isn't a cinch.
 - If the game is paused, a touch is interrupted or the ship arrives while the net is open, it goes slack and catches nothing. Leaving the window pauses the game.
 - A piece that would have to start within 35 m to reach its target starts further out, and moves a little differently to get there on time.
-- The ship judges the spin as the dial shows it, to a tenth of a turn a minute, in either direction.
 - Below ten frames a second, the game slows down instead of jumping ahead.
 
 ## The code
