@@ -1,6 +1,8 @@
 // Steps that the page tests share.
 import math { tau }
 import test_tabs { BrowserTab, TestColor, css, open_tab, wait }
+import ./rules/flight { Flight }
+import ./rules/orbits { Orbit, seed_of }
 
 pub fn start_flying(orbit: Str = "parking") -> BrowserTab {
   tab = open_tab("/")
@@ -20,10 +22,43 @@ pub fn is_green(color: TestColor) -> Bool {
   color.a > 0 and color.g > color.r + 100 and color.g > color.b
 }
 
+// Tells apart the colors that mean something to a player.
+pub fn hue_of(color: TestColor) -> Str {
+  if color.a < 128 { return "faint" }
+  if is_green(color) { return "green" }
+  if color.r > color.b + 100 { return if color.g > 180 { "gold" } else { "orange" } }
+  if color.b > color.r + 100 { return "blue" }
+  if color.r > 200 { "white" } else { "dark" }
+}
+
 pub fn reading(tab: BrowserTab, id: Str) -> Text { tab.texts(css("#{id}")).join("") }
 
 pub fn hold_for(tab: BrowserTab, time: Duration) {
   tab.key_down("space")
   wait(time)
   tab.key_up("space")
+}
+
+// Holds Space from the start of a flight, and presses it again at once after letting go at each of
+// these times, which are in milliseconds.
+pub fn let_go_at(tab: BrowserTab, times: [Int]) {
+  for index, time in times {
+    hold_for(tab, Duration.from_ms(time - (times[..index].last() else 0)))
+  }
+
+  tab.key_down("space")
+}
+
+// The flight that `let_go_at` leads to, as it is at the time `until`.
+pub fn flown(orbit: Orbit, times: [Int], until: Int) -> Flight {
+  var flight = Flight(orbit, seed_of(orbit) else panic("the orbit has no seed"))
+  flight.open_net()
+  for time in times {
+    flight.advance(time - flight.time)
+    _ = flight.cinch()
+    flight.open_net()
+  }
+
+  flight.advance(until - flight.time)
+  flight
 }

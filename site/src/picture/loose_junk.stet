@@ -1,27 +1,30 @@
 // The pieces that are still adrift.
 import math { tau }
+import ../rules/flight { Flight }
 import ../rules/junk { Piece }
 import ./camera { Camera }
 import ./shapes { Pen, Point, arc, ember, faded, glow, gold, ice, placed, polygon, progress }
 import ./sprites { draw_sprite }
 
-pub fn draw_piece(pen: Pen, camera: Camera, piece: Piece, time: Int) {
+pub fn draw_piece(pen: Pen, camera: Camera, piece: Piece, flight: Flight) {
+  time = flight.time
   (place, radius) = (camera.show(piece.position(time)), camera.pixels(piece.kind.radius))
 
   // A piece may set off within view, so it fades in.
   faded(pen, progress(time, piece.since, 1000), () => {
     if piece.kind == :probe { glow(pen, place, radius * 2.4, gold) }
-    if piece.kind.flywheel > 0 { draw_flywheel(pen, place, radius, piece, time) }
+    if piece.kind.flywheel > 0 { draw_flywheel(pen, place, radius, piece, flight) }
     placed(pen, place, piece.angle(time), radius, () => draw_sprite(pen, piece.kind))
   })
 }
 
-// Three arrows chase round the piece, the way that its flywheel turns.
-fn draw_flywheel(pen: Pen, place: Point, radius: F64, piece: Piece, time: Int) {
+// Three arrows chase round the piece, the way that its flywheel turns. They're orange if the rig
+// turns that way too.
+fn draw_flywheel(pen: Pen, place: Point, radius: F64, piece: Piece, flight: Flight) {
   way = F64(piece.turn.sign)
-  color = if piece.turn == :clockwise { "{ember}99" } else { "{ice}99" }
+  color = if piece.turn == flight.rig.turn() { "{ember}99" } else { "{ice}99" }
   for arrow in 0..3 {
-    placed(pen, place, way * F64(time) / 260.0 + F64(arrow) * tau / 3.0, radius, () => {
+    placed(pen, place, way * F64(flight.time) / 260.0 + F64(arrow) * tau / 3.0, radius, () => {
       arc(pen, Point {}, 1.14, -0.8 * way, -0.03 * way, 0.05, color)
       polygon(pen, [(1.03, 0.0), (1.25, 0.0), (1.12, 0.22 * way)], color)
     })

@@ -1,8 +1,8 @@
-import test_tabs { css, wait }
+import test_tabs { BrowserTab, css, wait }
 import ../rules/flight { Flight }
-import ../rules/junk { Kind }
+import ../rules/junk { Kind, Turn }
 import ../rules/orbits { Orbit, seed_of }
-import ../steps { start_flying }
+import ../steps { flown, hue_of, let_go_at, reading, start_flying }
 import ./shapes { point, polar }
 
 // The number of a piece of each kind, and a time when it has no neighbor and no forecast ring.
@@ -46,4 +46,39 @@ test "each kind is drawn where the rules have it, and nearly fills its circle" w
   // A flywheel's arrows and a probe's glow lie outside the circle, and can be seen through.
   expect outside <= if kind.flywheel > 0 { 0x99 } else if kind == :probe { 0x38 } else { 0 }
   expect inside > 0x99
+}
+
+// Where the piece with this number is in a test's window, and its radius there.
+fn circle_of(flight: Flight, id: Int) -> (Point, F64) {
+  piece = flight.junk.first_where(it => it.id == id) else panic("the piece isn't in the sky")
+  place = piece.position(flight.time).minus(flight.rig.balance_point(flight.time))
+  (point(640.0, 376.0) + point(F64(place.x), F64(place.y)) * 0.012, F64(piece.kind.radius) * 0.012)
+}
+
+// There's only an arrowhead at this spot if the arrows have been running the way that's given.
+fn arrow_color(tab: BrowserTab, flight: Flight, id: Int, way: Turn) -> Str {
+  (center, radius) = circle_of(flight, id)
+  head = center + polar(radius * 1.14, F64(way.sign) * (F64(flight.time) / 260.0 + 0.06))
+  hue_of(tab.color_at(css("#stage"), head.x, head.y))
+}
+
+test "arrows are orange with the rig and blue against it, so they swap when it reverses"
+    with test_tabs {
+  set_time_limit(3m)
+  tab = start_flying(orbit: "crosstown")
+  let_go_at(tab, [9560, 13_280, 22_160])
+  wait(9840ms)
+  before = flown(:crosstown, [9560, 13_280, 22_160], 32_000)
+  expect arrow_color(tab, before, 40, :clockwise) == "orange"
+  expect arrow_color(tab, before, 41, :counterclockwise) == "blue"
+
+  wait(680ms)
+  tab.key_up("space")
+  wait(1720ms)
+  expect (reading(tab, "value"), reading(tab, "mass"), reading(tab, "spin"))
+    == ("$1,100", "940 kg", "2.1 rpm")
+  expect tab.texts(css(".met")) == ["$700"]
+  after = flown(:crosstown, [9560, 13_280, 22_160, 32_680], 34_400)
+  expect arrow_color(tab, after, 45, :clockwise) == "blue"
+  expect arrow_color(tab, after, 41, :counterclockwise) == "orange"
 }

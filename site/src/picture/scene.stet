@@ -30,7 +30,7 @@ pub fn draw_scene(pen: Pen, camera: Camera, flight: Flight, hauls: [Haul]) {
   // Junk passes behind the rig, unless it's in the net.
   inside = flight.inside()
   for piece in flight.junk {
-    if not inside.has(piece) { draw_piece(pen, camera, piece, flight.time) }
+    if not inside.has(piece) { draw_piece(pen, camera, piece, flight) }
   }
 
   if flight.ending is not none { collector.draw(pen) }
@@ -41,7 +41,7 @@ pub fn draw_scene(pen: Pen, camera: Camera, flight: Flight, hauls: [Haul]) {
     draw_rig(pen, pose, flight, hauls.last())
   }
 
-  for piece in inside { draw_piece(pen, camera, piece, flight.time) }
+  for piece in inside { draw_piece(pen, camera, piece, flight) }
   for haul in hauls { draw_sparks(pen, camera, haul, flight.time) }
 }
 

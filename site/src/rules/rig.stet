@@ -1,7 +1,7 @@
 // The craft, the tether and the net turn as one rigid body, which is called the rig. It stores its
 // momentum and its spin momentum, and its drift and its spin are worked out from those.
 import math { tau }
-import ./junk { Piece, x_at, y_at }
+import ./junk { Piece, Turn, x_at, y_at }
 import ./load { Load }
 import ./vector { Vector, fits_a_float, meter, nearest, second }
 
@@ -85,6 +85,14 @@ pub fn Rig.spin(self) -> Int {
   claim (F64(result) - exact).abs() <= 0.501
 
   nearest(@radians_a_second().abs() / tau * 600.0)
+}
+
+// Which way the rig turns. One with no spin momentum counts as clockwise.
+pub fn Rig.turn(self) -> Turn {
+  claim result.sign * @spin_momentum >= 0
+  claim if @spin_momentum == 0 { result == :clockwise }
+
+  if @spin_momentum < 0 { :counterclockwise } else { :clockwise }
 }
 
 // The spin that the rig would have if it caught these pieces.

@@ -137,3 +137,5 @@ fn expect_conserved_motion(throws: [Throw]) {
     expect error.spin.abs() < slack * 20.0
   }
 }
+
+expect [100, 0, -100].map(spin => Rig(spin).turn()) == [:clockwise, :clockwise, :counterclockwise]
