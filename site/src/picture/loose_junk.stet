@@ -3,7 +3,9 @@ import math { tau }
 import ../rules/flight { Flight }
 import ../rules/junk { Piece }
 import ./camera { Camera }
-import ./shapes { Pen, Point, arc, ember, faded, glow, gold, ice, placed, polygon, progress }
+import ./shapes {
+  Pen, Point, arc, ember, faded, glow, gold, ice, ink, placed, polygon, progress, ring,
+}
 import ./sprites { draw_sprite }
 
 pub fn draw_piece(pen: Pen, camera: Camera, piece: Piece, flight: Flight) {
@@ -16,6 +18,15 @@ pub fn draw_piece(pen: Pen, camera: Camera, piece: Piece, flight: Flight) {
     if piece.kind.flywheel > 0 { draw_flywheel(pen, place, radius, piece, flight) }
     placed(pen, place, piece.angle(time), radius, () => draw_sprite(pen, piece.kind))
   })
+}
+
+// A piece counts as its circle, so one that looks inside the net may still lie across the rim.
+pub fn draw_clipped_circles(pen: Pen, camera: Camera, flight: Flight) {
+  mouth = flight.mouth()
+  for piece in flight.junk {
+    if not mouth.clips(piece, flight.time) { continue }
+    ring(pen, camera.show(piece.position(flight.time)), camera.pixels(piece.kind.radius), 2.0, ink)
+  }
 }
 
 // Three arrows chase round the piece, the way that its flywheel turns. They're orange if the rig

@@ -82,3 +82,48 @@ test "arrows are orange with the rig and blue against it, so they swap when it r
   expect arrow_color(tab, after, 45, :clockwise) == "blue"
   expect arrow_color(tab, after, 41, :counterclockwise) == "orange"
 }
+
+// The colors all the way round a piece's circle.
+fn ring_colors(tab: BrowserTab, flight: Flight, id: Int) -> List<Str> {
+  (center, radius) = circle_of(flight, id)
+  List.filled_by(12, step => {
+    spot = center + polar(radius, F64(step) / 12.0 * tau)
+    hue_of(tab.color_at(css("#stage"), spot.x, spot.y))
+  })
+}
+
+test "a piece with no tag shows its circle while it lies across the rim, and then slips out"
+    with test_tabs {
+  set_time_limit(2m)
+  tab = start_flying(orbit: "weather")
+  tab.key_down("space")
+  wait(4s)
+  expect not ring_colors(tab, flown(:weather, [], 4000), 17).all(hue => hue == "white")
+  wait(920ms)
+  expect ring_colors(tab, flown(:weather, [], 4920), 17).all(hue => hue == "white")
+  tab.key_up("space")
+  expect reading(tab, "advice") == "It slipped out. A piece has to be wholly inside."
+  expect reading(tab, "mass") == "0 kg"
+}
+
+test "no circle across the rim is green, with a tag or without, even while the net is"
+    with test_tabs {
+  set_time_limit(3m)
+  tab = start_flying(orbit: "weather")
+  tab.key_down("space")
+  var seen_in_green_net = 0
+  for time in 200..=8000 by 200 {
+    wait(200ms)
+    flight = flown(:weather, [], time)
+    for piece in flight.junk.filter(it => flight.mouth().clips(it, time)) {
+      hues = ring_colors(tab, flight, piece.id)
+      expect not hues.has("green")
+
+      // A tag may lie over part of it.
+      expect hues.count(hue => hue is "white" | "orange" | "blue") >= 9
+      if not flight.inside().is_empty() { seen_in_green_net += 1 }
+    }
+  }
+
+  expect seen_in_green_net > 0
+}

@@ -3,7 +3,7 @@ import ../rules/flight { Flight, Haul }
 import ../rules/net { full_radius }
 import ../rules/vector { Vector, nearest }
 import ./camera { Camera }
-import ./loose_junk { draw_piece }
+import ./loose_junk { draw_clipped_circles, draw_piece }
 import ./netting { draw_bundle, draw_net }
 import ./shapes { Pen, ease_out, faded, placed, progress }
 import ./sparks { draw_sparks }
@@ -42,6 +42,7 @@ pub fn draw_scene(pen: Pen, camera: Camera, flight: Flight, hauls: [Haul]) {
   }
 
   for piece in inside { draw_piece(pen, camera, piece, flight) }
+  draw_clipped_circles(pen, camera, flight)
   for haul in hauls { draw_sparks(pen, camera, haul, flight.time) }
 }
 
