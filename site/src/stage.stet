@@ -48,7 +48,7 @@ fn animate(canvas: HTMLCanvasElement) {
 
 fn draw_frame(pen: Pen, size: Point) {
   pen.clear_rect(0, 0, size.x, size.y)
-  (top_left, bottom_right) = room_for_rig(size)
+  (top_left, bottom_right) = room_for_rig(size, game.screen)
   camera = Camera(focus_of(game.flight, game.hauls), top_left, bottom_right)
   draw_scene(pen, camera, game.flight, game.hauls)
   draw_tags(pen, camera, game.flight, game.forecast.chances)
@@ -58,9 +58,9 @@ fn draw_frame(pen: Pen, size: Point) {
 }
 
 // The corners of the part of the window that the menu or the instruments leave clear.
-fn room_for_rig(size: Point) -> (Point, Point) {
+fn room_for_rig(size: Point, screen: game.Screen) -> (Point, Point) {
   is_upright = size.y >= size.x
-  match game.screen {
+  match screen {
     :menu if is_upright => (Point {}, point(size.x, size.y * 0.4))
     :menu => (point(min(500.0, size.x * 0.6), 0.0), size)
     _ if is_upright => (point(0.0, 210.0), size - point(0.0, 70.0))

@@ -1,5 +1,8 @@
-import test_tabs { BrowserTab, TestColor, css, wait }
-import ./steps { color_round, hold_for, is_green, start_flying }
+import math { tau }
+import test_tabs { BoundingBox, BrowserTab, TestColor, css, wait }
+import ./picture/shapes { polar }
+import ./rules/vector { Vector }
+import ./steps { color_round, flown, hold_for, is_green, start_flying }
 
 with test_tabs
 
@@ -61,4 +64,58 @@ test "after a heavy catch, the craft is drawn further from the balance point, an
   // 3 m to 5.4 m along the tether, and the craft's body lies from 1.1 m in to 2.3 m out from there.
   expect color_round(tab, 6.35, 0.221) == TestColor { r: 238, g: 242, b: 248, a: 255 }
   expect color_round(tab, 16.0, 0.727).a > 150
+}
+
+// The camera that the page should be using. `sees_rim` checks that it is.
+fn camera_in(tab: BrowserTab, focus: Vector) -> Camera {
+  stage = tab.bounding_box(css("#stage"))
+  (top_left, bottom_right) = room_for_rig(point(stage.width, stage.height), :flying)
+  Camera(focus, top_left, bottom_right)
+}
+
+fn sees_rim(tab: BrowserTab, center: Point, radius: F64) -> Bool {
+  spots = List.filled_by(8, step => center + polar(radius, F64(step) / 8.0 * tau))
+
+  // On a small screen the rim is under a pixel wide. The web inside it is fainter than this.
+  spots.all(spot => tab.color_at(css("#stage"), spot.x, spot.y).a > 50)
+}
+
+// Whether all of a circle is in the window, and clear of the panels, the status line and the strip.
+fn is_in_sight(tab: BrowserTab, center: Point, radius: F64) -> Bool {
+  stage = tab.bounding_box(css("#stage"))
+  width = min(stage.width - 16.0, 680.0)
+  strip = BoundingBox {
+    x: (stage.width - width) / 2.0,
+    y: stage.height - 70.0,
+    width,
+    height: 56.0,
+  }
+
+  is_clear = (tab.bounding_boxes(css(".panel, #advice")) + [strip]).all(box => {
+    x = center.x - center.x.clamp(box.x, box.x + box.width)
+    y = center.y - center.y.clamp(box.y, box.y + box.height)
+    x * x + y * y >= radius * radius
+  })
+
+  is_clear
+    and radius <= center.x <= stage.width - radius
+    and radius <= center.y <= stage.height - radius
+}
+
+test "the open net stays clear of the instruments for a whole turn" {
+  set_time_limit(3m)
+  (width, height) = each((900, 850), (1024, 768), (568, 320))
+  tab = start_flying(orbit: "weather")
+  tab.resize(width, height)
+  tab.key_down("space")
+  wait(4920ms)
+  for time in 4920..10_500 by 200 {
+    camera = camera_in(tab, Vector {})
+    center = camera.show(flown(:weather, [], time).mouth().center)
+    expect sees_rim(tab, center, camera.pixels(7200))
+
+    // The knots on the rim stand out from it by 0.27 m.
+    expect is_in_sight(tab, center, camera.pixels(7470))
+    wait(200ms)
+  }
 }
