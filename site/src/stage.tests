@@ -2,7 +2,9 @@ import math { tau }
 import test_tabs { BoundingBox, BrowserTab, TestColor, css, wait }
 import ./picture/shapes { polar }
 import ./rules/vector { Vector }
-import ./steps { color_round, flown, hold_for, is_green, start_flying }
+import ./steps {
+  color_round, flown, hold_for, is_green, let_go_at, reading, start_flying, window_sizes,
+}
 
 with test_tabs
 
@@ -117,5 +119,29 @@ test "the open net stays clear of the instruments for a whole turn" {
     // The knots on the rim stand out from it by 0.27 m.
     expect is_in_sight(tab, center, camera.pixels(7470))
     wait(200ms)
+  }
+}
+
+test "the net's whole sweep is in sight in any window, whatever the load and the status line" {
+  set_time_limit(5m)
+
+  // These give the longest status line, and a list of eight kinds.
+  (orbit, cinches, status, rows) = each(
+    ("crosstown", [1900], "Traffic runs both ways. Scrap that you meet head on brakes hardest.", 1),
+    ("storm", List.filled_by(90, count => 750 * (count + 1)), "Too fast", 8),
+  )
+  tab = start_flying(orbit: orbit)
+  tab.set_frame_rate(10)
+  let_go_at(tab, cinches)
+  wait(3s)
+  tab.press("escape")
+  expect reading(tab, "advice").starts_with(status) and tab.count(css("#pieces li")) == rows
+  for (width, height) in window_sizes() {
+    tab.resize(width, height)
+    camera = camera_in(tab, Vector {})
+
+    // No rig sweeps further out than an empty one.
+    expect is_in_sight(tab, camera.center, camera.pixels(27_470))
+    expect camera.scale >= 4.0
   }
 }

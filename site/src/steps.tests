@@ -62,3 +62,10 @@ pub fn flown(orbit: Orbit, times: [Int], until: Int) -> Flight {
   flight.advance(until - flight.time)
   flight
 }
+
+// The smallest windows, and those on each side of a change in the layout.
+pub fn window_sizes() -> List<(Int, Int)> {
+  widths = [320, 390, 568, 569, 700, 899, 900, 1024, 1280, 1600]
+  sizes = widths.flat_map(width => [320, 539, 540, 568, 700, 850, 1100].map(tall => (width, tall)))
+  sizes.filter(((width, height)) => max(width, height) >= 568)
+}
