@@ -18,6 +18,10 @@ It's written in Stet, whose pages are experimental. It has only been tried in Ch
 
 There are six orbits, with three stars each. Five start the same way every time, and Uncharted is always new. Your best pay from each is kept in the browser.
 
+## What you can see
+
+- Once the view has settled after a catch, no panel, status line or strip covers the open net, in any window from 320 by 568, or 568 by 320, upward. The rig is moved or drawn smaller where it has to be. It leaves room for the longest status line and list of pieces, so it keeps its size through a flight. In a window under 540 pixels high, the status line is under the Load panel.
+
 ## The rules that it keeps
 
 The rules are in site/src/rules. They count in whole millimeters, kilograms and milliseconds, so the sums below are exact.

@@ -4,7 +4,7 @@
   inset: 16px;
   display: grid;
   grid-template-columns: min(250px, 24vw) 1fr min(250px, 24vw);
-  align-content: start;
+  grid-template-rows: auto 1fr;
   align-items: start;
   gap: 8px;
   font-size: 14px;
@@ -33,15 +33,21 @@ h2 { color: var(--dim); font-size: 0.9em; font-weight: 500; line-height: 1.5 }
 #value { color: var(--gold) }
 #mass { position: absolute; right: 0; font-weight: 600 }
 
-#advice {
+/* The list of pieces grows downward. */
+#load-place { grid-area: 1 / 3 / 3; align-self: stretch }
+
+#status-place {
+  display: grid;
+  place-items: start center;
   justify-self: center;
-  padding: 2px 12px;
-  border-radius: 14px;
-  background: var(--glass);
   font-size: 1.2em;
   font-weight: 600;
   text-align: center;
 }
+
+#status-place::before { content: attr(data-longest); visibility: hidden }
+#status-place::before, #advice { grid-area: 1 / 1; padding: 2px 0.7em }
+#advice { border-radius: 14px; background: var(--glass) }
 
 .urgent { color: var(--ember) }
 
@@ -64,12 +70,20 @@ li { display: flex; align-items: center; gap: 8px }
   .goals li { flex-direction: column }
   button { padding-inline: 6px; font-size: 13px }
   #pieces { display: none }
+  #load-place { align-self: start }
 }
 
-/* stage.stet leaves room above the rig for these. */
+/* A short screen needs all of its height for the rig. */
+@media (height < 540px) and (orientation: landscape) {
+  #spin-panel { grid-row: 1 / 3 }
+  #load-place { grid-row: 1 }
+  #status-place { grid-area: 2 / 3; font-size: clamp(1em, 2vw, 1.2em) }
+}
+
 @media (orientation: portrait) {
   .cockpit { grid-template-columns: repeat(2, minmax(0, 250px)); justify-content: space-between }
   .panel { align-content: space-between; min-height: 176px }
-  #advice { grid-area: 2 / 1 / 3 / 3 }
+  #load-place { grid-area: 1 / 2; align-self: start }
+  #status-place { grid-area: 2 / 1 / 3 / 3 }
   #pieces { display: none }
 }

@@ -6,22 +6,28 @@ import ./rules/load { Load }
 import ./rules/orbits { Orbit }
 import ./sound
 import ./tokens { Portrait }
-import ./words { advice, countdown, dollars, is_urgent, kilograms }
+import ./words { advice, countdown, dollars, is_urgent, kilograms, longest_advice }
+
+// The status line and the Load panel change size during a flight. Each has a place that's kept for
+// it at its largest, so that a rig that stays out of those needn't move.
+pub const reserved_places = ["#spin-panel", "#status-place", "#load-place"]
 
 pub view Cockpit() {
   <div class="cockpit">
     <SpinPanel/>
-    <p id="advice" role="status" class.urgent={is_urgent(game.flight)}>
-      {advice(game.flight, game.hauls.last())}
-    </p>
-    <LoadPanel cargo={game.flight.rig.load} orbit={game.flight.orbit}/>
+    <div id="status-place" data-longest={longest_advice}>
+      <p id="advice" role="status" class.urgent={is_urgent(game.flight)}>
+        {advice(game.flight, game.hauls.last())}
+      </p>
+    </div>
+    <div id="load-place"><LoadPanel cargo={game.flight.rig.load} orbit={game.flight.orbit}/></div>
   </div>
 }
 
 view SpinPanel() {
   live next_spin = game.flight.rig.spin_with(game.flight.inside(), game.flight.time)
 
-  <section class="panel" aria-label="Spin">
+  <section id="spin-panel" class="panel" aria-label="Spin">
     <header>
       <div>
         <h2>"Ship arrives"</h2>

@@ -1,7 +1,10 @@
 // The canvases, which fill the window, and the loop that keeps them moving.
 import browser
+import page
+import ./cockpit { reserved_places }
 import ./game
-import ./picture/beats { draw_strip, draw_tags }
+import ./picture/areas { Area, Clearing }
+import ./picture/beats { draw_strip, draw_tags, strip_area }
 import ./picture/camera { Camera }
 import ./picture/scene { draw_scene, focus_of }
 import ./picture/shapes { Pen, Point, point }
@@ -49,15 +52,29 @@ fn animate(canvas: HTMLCanvasElement) {
 fn draw_frame(pen: Pen, size: Point) {
   pen.clear_rect(0, 0, size.x, size.y)
   (top_left, bottom_right) = room_for_rig(size, game.screen)
-  camera = Camera(focus_of(game.flight, game.hauls), top_left, bottom_right)
+  clearing = measure(size, reserved_places)
+  var camera = Camera(focus_of(game.flight, game.hauls), top_left, bottom_right)
+  if game.screen != :menu { camera = camera.kept_in(clearing) }
   draw_scene(pen, camera, game.flight, game.hauls)
   draw_tags(pen, camera, game.flight, game.forecast.chances)
   if game.screen != :menu and game.flight.ending is none {
-    draw_strip(pen, size, game.flight, game.forecast.chances)
+    draw_strip(pen, clearing.window, game.flight, game.forecast.chances)
   }
 }
 
-// The corners of the part of the window that the menu or the instruments leave clear.
+// The window, less the strip and the elements that these selectors find.
+fn measure(size: Point, selectors: [Str]) -> Clearing {
+  window_area = Area.around(0.0, 0.0, size.x, size.y)
+  var instruments: List<Area> = [strip_area(window_area)]
+  for selector in selectors {
+    box = page.rect(selector) else continue
+    instruments.push(Area.around(box.x, box.y, box.width, box.height))
+  }
+
+  Clearing { window: window_area, instruments }
+}
+
+// The corners of the part of the window that the rig fills, unless an instrument is in the way.
 fn room_for_rig(size: Point, screen: game.Screen) -> (Point, Point) {
   is_upright = size.y >= size.x
   match screen {

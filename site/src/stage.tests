@@ -68,18 +68,24 @@ test "after a heavy catch, the craft is drawn further from the balance point, an
   expect color_round(tab, 16.0, 0.727).a > 150
 }
 
+fn clearing_in(tab: BrowserTab, selectors: [Str]) -> Clearing {
+  areas = tab.bounding_boxes(css("#stage, {selectors.join(", ")}"))
+    .map(box => Area.around(box.x, box.y, box.width, box.height))
+  Clearing { window: areas[0], instruments: areas[1..] + [strip_area(areas[0])] }
+}
+
 // The camera that the page should be using. `sees_rim` checks that it is.
 fn camera_in(tab: BrowserTab, focus: Vector) -> Camera {
   stage = tab.bounding_box(css("#stage"))
   (top_left, bottom_right) = room_for_rig(point(stage.width, stage.height), :flying)
-  Camera(focus, top_left, bottom_right)
+  Camera(focus, top_left, bottom_right).kept_in(clearing_in(tab, reserved_places))
 }
 
 fn sees_rim(tab: BrowserTab, center: Point, radius: F64) -> Bool {
   spots = List.filled_by(8, step => center + polar(radius, F64(step) / 8.0 * tau))
 
-  // On a small screen the rim is under a pixel wide. The web inside it is fainter than this.
-  spots.all(spot => tab.color_at(css("#stage"), spot.x, spot.y).a > 50)
+  // The web inside the rim is fainter than this.
+  spots.all(spot => tab.color_at(css("#stage"), spot.x, spot.y).a > 128)
 }
 
 // Whether all of a circle is in the window, and clear of the panels, the status line and the strip.
@@ -108,7 +114,9 @@ test "the open net stays clear of the instruments for a whole turn" {
   set_time_limit(3m)
   (width, height) = each((900, 850), (1024, 768), (568, 320))
   tab = start_flying(orbit: "weather")
-  tab.resize(width, height)
+
+  // On a phone the rim is under a point wide, so it takes a phone's finer pixels to read it.
+  tab.resize(width, height, pixel_ratio: if height < 540 { 2.0 } else { 1.0 })
   tab.key_down("space")
   wait(4920ms)
   for time in 4920..10_500 by 200 {
@@ -144,4 +152,26 @@ test "the net's whole sweep is in sight in any window, whatever the load and the
     expect is_in_sight(tab, camera.center, camera.pixels(27_470))
     expect camera.scale >= 4.0
   }
+}
+
+test "the rig keeps its size and place as the status line and the list of pieces change" {
+  set_time_limit(3m)
+  (width, height) = each((1280, 800), (900, 850), (569, 568), (568, 320), (320, 568))
+  tab = start_flying(orbit: "weather")
+  tab.resize(width, height)
+  first = camera_in(tab, Vector {})
+  if width == 1280 {
+    expect (first.center, first.scale) == (point(640.0, 376.0), 12.0)
+  }
+
+  tab.set_frame_rate(10)
+  for time in [3040ms, 2100ms] {
+    tab.key_down("space")
+    wait(time)
+    expect camera_in(tab, Vector {}) == first
+    tab.key_up("space")
+    expect camera_in(tab, Vector {}) == first
+  }
+
+  expect reading(tab, "mass") == "420 kg"
 }

@@ -1,6 +1,6 @@
 // How the page writes its figures, and what it says during a flight.
 import ./rules/flight { Flight, Haul, Verdict }
-import ./rules/orbits { briefing }
+import ./rules/orbits { Orbit, briefing }
 import ./rules/vector { second }
 
 const last_call = 15 * second
@@ -23,6 +23,8 @@ pub fn countdown(time_left: Int) -> Text {
 pub fn is_urgent(flight: Flight) -> Bool {
   flight.ending is none and flight.time_left() <= last_call and flight.verdict() == :too_fast
 }
+
+pub const longest_advice = Orbit.all.map(orbit => "{briefing(orbit)}").max_by(text => text.size)
 
 pub fn advice(flight: Flight, last_haul: read Haul?) -> Text {
   if flight.ending is some(ending) { return ship_says(ending.verdict) }

@@ -2,6 +2,7 @@
 import ../rules/flight { Flight }
 import ../rules/forecast { Chance, look_ahead }
 import ../words { dollars, spin_change }
+import ./areas { Area }
 import ./camera { Camera }
 import ./shapes {
   Pen, Point, ember, faded, gold, ice, ink, label, line, mint, night, placed, point, progress, ring,
@@ -68,15 +69,21 @@ fn Strip.place(self, time: Int) -> Point {
   @now + point(@length * F64(time - @time) / F64(look_ahead), 0.0)
 }
 
-pub fn draw_strip(pen: Pen, size: Point, flight: Flight, chances: [Chance]) {
-  (width, y) = (min(size.x - 16.0, 680.0), size.y - 42.0)
+pub fn strip_area(window: Area) -> Area {
+  left = max((window.right - 680) / 2, 8)
+  Area { left, top: window.bottom - 70, right: window.right - left, bottom: window.bottom - 14 }
+}
+
+pub fn draw_strip(pen: Pen, window: Area, flight: Flight, chances: [Chance]) {
+  area = strip_area(window)
+  (middle, size) = (area.middle(), area.size())
   strip = Strip {
-    now: point((size.x - width) / 2.0 + 56.0, y),
-    length: width - 80.0,
+    now: point(F64(area.left) + 56.0, middle.y),
+    length: size.x - 80.0,
     time: flight.time,
   }
 
-  slab(pen, size.x / 2.0, y, width, 56.0, "{night}d8", round: 28.0)
+  slab(pen, middle.x, middle.y, size.x, size.y, "{night}d8", round: 28.0)
   draw_bar_lines(pen, strip, flight)
   for chance in reverse chances { draw_note(pen, strip, chance, color_of(chance, flight)) }
   line(pen, strip.now - point(0.0, 22.0), strip.now + point(0.0, 22.0), 3.0, ink)

@@ -1,0 +1,64 @@
+// Parts of the screen, in whole pixels, for keeping one thing clear of another.
+import ../rules/vector { nearest }
+import ./shapes { Point, point }
+
+pub data Area { left: Int = 0, top: Int = 0, right: Int, bottom: Int }
+pub data Circle { x: Int, y: Int, radius: Int }
+
+// The smallest area that has all of a box whose edges may lie between pixels.
+pub fn Area.around(x: F64, y: F64, width: F64, height: F64) -> Area {
+  Area {
+    left: nearest(x.floor()),
+    top: nearest(y.floor()),
+    right: nearest((x + width).ceil()),
+    bottom: nearest((y + height).ceil()),
+  }
+}
+
+pub fn Area.middle(self) -> Point { point(F64(@left + @right), F64(@top + @bottom)) / 2.0 }
+pub fn Area.size(self) -> Point { point(F64(@right - @left), F64(@bottom - @top)) }
+
+pub fn Area.contains(self, other: Area) -> Bool {
+  @left <= other.left and other.right <= @right and @top <= other.top and other.bottom <= @bottom
+}
+
+// The square of the distance to the nearest point of the area.
+pub fn Area.gap_squared(self, x: Int, y: Int) -> Int {
+  (across, down) = (max(max(@left - x, x - @right), 0), max(max(@top - y, y - @bottom), 0))
+  across * across + down * down
+}
+
+pub fn Circle.bounds(self) -> Area {
+  Area { left: @x - @radius, top: @y - @radius, right: @x + @radius, bottom: @y + @radius }
+}
+
+pub fn Circle.overlaps(self, area: Area) -> Bool { area.gap_squared(@x, @y) < @radius * @radius }
+
+// What the player can see of the sky: the window, less the instruments that lie over it.
+pub data Clearing { window: Area, instruments: List<Area> }
+
+pub fn Clearing.shows_circle(self, circle: Circle) -> Bool {
+  @window.contains(circle.bounds()) and not @instruments.any(area => circle.overlaps(area))
+}
+
+// Moves a circle up or down until all of it can be seen, and shrinks it only if it has to.
+pub fn Clearing.fit(self, wanted: Circle) -> Circle {
+  require wanted.radius >= 0
+  claim result.x == wanted.x and 0 <= result.radius <= wanted.radius
+  claim result.radius == 0 or @shows_circle(result)
+  claim if @shows_circle(wanted) { result == wanted }
+
+  if @shows_circle(wanted) { return wanted }
+  var best = Circle { ..wanted, radius: 0 }
+  for shift in 0..@window.bottom {
+    for y in [wanted.y + shift, wanted.y - shift] {
+      while best.radius < wanted.radius {
+        larger = Circle { x: wanted.x, y, radius: best.radius + 1 }
+        if not @shows_circle(larger) { break }
+        best = larger
+      }
+    }
+  }
+
+  best
+}
