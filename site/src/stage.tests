@@ -1,9 +1,9 @@
 import math { tau }
 import test_tabs { BoundingBox, BrowserTab, TestColor, css, wait }
 import ./picture/shapes { polar }
-import ./rules/vector { Vector }
+import ./rules/vector { Vector, nearest }
 import ./steps {
-  color_round, flown, hold_for, is_green, let_go_at, reading, start_flying, window_sizes,
+  color_round, flown, hold_for, hue_of, is_green, let_go_at, reading, start_flying, window_sizes,
 }
 
 with test_tabs
@@ -174,4 +174,34 @@ test "the rig keeps its size and place as the status line and the list of pieces
   }
 
   expect reading(tab, "mass") == "420 kg"
+}
+
+// Whether a tag's gold figures are drawn anywhere along a line across the canvas.
+fn has_price(tab: BrowserTab, from: F64, to: F64, y: F64) -> Bool {
+  spots = List.filled_by(nearest(to - from), step => from + F64(step))
+  spots.any(x => hue_of(tab.color_at(css("#stage"), x, y)) == "gold")
+}
+
+test "no tag is drawn behind the status line" {
+  set_time_limit(2m)
+  tab = start_flying(orbit: "weather")
+  tab.key_down("space")
+  wait(3040ms)
+  expect reading(tab, "advice") == "Let go!"
+  status = tab.bounding_box(css("#advice"))
+  for y in [status.y + 7.0, status.y + 14.0, status.y + 21.0] {
+    expect not has_price(tab, status.x, status.x + status.width, y)
+  }
+}
+
+test "no tag covers the craft" {
+  set_time_limit(2m)
+  tab = start_flying(orbit: "storm")
+  tab.key_down("space")
+  wait(9s)
+
+  // It has made 1.95 turns, and these are the two white sides of the craft's body.
+  for turns in [0.397, 0.503] {
+    expect color_round(tab, 3.7, turns) == TestColor { r: 238, g: 242, b: 248, a: 255 }
+  }
 }
