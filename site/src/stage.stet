@@ -9,6 +9,7 @@ import ./picture/camera { Camera }
 import ./picture/scene { draw_scene, focus_of }
 import ./picture/shapes { Pen, Point, point }
 import ./picture/sky { draw_sky }
+import ./picture/tags { place_tags }
 
 // After a longer gap than this, the game slows down instead of jumping ahead.
 const longest_frame = 100
@@ -56,7 +57,7 @@ fn draw_frame(pen: Pen, size: Point) {
   var camera = Camera(focus_of(game.flight, game.hauls), top_left, bottom_right)
   if game.screen != :menu { camera = camera.kept_in(clearing) }
   draw_scene(pen, camera, game.flight, game.hauls)
-  draw_tags(pen, camera, game.flight, game.forecast.chances)
+  draw_tags(pen, camera, game.flight, place_tags(camera, game.flight, game.forecast.chances))
   if game.screen != :menu and game.flight.ending is none {
     draw_strip(pen, clearing.window, game.flight, game.forecast.chances)
   }

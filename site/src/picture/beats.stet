@@ -9,30 +9,21 @@ import ./shapes {
   slab,
 }
 import ./sprites { draw_sprite }
+import ./tags { Tag, notice, tag_size }
 
 // A ring closes in on a piece for this long, and meets it as the piece enters the net.
 const approach = 1100
-
-// A piece gets its tag this long before that.
-const notice = 3200
-const tag_size = point(94.0, 21.0)
 
 fn color_of(chance: Chance, flight: Flight) -> Str {
   if flight.mouth().surrounds(chance.piece, flight.time) { return mint }
   if chance.spin > flight.rig.spin() { ember } else { ice }
 }
 
-pub fn draw_tags(pen: Pen, camera: Camera, flight: Flight, chances: [Chance]) {
-  var tags = List<Point>()
-  for index, chance in chances {
-    // A piece that the net will pass twice is tagged for the first pass.
-    if chances[..index].any(earlier => earlier.piece.id == chance.piece.id) { continue }
-
+pub fn draw_tags(pen: Pen, camera: Camera, flight: Flight, tags: [Tag]) {
+  for each in tags {
+    (chance, tag) = (each.chance, each.area.middle())
     place = camera.show(chance.piece.position(flight.time))
     radius = camera.pixels(chance.piece.kind.radius)
-    tag = clear_of(tags, place - point(0.0, radius + 16.0))
-    tags.push(tag)
-
     near = progress(flight.time, chance.from - approach, approach)
     closing_radius = radius + (1.0 - near) * camera.scale * 4.5
     color = color_of(chance, flight)
@@ -49,17 +40,6 @@ pub fn draw_tags(pen: Pen, camera: Camera, flight: Flight, chances: [Chance]) {
 
 fn tag_words(chance: Chance, flight: Flight) -> (Text, Text) {
   (dollars(chance.piece.kind.value), spin_change(flight.rig.spin(), chance.spin))
-}
-
-// Lifts a tag until it covers none of the others.
-fn clear_of(others: [Point], wanted: Point) -> Point {
-  var place = wanted
-  for other in others.sorted_by(tag => -tag.y) {
-    gap = place - other
-    if gap.x.abs() < tag_size.x and gap.y.abs() < tag_size.y { place.y = other.y - tag_size.y }
-  }
-
-  place
 }
 
 // Time runs from right to left along the strip, and the present is at `now`.

@@ -1,0 +1,93 @@
+import ../rules/forecast { Forecast }
+import ../rules/junk { Kind }
+import ../rules/orbits { Orbit }
+import ../rules/vector { Vector }
+import ./areas { Circle, Clearing }
+import ./beats { strip_area }
+import ./scene { focus_of }
+import ../rules/flight { Haul }
+
+type Device = desktop | square | phone | small_phone | phone_on_its_side
+
+// The window's size, and the edges of the two panels and the status line, as Chromium has them.
+table layout(device: Device) -> (Int, Int, [(Int, Int, Int, Int); 3]) {
+  :desktop           => (1280, 800, [(16, 16, 266, 260), (1014, 16, 1264, 430), (355, 16, 925, 45)])
+  :square            => (900, 850, [(16, 16, 232, 242), (668, 16, 884, 430), (240, 16, 660, 68)])
+  :phone             => (390, 844, [(8, 8, 191, 187), (199, 8, 382, 187), (8, 195, 382, 241)])
+  :small_phone       => (320, 568, [(8, 8, 156, 184), (164, 8, 312, 184), (8, 192, 312, 238)])
+  :phone_on_its_side => (568, 320, [(8, 8, 145, 183), (423, 8, 560, 151), (423, 158, 560, 230)])
+}
+
+// A flight as it's shown, a frame at a time, with the net held open.
+type Show {
+  flight: Flight,
+  forecast: Forecast,
+  hauls: List<Haul> = [],
+  clearing: Clearing,
+  camera: Camera,
+  tags: List<Tag> = [],
+}
+
+fn Show.new(orbit: Orbit, seed: Int, device: Device) -> Show {
+  (width, height, edges) = layout(device)
+  window = Area { right: width, bottom: height }
+  panels = edges.map(((left, top, right, bottom)) => Area { left, top, right, bottom })
+  clearing = Clearing { window, instruments: panels + [strip_area(window)] }
+  camera = Camera(Vector {}, point(0.0, 40.0), window.size() - point(0.0, 88.0))
+  flight = Flight(orbit, seed)
+  Show { flight, forecast: Forecast(flight), clearing, camera: camera.kept_in(clearing) }
+}
+
+fn Show.next_frame(edit self) {
+  @flight.open_net()
+  @flight.advance(40)
+  @forecast.follow(@flight)
+  @camera.focus = focus_of(@flight, @hauls)
+  @tags = place_tags(@camera, @flight, @forecast.chances)
+}
+
+fn Show.circle_of(self, tag: Tag) -> Circle {
+  @camera.circle(tag.chance.piece.position(@flight.time), tag.chance.piece.kind.radius)
+}
+
+// The craft's solar panels reach 4.7 m from its middle.
+fn Show.is_on_the_rig(self, tag: Tag) -> Bool {
+  (rig, time) = (@flight.rig, @flight.time)
+  craft = rig.balance_point(time).minus(Vector.polar(23_000 - rig.reach(), rig.angle(time)))
+  @camera.circle(craft, 4700).overlaps(tag.area)
+    or @camera.circle(rig.net_position(time), 7200).overlaps(tag.area)
+}
+
+fn are_apart(a: Area, b: Area) -> Bool {
+  a.right <= b.left or b.right <= a.left or a.bottom <= b.top or b.bottom <= a.top
+}
+
+test "every piece that's due has a tag, which is in plain sight and off the rig" (
+  orbit: Orbit,
+  seed: u32,
+  device: Device,
+  cheapest: Kind,
+) {
+  var show = Show(orbit, seed, device)
+  while show.flight.time < 20_000 {
+    show.next_frame()
+    due = show.forecast.chances.filter(chance => chance.from - show.flight.time < 3200)
+    expect due.all(chance => show.tags.count(tag => tag.chance.piece == chance.piece) == 1)
+    for index, tag in show.tags {
+      expect show.clearing.window.contains(tag.area)
+      expect show.clearing.instruments.all(area => are_apart(area, tag.area))
+      expect show.tags[..index].all(other => are_apart(other.area, tag.area))
+      expect not show.is_on_the_rig(tag) and not show.circle_of(tag).overlaps(tag.area)
+    }
+
+    if show.flight.inside().any(piece => piece.kind.value >= cheapest.value) {
+      show.hauls.push(show.flight.cinch() else panic("the net wasn't open"))
+    }
+  }
+}
+
+test "tags that would overlap are stacked, and the others stay put" {
+  others = [point(100.0, 79.0), point(100.0, 100.0)]
+  expect clear_of(others, point(130.0, 105.0)) == point(130.0, 58.0)
+  expect clear_of(others, point(200.0, 105.0)) == point(200.0, 105.0)
+}
