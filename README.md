@@ -21,6 +21,9 @@ There are six orbits, with three stars each. Five start the same way every time,
 ## What you can see
 
 - Once the view has settled after a catch, no panel, status line or strip covers the open net, in any window from 320 by 568, or 568 by 320, upward. The rig is moved or drawn smaller where it has to be. It leaves room for the longest status line and list of pieces, so it keeps its size through a flight. In a window under 540 pixels high, the status line is under the Load panel.
+- A tag is wholly on the screen, and clear of the instruments and the other tags. Where there's room, it also keeps off the craft and the net. If they can't all fit, the pieces that will enter the net soonest keep theirs.
+- A line in the tag's color joins it to its piece's ring. While the piece is off the screen, the line ends in an arrow at the edge.
+- A tag travels with its piece. It only changes its place when something is in the way, or when it has stood for 0.4 seconds and a much plainer place has come free.
 
 ## The rules that it keeps
 

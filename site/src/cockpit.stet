@@ -12,6 +12,9 @@ import ./words { advice, countdown, dollars, is_urgent, kilograms, longest_advic
 // it at its largest, so that a rig that stays out of those needn't move.
 pub const reserved_places = ["#spin-panel", "#status-place", "#load-place"]
 
+// A tag may use the sky that the Load panel hasn't grown into yet.
+pub const covered_places = ["#spin-panel", "#status-place", "#load-panel"]
+
 pub view Cockpit() {
   <div class="cockpit">
     <SpinPanel/>
@@ -72,7 +75,7 @@ view Switches() {
 }
 
 view LoadPanel(cargo: Load, orbit: Orbit) {
-  <section class="panel load" aria-label="Load">
+  <section id="load-panel" class="panel load" aria-label="Load">
     <header>
       <div><h2>"Load"</h2><p id="value" class="figure">{dollars(cargo.value)}</p></div>
       <p id="mass">{kilograms(cargo.mass)}</p>

@@ -1,15 +1,16 @@
 // The canvases, which fill the window, and the loop that keeps them moving.
 import browser
 import page
-import ./cockpit { reserved_places }
+import ./cockpit { covered_places, reserved_places }
 import ./game
 import ./picture/areas { Area, Clearing }
 import ./picture/beats { draw_strip, draw_tags, strip_area }
 import ./picture/camera { Camera }
+import ./picture/outlook { Outlook }
 import ./picture/scene { draw_scene, focus_of }
 import ./picture/shapes { Pen, Point, point }
 import ./picture/sky { draw_sky }
-import ./picture/tags { place_tags }
+import ./picture/tags { Tag, place_tags }
 
 // After a longer gap than this, the game slows down instead of jumping ahead.
 const longest_frame = 100
@@ -37,7 +38,7 @@ pub view Stage() {
 
 fn animate(canvas: HTMLCanvasElement) {
   pen = canvas.get_context("2d") else return
-  var last_frame: Int? = none
+  var last_frame: Int? = none, tags = List<Tag>()
   loop {
     now = (await Window.next_frame()).to_int_clamped()
     is_still = game.screen == :menu and Window.matches_media("(prefers-reduced-motion: reduce)")
@@ -46,33 +47,44 @@ fn animate(canvas: HTMLCanvasElement) {
     }
 
     last_frame = now
-    draw_frame(pen, fit_to_window(canvas, pen))
+    draw_frame(pen, fit_to_window(canvas, pen), edit tags)
   }
 }
 
-fn draw_frame(pen: Pen, size: Point) {
+fn draw_frame(pen: Pen, size: Point, edit tags: List<Tag>) {
   pen.clear_rect(0, 0, size.x, size.y)
   (top_left, bottom_right) = room_for_rig(size, game.screen)
-  clearing = measure(size, reserved_places)
-  var camera = Camera(focus_of(game.flight, game.hauls), top_left, bottom_right)
-  if game.screen != :menu { camera = camera.kept_in(clearing) }
+  focus = focus_of(game.flight.rig, game.hauls, game.flight.time)
+  camera = Camera(focus, top_left, bottom_right).kept_in(measure(size, reserved_places))
   draw_scene(pen, camera, game.flight, game.hauls)
-  draw_tags(pen, camera, game.flight, place_tags(camera, game.flight, game.forecast.chances))
+
+  clearing = measure(size, covered_places)
+  outlook = Outlook(camera, clearing.window, game.flight, game.hauls, game.forecast.chances)
+  tags = place_tags(outlook, clearing, tags)
+  draw_tags(pen, camera, game.flight, tags)
   if game.screen != :menu and game.flight.ending is none {
     draw_strip(pen, clearing.window, game.flight, game.forecast.chances)
   }
 }
 
-// The window, less the strip and the elements that these selectors find.
+// The sky that's left by the menu, or else by the strip and the elements that the selectors find.
 fn measure(size: Point, selectors: [Str]) -> Clearing {
-  window_area = Area.around(0.0, 0.0, size.x, size.y)
-  var instruments: List<Area> = [strip_area(window_area)]
+  if game.screen == :menu {
+    (from, to) = room_for_rig(size, :menu)
+    return Clearing {
+      window: Area.around(from.x, from.y, to.x - from.x, to.y - from.y),
+      instruments: [],
+    }
+  }
+
+  whole = Area.around(0.0, 0.0, size.x, size.y)
+  var instruments: List<Area> = [strip_area(whole)]
   for selector in selectors {
     box = page.rect(selector) else continue
     instruments.push(Area.around(box.x, box.y, box.width, box.height))
   }
 
-  Clearing { window: window_area, instruments }
+  Clearing { window: whole, instruments }
 }
 
 // The corners of the part of the window that the rig fills, unless an instrument is in the way.

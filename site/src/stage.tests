@@ -1,6 +1,9 @@
 import math { tau }
 import test_tabs { BoundingBox, BrowserTab, TestColor, css, wait }
+import ./picture/beats { tag_words }
 import ./picture/shapes { polar }
+import ./rules/forecast { Forecast }
+import ./rules/orbits { Orbit }
 import ./rules/vector { Vector, nearest }
 import ./steps {
   color_round, flown, hold_for, hue_of, is_green, let_go_at, reading, start_flying, window_sizes,
@@ -204,4 +207,46 @@ test "no tag covers the craft" {
   for turns in [0.397, 0.503] {
     expect color_round(tab, 3.7, turns) == TestColor { r: 238, g: 242, b: 248, a: 255 }
   }
+}
+
+// Whether the canvas has a tag with this color where one with these words belongs, with a line of
+// that color from it to its own piece. It works out that place by replaying the flight's frames.
+fn shows_tag(tab: BrowserTab, orbit: Orbit, until: Int, words: (Text, Text), hue: Str) -> Bool {
+  (camera, clearing) = (camera_in(tab, Vector {}), clearing_in(tab, covered_places))
+  var flight = flown(orbit, [], 0), tags = List<Tag>()
+  while flight.time < until {
+    flight.advance(40)
+    outlook = Outlook(camera, clearing.window, flight, [], Forecast(flight).chances)
+    tags = place_tags(outlook, clearing, tags)
+  }
+
+  tag = tags.first_where(it => tag_words(it.chance, flight) == words) else return false
+  (middle, piece) = (tag.area().middle(), camera.show(tag.chance.piece.position(until)))
+  step = point(piece.x.clamp(middle.x - 36.0, middle.x + 36.0), middle.y) - piece
+  on_line = piece + polar(camera.pixels(tag.chance.piece.kind.radius) + 4.0, step.y.atan2(step.x))
+  has_price(tab, middle.x - 40.0, middle.x - 5.0, middle.y)
+    and hue_of(tab.color_at(css("#stage"), middle.x, middle.y - 10.0)) == hue
+    and hue_of(tab.color_at(css("#stage"), on_line.x, on_line.y)) == hue
+    and not tags.any(other => other.anchor.overlaps(tag.area()))
+}
+
+test "two satellites that overlap each have a tag that's joined to them in their own color" {
+  set_time_limit(2m)
+  tab = start_flying(orbit: "weather")
+  tab.resize(1280, 800, pixel_ratio: 2.0)
+  tab.key_down("space")
+  wait(3040ms)
+  expect shows_tag(tab, :weather, 3040, ("$300", "▲1.7"), "orange")
+  expect shows_tag(tab, :weather, 3040, ("$300", "▼5.5"), "blue")
+}
+
+test "two pieces beside the craft each have a tag, on a phone too" {
+  set_time_limit(2m)
+  (width, height) = each((1280, 800), (390, 844))
+  tab = start_flying(orbit: "storm")
+  tab.resize(width, height, pixel_ratio: 2.0)
+  tab.key_down("space")
+  wait(9s)
+  expect shows_tag(tab, :storm, 9000, ("$50", "▼5.6"), "blue")
+  expect shows_tag(tab, :storm, 9000, ("$300", "▼5.0"), "blue")
 }

@@ -26,7 +26,10 @@ pub fn is_green(color: TestColor) -> Bool {
 pub fn hue_of(color: TestColor) -> Str {
   if color.a < 128 { return "faint" }
   if is_green(color) { return "green" }
-  if color.r > color.b + 100 { return if color.g > 180 { "gold" } else { "orange" } }
+  if color.r > color.b + 100 {
+    return if color.g > 180 { "gold" } else { "orange" }
+  }
+
   if color.b > color.r + 100 { return "blue" }
   if color.r > 200 { "white" } else { "dark" }
 }

@@ -1,5 +1,5 @@
 // Parts of the screen, in whole pixels, for keeping one thing clear of another.
-import ../rules/vector { nearest }
+import ../rules/vector { Vector, nearest }
 import ./shapes { Point, point }
 
 pub data Area { left: Int = 0, top: Int = 0, right: Int, bottom: Int }
@@ -18,14 +18,47 @@ pub fn Area.around(x: F64, y: F64, width: F64, height: F64) -> Area {
 pub fn Area.middle(self) -> Point { point(F64(@left + @right), F64(@top + @bottom)) / 2.0 }
 pub fn Area.size(self) -> Point { point(F64(@right - @left), F64(@bottom - @top)) }
 
+pub fn Area.grown(self, margin: Int) -> Area {
+  Area {
+    left: @left - margin,
+    top: @top - margin,
+    right: @right + margin,
+    bottom: @bottom + margin,
+  }
+}
+
 pub fn Area.contains(self, other: Area) -> Bool {
   @left <= other.left and other.right <= @right and @top <= other.top and other.bottom <= @bottom
+}
+
+pub fn Area.overlaps(self, other: Area) -> Bool {
+  @left < other.right and other.left < @right and @top < other.bottom and other.top < @bottom
+}
+
+// Whether the straight line between two points passes through the area.
+pub fn Area.is_crossed(self, from: Vector, to: Vector) -> Bool {
+  if max(from.x, to.x) <= @left or min(from.x, to.x) >= @right { return false }
+  if max(from.y, to.y) <= @top or min(from.y, to.y) >= @bottom { return false }
+  corners = [(@left, @top), (@right, @top), (@left, @bottom), (@right, @bottom)]
+  sides = corners.map(((x, y)) => to.minus(from).cross(Vector { x, y }.minus(from)))
+  sides.any(side => side > 0) and sides.any(side => side < 0)
 }
 
 // The square of the distance to the nearest point of the area.
 pub fn Area.gap_squared(self, x: Int, y: Int) -> Int {
   (across, down) = (max(max(@left - x, x - @right), 0), max(max(@top - y, y - @bottom), 0))
   across * across + down * down
+}
+
+pub fn Circle.rounded(center: Point, radius: F64) -> Circle {
+  Circle { x: nearest(center.x), y: nearest(center.y), radius: nearest(radius) }
+}
+
+pub fn Circle.center(self) -> Vector { Vector { x: @x, y: @y } }
+
+// The nearest circle of the same size whose center is in the area.
+pub fn Circle.held_in(self, area: Area) -> Circle {
+  Circle { x: @x.clamp(area.left, area.right), y: @y.clamp(area.top, area.bottom), radius: @radius }
 }
 
 pub fn Circle.bounds(self) -> Area {
@@ -36,6 +69,10 @@ pub fn Circle.overlaps(self, area: Area) -> Bool { area.gap_squared(@x, @y) < @r
 
 // What the player can see of the sky: the window, less the instruments that lie over it.
 pub data Clearing { window: Area, instruments: List<Area> }
+
+pub fn Clearing.shows(self, area: Area) -> Bool {
+  @window.contains(area) and not @instruments.any(instrument => instrument.overlaps(area))
+}
 
 pub fn Clearing.shows_circle(self, circle: Circle) -> Bool {
   @window.contains(circle.bounds()) and not @instruments.any(area => circle.overlaps(area))

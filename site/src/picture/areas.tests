@@ -11,3 +11,10 @@ test "a circle may reach up between two corners" {
   clearing = Clearing { window, instruments: corners }
   expect clearing.fit(Circle { x: 50, y: 50, radius: 50 }) == Circle { x: 50, y: 60, radius: 40 }
 }
+
+test "a line crosses an area only if it passes through it" {
+  area = Area { left: 10, top: 10, right: 20, bottom: 20 }
+  expect area.is_crossed(Vector {}, Vector { x: 30, y: 25 })
+  expect not area.is_crossed(Vector {}, Vector { x: 9, y: 9 })
+  expect not area.is_crossed(Vector { y: 19 }, Vector { x: 19 })
+}

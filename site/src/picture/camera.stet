@@ -1,7 +1,7 @@
 // Where things in the sky are on the screen.
 import ../rules/net { full_radius }
 import ../rules/rig { Rig }
-import ../rules/vector { Vector, in_meters, nearest }
+import ../rules/vector { Vector, in_meters }
 import ./areas { Circle, Clearing }
 import ./shapes { Point, point }
 
@@ -33,8 +33,7 @@ pub fn Camera.kept_in(self, clearing: Clearing) -> Camera {
 }
 
 pub fn Camera.circle(self, place: Vector, radius: Int) -> Circle {
-  center = @show(place)
-  Circle { x: nearest(center.x), y: nearest(center.y), radius: nearest(@pixels(radius)) }
+  Circle.rounded(@show(place), @pixels(radius))
 }
 
 pub fn Camera.show(self, place: Vector) -> Point {

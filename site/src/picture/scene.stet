@@ -1,6 +1,7 @@
 // Puts one frame together.
 import ../rules/flight { Flight, Haul }
 import ../rules/net { full_radius }
+import ../rules/rig { Rig }
 import ../rules/vector { Vector, nearest }
 import ./camera { Camera }
 import ./loose_junk { draw_clipped_circles, draw_piece }
@@ -11,11 +12,11 @@ import ./tether { Pose, draw_sweep, draw_tether }
 import ./ship { Ship }
 
 // The camera follows the balance point, but takes a moment to catch up when a catch moves it.
-pub fn focus_of(flight: Flight, hauls: [Haul]) -> Vector {
-  var focus = flight.rig.balance_point(flight.time)
+pub fn focus_of(rig: Rig, hauls: [Haul], time: Int) -> Vector {
+  var focus = rig.balance_point(time)
   for haul in hauls {
-    lag = haul.before.balance_point(flight.time).minus(haul.after.balance_point(flight.time))
-    share = 1.0 - ease_out(progress(flight.time, haul.time, 1500).powi(2))
+    lag = haul.before.balance_point(time).minus(haul.after.balance_point(time))
+    share = 1.0 - ease_out(progress(time, haul.time, 1500).powi(2))
     focus = focus.plus(lag.times(nearest(share * 1000.0)).over(1000))
   }
 

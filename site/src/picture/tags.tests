@@ -1,11 +1,11 @@
+import ../rules/flight { Flight, Haul }
 import ../rules/forecast { Forecast }
-import ../rules/junk { Kind }
-import ../rules/orbits { Orbit }
-import ../rules/vector { Vector }
-import ./areas { Circle, Clearing }
+import ../rules/junk { Kind, Piece }
+import ../rules/orbits { Orbit, seed_of }
 import ./beats { strip_area }
+import ./camera { Camera }
 import ./scene { focus_of }
-import ../rules/flight { Haul }
+import ./shapes { point }
 
 type Device = desktop | square | phone | small_phone | phone_on_its_side
 
@@ -42,8 +42,18 @@ fn Show.next_frame(edit self) {
   @flight.open_net()
   @flight.advance(40)
   @forecast.follow(@flight)
-  @camera.focus = focus_of(@flight, @hauls)
-  @tags = place_tags(@camera, @flight, @forecast.chances)
+  @camera.focus = focus_of(@flight.rig, @hauls, @flight.time)
+  @tags = place_tags(
+    Outlook(@camera, @clearing.window, @flight, @hauls, @forecast.chances),
+    @clearing,
+    @tags,
+  )
+}
+
+fn Show.catch_from(edit self, cheapest: Kind) {
+  if @flight.inside().any(piece => piece.kind.value >= cheapest.value) {
+    @hauls.push(@flight.cinch() else panic("the net wasn't open"))
+  }
 }
 
 fn Show.circle_of(self, tag: Tag) -> Circle {
@@ -54,8 +64,8 @@ fn Show.circle_of(self, tag: Tag) -> Circle {
 fn Show.is_on_the_rig(self, tag: Tag) -> Bool {
   (rig, time) = (@flight.rig, @flight.time)
   craft = rig.balance_point(time).minus(Vector.polar(23_000 - rig.reach(), rig.angle(time)))
-  @camera.circle(craft, 4700).overlaps(tag.area)
-    or @camera.circle(rig.net_position(time), 7200).overlaps(tag.area)
+  @camera.circle(craft, 4700).overlaps(tag.area())
+    or @camera.circle(rig.net_position(time), 7200).overlaps(tag.area())
 }
 
 fn are_apart(a: Area, b: Area) -> Bool {
@@ -74,20 +84,63 @@ test "every piece that's due has a tag, which is in plain sight and off the rig"
     due = show.forecast.chances.filter(chance => chance.from - show.flight.time < 3200)
     expect due.all(chance => show.tags.count(tag => tag.chance.piece == chance.piece) == 1)
     for index, tag in show.tags {
-      expect show.clearing.window.contains(tag.area)
-      expect show.clearing.instruments.all(area => are_apart(area, tag.area))
-      expect show.tags[..index].all(other => are_apart(other.area, tag.area))
-      expect not show.is_on_the_rig(tag) and not show.circle_of(tag).overlaps(tag.area)
+      expect show.clearing.window.contains(tag.area())
+      expect show.clearing.instruments.all(area => are_apart(area, tag.area()))
+      expect show.tags[..index].all(other => are_apart(other.area(), tag.area()))
+      expect not show.is_on_the_rig(tag) and not show.circle_of(tag).overlaps(tag.area())
     }
 
-    if show.flight.inside().any(piece => piece.kind.value >= cheapest.value) {
-      show.hauls.push(show.flight.cinch() else panic("the net wasn't open"))
-    }
+    show.catch_from(cheapest)
   }
 }
 
-test "tags that would overlap are stacked, and the others stay put" {
-  others = [point(100.0, 79.0), point(100.0, 100.0)]
-  expect clear_of(others, point(130.0, 105.0)) == point(130.0, 58.0)
-  expect clear_of(others, point(200.0, 105.0)) == point(200.0, 105.0)
+test "in the charted orbits, a tag keeps each place for a while, and seldom covers a tagged piece" {
+  device = each(Device.all)
+  var tags = 0, moves = 0, frames = 0, frames_on_a_piece = 0
+  for orbit in Orbit.all {
+    var show = Show(orbit, seed_of(orbit) else continue, device)
+    while show.flight.ending is none {
+      last = copy show.tags
+      show.next_frame()
+      for tag in show.tags {
+        frames += 1
+        if show.tags.any(other => show.circle_of(other).overlaps(tag.area())) {
+          frames_on_a_piece += 1
+        }
+
+        was = last.first_where(it => it.chance.piece == tag.chance.piece) else {
+          tags += 1
+          continue
+        }
+
+        if was.place.offset == tag.place.offset { continue }
+        moves += 1
+
+        // A catch changes where everything is headed.
+        has_caught = show.hauls.any(haul => haul.time >= was.place.since)
+        expect has_caught or show.flight.time - was.place.since >= 300
+      }
+
+      show.catch_from(:dish)
+    }
+  }
+
+  expect moves < tags * 2 and frames_on_a_piece < frames / 30
+}
+
+test "if the tags can't all fit, the soonest pieces keep theirs" {
+  var show = Show(:weather, 5, :small_phone)
+  crowd = List.filled_by(60, id => {
+    piece = Piece { id, kind: :dish, start: Vector { x: id * 900 - 27_000 } }
+    Chance { piece, from: 3000 - id * 20, until: 3100, spin: 0 }
+  })
+
+  // The latest pieces had tags before the others were due.
+  for due in [crowd[..10], crowd[..]] {
+    outlook = Outlook(show.camera, show.clearing.window, show.flight, [], due)
+    show.tags = place_tags(outlook, show.clearing, show.tags)
+  }
+
+  expect 12 <= show.tags.size < 50
+  expect show.tags.map(tag => tag.chance) == crowd.reversed()[..show.tags.size]
 }
