@@ -5,6 +5,7 @@ import ../rules/vector { Vector }
 import ../words { dollars, spin_change }
 import ./areas { Area }
 import ./camera { Camera }
+import ./notes { stack_notes }
 import ./outlook { notice }
 import ./shapes {
   Pen, Point, ember, faded, gold, ice, ink, label, line, mint, night, placed, point, polar, polygon,
@@ -102,7 +103,11 @@ pub fn draw_strip(pen: Pen, window: Area, flight: Flight, chances: [Chance]) {
 
   slab(pen, middle.x, middle.y, size.x, size.y, "{night}d8", round: 28.0)
   draw_bar_lines(pen, strip, flight)
-  for chance in reverse chances { draw_note(pen, strip, chance, color_of(chance, flight)) }
+  notes = stack_notes(chances)
+  for note in reverse notes {
+    draw_note(pen, strip, note.chance, color_of(note.chance, flight))
+  }
+
   line(pen, strip.now - point(0.0, 22.0), strip.now + point(0.0, 22.0), 3.0, ink)
   label(pen, "NOW", strip.now - point(28.0, 0.0), 11, ink)
 }
