@@ -5,7 +5,7 @@ import ../rules/vector { Vector }
 import ../words { dollars, spin_change }
 import ./areas { Area }
 import ./camera { Camera }
-import ./notes { stack_notes }
+import ./notes { Note, stack_notes }
 import ./outlook { notice }
 import ./shapes {
   Pen, Point, ember, faded, gold, ice, ink, label, line, mint, night, placed, point, polar, polygon,
@@ -16,6 +16,8 @@ import ./tags { Tag, line_end }
 
 // A ring closes in on a piece for this long, and meets it as the piece enters the net.
 const approach = 1100
+
+const note_height = 42.0
 
 fn color_of(chance: Chance, flight: Flight) -> Str {
   if flight.mouth().surrounds(chance.piece, flight.time) { return mint }
@@ -103,11 +105,11 @@ pub fn draw_strip(pen: Pen, window: Area, flight: Flight, chances: [Chance]) {
 
   slab(pen, middle.x, middle.y, size.x, size.y, "{night}d8", round: 28.0)
   draw_bar_lines(pen, strip, flight)
-  notes = stack_notes(chances)
-  for note in reverse notes {
-    draw_note(pen, strip, note.chance, color_of(note.chance, flight))
-  }
 
+  // A piece's picture may be wider than its note, so the bars go on top of all of those.
+  notes = stack_notes(chances)
+  for note in reverse notes { draw_note(pen, strip, note, color_of(note.chance, flight)) }
+  for note in notes { draw_bar(pen, strip, note, color_of(note.chance, flight)) }
   line(pen, strip.now - point(0.0, 22.0), strip.now + point(0.0, 22.0), 3.0, ink)
   label(pen, "NOW", strip.now - point(28.0, 0.0), 11, ink)
 }
@@ -127,14 +129,32 @@ fn draw_bar_lines(pen: Pen, strip: Strip, flight: Flight) {
   }
 }
 
-// A note is as long as the time that its piece will spend wholly inside the net.
-fn draw_note(pen: Pen, strip: Strip, chance: Chance, color: Str) {
-  last = strip.time + look_ahead
-  (left, right) = (strip.place(max(chance.from, strip.time)), strip.place(min(chance.until, last)))
-  middle = (left + right) / 2.0
-  faded(pen, progress(last, chance.from, 300), () => {
-    slab(pen, middle.x, middle.y, right.x - left.x, 42.0, "{color}48", round: 7.0)
-    slab(pen, middle.x, middle.y + 19.0, right.x - left.x, 4.0, color, round: 2.0)
-    placed(pen, middle - point(0.0, 2.0), -0.5, 16.0, () => draw_sprite(pen, chance.piece.kind))
+// A note's middle and size. It's as long as the time that its piece will be wholly inside the net.
+fn Strip.extent_of(self, note: Note) -> (Point, Point) {
+  left = @place(max(note.chance.from, @time))
+  right = @place(min(note.chance.until, @time + look_ahead))
+  height = note_height / F64(note.rows)
+  down = (F64(note.row) + 0.5) * height - note_height / 2.0
+  ((left + right) / 2.0 + point(0.0, down), point(right.x - left.x, height))
+}
+
+fn Strip.opacity_of(self, note: Note) -> F64 { progress(@time + look_ahead, note.chance.from, 300) }
+
+fn draw_note(pen: Pen, strip: Strip, note: Note, color: Str) {
+  (middle, size) = strip.extent_of(note)
+  faded(pen, strip.opacity_of(note), () => {
+    slab(pen, middle.x, middle.y, size.x, size.y, "{color}48", round: size.y / 6.0)
+    placed(pen, middle - point(0.0, 2.0), -0.5, 16.0 / F64(note.rows), () => {
+      draw_sprite(pen, note.chance.piece.kind)
+    })
+  })
+}
+
+// The solid bar along the foot of a note.
+fn draw_bar(pen: Pen, strip: Strip, note: Note, color: Str) {
+  (middle, size) = strip.extent_of(note)
+  height = min(size.y / 2.0, 4.0)
+  faded(pen, strip.opacity_of(note), () => {
+    slab(pen, middle.x, middle.y + (size.y - height) / 2.0, size.x, height, color, round: 2.0)
   })
 }
