@@ -1,6 +1,6 @@
 // In the first orbit, a radio dish is inside the open net from 2.3 to 2.9 seconds.
 import test_tabs { css, role, wait }
-import ./steps { hold_for, reading, start_flying }
+import ./steps { hold_for, let_go_at, reading, start_flying }
 
 with test_tabs
 
@@ -81,4 +81,20 @@ test "an interrupted touch lets the net go slack, and catches nothing" {
   wait(2600ms)
   tab.cancel_touch()
   expect reading(tab, "mass") == "0 kg" and reading(tab, "advice").starts_with("Hold Space")
+}
+
+test "a goal that a load reaches while it's too fast isn't gold, before the refusal or after it" {
+  set_time_limit(3m)
+  tab = start_flying(orbit: "crosstown")
+  let_go_at(tab, [1880, 2560, 3160])
+  expect (reading(tab, "value"), reading(tab, "mass"), reading(tab, "spin"))
+    == ("$920", "210 kg", "15.9 rpm")
+  expect tab.texts(css(".met")).is_empty() and tab.texts(css(".too-fast")) == ["$700"]
+
+  tab.resize(390, 700)
+  tab.set_frame_rate(10)
+  wait(61s)
+  expect tab.is_visible("Too fast to take")
+    and tab.name_of(css(".outcome .stars")) == "0 of 3 stars"
+  expect tab.texts(css(".met")).is_empty() and tab.texts(css(".too-fast")) == ["$700"]
 }
