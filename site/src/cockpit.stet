@@ -4,6 +4,7 @@ import ./dial { Dial }
 import ./game
 import ./rules/load { Load }
 import ./rules/orbits { Orbit }
+import ./rules/stars { star_for }
 import ./sound
 import ./tokens { Portrait }
 import ./words { advice, countdown, dollars, is_urgent, kilograms, longest_advice }
@@ -82,7 +83,7 @@ view LoadPanel(cargo: Load, orbit: Orbit) {
     </header>
     <ol class="goals" aria-label="Goals">
       for index, goal in orbit.goals key index {
-        <li class.met={index < orbit.stars_for(cargo.value)}>
+        <li class.met={star_for(game.flight, goal) == :gold}>
           <Icon name={icons.star}/>{dollars(goal)}
         </li>
       }
