@@ -58,6 +58,7 @@ li { display: flex; align-items: center; gap: 8px }
 .goals li { gap: 3px }
 .met { color: var(--gold) }
 .met :global(svg) { fill: currentColor }
+.too-fast { color: var(--ember) }
 
 #pieces { display: grid; gap: 2px; font-size: 12px }
 #pieces small { margin-left: auto; color: var(--dim); font-size: inherit; white-space: nowrap }

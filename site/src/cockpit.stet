@@ -83,7 +83,8 @@ view LoadPanel(cargo: Load, orbit: Orbit) {
     </header>
     <ol class="goals" aria-label="Goals">
       for index, goal in orbit.goals key index {
-        <li class.met={star_for(game.flight, goal) == :gold}>
+        star = star_for(game.flight, goal)
+        <li class.met={star == :gold} class.too-fast={star == :too_fast}>
           <Icon name={icons.star}/>{dollars(goal)}
         </li>
       }

@@ -12,5 +12,6 @@ pub fn star_for(flight: Flight, goal: Int) -> Star {
   claim if goal > 0 { (result == :gold) == (pay >= goal) }
   claim if goal > 0 and flight.ending is not none { (result == :gold) == (flight.pay() >= goal) }
 
-  if flight.rig.load.value < goal { :unlit } else { :gold }
+  if flight.rig.load.value < goal { return :unlit }
+  if flight.is_too_fast() { :too_fast } else { :gold }
 }
