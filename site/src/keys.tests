@@ -18,3 +18,15 @@ test "every shortcut works at the first press, even while a tip is showing" with
     :mute => expect tab.is_visible("Unmute")
   }
 }
+
+test "Space that's held through R opens the new flight's net" with test_tabs {
+  set_time_limit(2m)
+  tab = start_flying(orbit: "weather")
+  tab.key_down("space")
+  wait(1s)
+  tab.press("r")
+  wait(3040ms)
+  tab.key_up("space")
+  expect (reading(tab, "mass"), reading(tab, "value"), reading(tab, "spin"))
+    == ("380 kg", "$50", "6.1 rpm")
+}
