@@ -1,4 +1,4 @@
-import test_tabs { role, wait }
+import test_tabs { BrowserTab, css, role, wait }
 import ./steps { hold_for, reading, start_flying }
 
 test "every shortcut works at the first press, even while a tip is showing" with test_tabs {
@@ -29,4 +29,87 @@ test "Space that's held through R opens the new flight's net" with test_tabs {
   tab.key_up("space")
   expect (reading(tab, "mass"), reading(tab, "value"), reading(tab, "spin"))
     == ("380 kg", "$50", "6.1 rpm")
+}
+
+type Holder = space | mouse | finger
+type Interlude = nothing | a_pause | the_ship
+
+fn press_with(tab: BrowserTab, holder: Holder) {
+  match holder {
+    :space => tab.key_down("space")
+    :finger => tab.finger_down(css("#stage"), 200.0, 400.0)
+    :mouse => {
+      tab.point_at(css("#stage"), 200.0, 400.0)
+      tab.pointer_down()
+    }
+  }
+}
+
+fn let_go_with(tab: BrowserTab, holder: Holder) {
+  match holder {
+    :space => tab.key_up("space")
+    :finger => tab.finger_up()
+    :mouse => tab.pointer_up()
+  }
+}
+
+fn start_on_a_phone() -> BrowserTab {
+  tab = start_flying(orbit: "weather")
+  tab.resize(390, 700)
+  tab.set_frame_rate(10)
+  tab
+}
+
+test "whatever is still held opens the net after R, whenever it was pressed" with test_tabs {
+  set_time_limit(3m)
+  (holder, interlude) = (each(Holder.all), each(Interlude.all))
+  tab = start_on_a_phone()
+  if interlude == :the_ship {
+    hold_for(tab, 3040ms)
+    tab.press("c")
+    expect reading(tab, "advice") == "“Nice and steady. We have it.”"
+  }
+
+  press_with(tab, holder)
+  if interlude == :a_pause {
+    tab.press("escape")
+    tab.press("escape")
+  }
+
+  tab.press("r")
+  expect reading(tab, "advice") == "Keep holding until a piece is wholly inside."
+  wait(3040ms)
+  let_go_with(tab, holder)
+  expect reading(tab, "mass") == "380 kg"
+}
+
+test "R leaves the net shut if the hold ended during a pause" with test_tabs {
+  set_time_limit(2m)
+  holder = each(Holder.all)
+  tab = start_on_a_phone()
+  press_with(tab, holder)
+  tab.press("escape")
+  let_go_with(tab, holder)
+  tab.click("Resume")
+  tab.press("r")
+  expect reading(tab, "advice").starts_with("Hold Space")
+}
+
+test "R leaves the net shut after the tab was left, where a key may have been let go"
+    with test_tabs {
+  tab = start_on_a_phone()
+  tab.key_down("space")
+  tab.hide()
+  tab.show()
+  tab.click("Resume")
+  tab.press("r")
+  expect reading(tab, "advice").starts_with("Hold Space")
+}
+
+test "only R keeps a hold, and the Start over button doesn't" with test_tabs {
+  tab = start_on_a_phone()
+  tab.key_down("space")
+  tab.press("escape")
+  tab.click("Start over")
+  expect reading(tab, "advice").starts_with("Hold Space")
 }
