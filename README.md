@@ -14,7 +14,7 @@ It's written in Stet, whose pages are experimental. It has only been tried in Ch
 - Satellites pay best, but most have a flywheel that speeds you up. Heavy scrap slows you down, most of all when you meet it head on.
 - A tag gives a piece's value, and about how much it would change your spin. The strip along the bottom shows the next five seconds of chances, but not a piece that would only graze the net.
 - When the time is up, the ship takes the load if its spin is within the limit, and otherwise pays nothing. You can call it early with a load that it would take.
-- **C** calls the ship, **Esc** pauses, **R** starts over and **M** mutes.
+- **C** calls the ship, **Esc** pauses, **R** starts over and **M** mutes. Whatever you're still holding when you press R starts to open the new flight's net at once.
 
 There are six orbits, with three stars each. Five start the same way every time, and Uncharted is always new. Your best pay from each is kept in the browser.
 

@@ -2,7 +2,7 @@
 import widgets/tooltips
 import ./cockpit { Cockpit }
 import ./game
-import ./keys { key_down, key_up, listen_for_escape }
+import ./keys { key_down, key_up, listen_for_escape, track_presses }
 import ./menu { Menu }
 import ./pause { Pause }
 import ./report { Report }
@@ -14,13 +14,17 @@ task pause_when_left {
   loop {
     await Window.wait_for(["blur", "visibilitychange"])
     game.pause()
+    game.forget_presses()
   }
 }
 
 view Page() {
   <main
     class="dark"
-    on.mount={listen_for_escape()}
+    on.mount={
+      listen_for_escape()
+      track_presses()
+    }
     on.keydown={key_down(event)}
     on.keyup={key_up(event)}
   >

@@ -25,6 +25,9 @@ pub var flight = Flight(:crosstown, 7)
 pub var forecast = Forecast(@flight)
 pub var hauls: List<Haul> = []
 var grips = Set<Grip>()
+
+// All that's down, even if it has lost its grip to a pause, or came too late to get one.
+var pressed = Set<Grip>()
 live is_in_control = @screen == :flying and @flight.ending is none
 
 pub live records = storage.slot("records", Records {})
@@ -36,6 +39,12 @@ pub live is_report_due =
 pub fn launch(orbit: Orbit) {
   begin(Flight(orbit, seed_of(orbit) else any_seed()))
   @screen = :flying
+}
+
+// Whatever is still down takes hold of the new flight's net.
+pub fn restart() {
+  launch(@flight.orbit)
+  for grip in copy @pressed { hold(grip) }
 }
 
 pub fn show_menu() {
@@ -100,7 +109,12 @@ fn let_pilot_fly() {
   }
 }
 
+pub fn note_press(grip: Grip) { @pressed.add(grip) }
+pub fn note_release(grip: Grip) { _ = @pressed.swap_remove(grip) }
+pub fn forget_presses() { @pressed = Set<Grip>() }
+
 pub fn hold(grip: Grip) {
+  note_press(grip)
   if not @is_in_control { return }
   if @grips.is_empty() { sound.opening() }
   @grips.add(grip)

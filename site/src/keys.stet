@@ -41,6 +41,14 @@ pub fn listen_for_escape() {
   }, capture: true)
 }
 
+// A dialog keeps keys and pointers from the rest of the page, so these are heard at the window.
+pub fn track_presses() {
+  window.on_keydown(event => if event.key == " " { game.note_press(:space_bar) }, capture: true)
+  window.on_keyup(event => if event.key == " " { game.note_release(:space_bar) }, capture: true)
+  window.on_pointerup(event => game.note_release(:pointer(event.pointer_id)), capture: true)
+  window.on_pointercancel(event => game.note_release(:pointer(event.pointer_id)), capture: true)
+}
+
 // A key may still be held from the flight when a dialog comes up, and mustn't answer it.
 pub fn ignore_held_key(event: KeyEvent) {
   if event.repeat and event.key is " " | "Escape" { event.prevent_default() }
@@ -50,7 +58,7 @@ fn run(chosen: Action) {
   match chosen {
     :call_ship => game.hand_over()
     :pause => game.pause()
-    :restart => game.launch(game.flight.orbit)
+    :restart => game.restart()
     :mute => sound.toggle()
   }
 }
