@@ -1,6 +1,6 @@
 // The spins here were worked out apart from the code, from each piece's place and velocity.
 import test_tabs { BrowserTab, css, role, wait }
-import ./steps { hold_for, reading, start_flying }
+import ./steps { hold_for, let_go_at, reading, start_flying }
 
 with test_tabs
 
@@ -103,4 +103,33 @@ test "a net that's still empty when the ship comes gets a hint, and another try"
   expect tab.is_visible("An empty net") and reading(tab, "reason").starts_with("Hold to open")
   tab.press("enter")
   expect tab.texts(role(:timer)) == ["0:45"]
+}
+
+// Nineteen pieces that turn much too fast.
+fn fly_a_long_storm() -> BrowserTab {
+  tab = start_flying(orbit: "storm")
+  tab.resize(390, 700)
+  tab.set_frame_rate(10)
+  let_go_at(tab, List.filled_by(95, count => 750 * (count + 1)))
+  wait(7s)
+  tab
+}
+
+// The rows that can be seen from top to bottom, under the table's heading.
+fn whole_rows(tab: BrowserTab) -> Int {
+  (list, heading) = (tab.bounding_box(css(".manifest")), tab.bounding_box(css("thead")))
+  tab.bounding_boxes(css("tbody tr:has(.piece)")).count(row => {
+    row.y >= heading.y + heading.height - 0.5 and row.y + row.height <= list.y + list.height
+  })
+}
+
+test "the report of a long load shows nine rows at 1280 by 800, and its stars are hollow" {
+  set_time_limit(4m)
+  tab = fly_a_long_storm()
+  tab.resize(1280, 800)
+  expect reading(tab, "totals") == "19 pieces · 1,781 kg · $5,190"
+  expect tab.is_visible("Too fast to take") and reading(tab, "spin") == "15.2 rpm"
+  expect tab.texts(css(".too-fast")) == ["$1,200", "$3,000", "$5,000"]
+  expect tab.count(css(".met")) == 0
+  expect whole_rows(tab) >= 9
 }
