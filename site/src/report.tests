@@ -1,6 +1,6 @@
 // The spins here were worked out apart from the code, from each piece's place and velocity.
 import test_tabs { BrowserTab, css, role, wait }
-import ./steps { hold_for, let_go_at, reading, start_flying }
+import ./steps { hold_for, let_go_at, reading, start_flying, window_sizes }
 
 with test_tabs
 
@@ -132,4 +132,34 @@ test "the report of a long load shows nine rows at 1280 by 800, and its stars ar
   expect tab.texts(css(".too-fast")) == ["$1,200", "$3,000", "$5,000"]
   expect tab.count(css(".met")) == 0
   expect whole_rows(tab) >= 9
+}
+
+// This report has the most in it besides its list: a record, a next star and a third button.
+fn deliver_a_long_load() -> BrowserTab {
+  tab = start_flying(orbit: "weather")
+  tab.resize(390, 700)
+  tab.set_frame_rate(10)
+  let_go_at(tab, [
+    3100, 4400, 9200, 10_900, 19_700, 23_100, 26_400, 27_100, 30_800, 33_500, 34_700, 36_300,
+    38_800, 41_900, 43_300, 45_000, 48_700, 54_200, 57_200, 59_100,
+  ])
+  wait(5s)
+  expect tab.is_visible("Your best yet") and tab.is_visible("Next orbit")
+  tab
+}
+
+test "in any window, a long list takes what room there is, and the totals and buttons stay in view" {
+  set_time_limit(5m)
+  tab = if each(true, false) { deliver_a_long_load() } else { fly_a_long_storm() }
+  for (width, height) in window_sizes() + [(1280, 800)] {
+    tab.resize(width, height)
+    (report, rows) = (tab.bounding_box(css("dialog")), whole_rows(tab))
+    expect report.y >= 0.0 and report.y + report.height <= F64(height)
+    for box in tab.bounding_boxes(css(".outcome, #totals, .choices button")) {
+      expect box.y >= report.y and box.y + box.height <= report.y + report.height
+    }
+
+    expect rows >= 19 or F64(height) - report.height <= 40.0
+    expect rows >= if height >= 800 and width >= 568 { 9 } else { 1 }
+  }
 }
