@@ -1,6 +1,10 @@
 h2, p { margin: 0 }
 
-.outcome { display: grid; justify-items: center; gap: 6px; text-align: center }
+/* The list gets whatever height the rest leaves. */
+.report { display: flex; flex-direction: column; gap: 0; max-height: calc(100dvh - 20px) }
+.report > * { flex: none }
+
+.outcome { display: grid; justify-items: center; gap: 6px; margin: 0; text-align: center }
 .outcome h2 { font-size: 24px }
 .outcome :global(.stars svg) { width: 34px; height: 34px }
 
@@ -8,7 +12,7 @@ h2, p { margin: 0 }
 #pay.lost { color: var(--ember) }
 #reason { color: var(--dim); text-wrap: balance }
 
-.manifest { --portrait: 24px; max-height: max(28dvh, 130px); margin-block: 14px 8px }
+.manifest { --portrait: 24px; flex: 0 1 auto; min-height: 0; margin-block: 14px 8px }
 .piece { display: flex; align-items: center; gap: 8px }
 #totals { font-weight: 600; text-align: end }
 
@@ -19,5 +23,5 @@ h2, p { margin: 0 }
   .outcome { display: flex; flex-wrap: wrap; align-items: center; justify-content: center; gap: 4px 10px }
   .outcome h2, #pay { font-size: 18px }
   .outcome :global(.stars svg) { width: 18px; height: 18px }
-  .manifest { max-height: 28dvh; margin-block: 4px }
+  .manifest { margin-block: 4px }
 }

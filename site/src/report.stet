@@ -22,6 +22,7 @@ pub view Report(verdict: Verdict, orbit: Orbit, pay: Int) {
   live next = if @stars > 0 { Orbit.all.get(Int(orbit) + 1) } else { none }
 
   <dialog.AlertDialog
+    class="report"
     aria-label={headline(verdict)}
     on.close={game.show_menu()}
     on.keydown={ignore_held_key(event)}
