@@ -268,3 +268,21 @@ test "two notes that overlap each show their own color, start and end" {
   expect shows_bar(tab, TestColor { r: 255, g: 138, b: 92, a: 255 }, 3.74 - 3.04, 3.96 - 3.04)
   expect shows_bar(tab, TestColor { r: 108, g: 199, b: 255, a: 255 }, 3.80 - 3.04, 3.94 - 3.04)
 }
+
+test "the tag of a piece that's off the screen points to it with an arrow at the edge" {
+  set_time_limit(2m)
+  tab = start_flying(orbit: "weather")
+  tab.resize(320, 568)
+  wait(3040ms)
+  flight = flown(:weather, [], 3040)
+  tank = Forecast(flight).chances.first_where(it => it.piece.kind == :tank) else panic("no tank")
+  place = camera_in(tab, Vector {}).show(tank.piece.position(3040))
+  expect place.x > 335.0
+
+  // A line alone would color two or three of these.
+  spots = List.filled_by(
+    24,
+    step => point(320.0, place.y) + polar(9.0, tau * F64(step + 12) / 48.0 + 0.06),
+  )
+  expect spots.count(spot => hue_of(tab.color_at(css("#stage"), spot.x, spot.y)) == "blue") >= 5
+}

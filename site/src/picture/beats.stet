@@ -17,6 +17,7 @@ import ./tags { Tag, line_end }
 // A ring closes in on a piece for this long, and meets it as the piece enters the net.
 const approach = 1100
 
+const arrowhead = [(0.0, 0.0), (12.0, -6.0), (12.0, 6.0)]
 const note_height = 42.0
 
 fn color_of(chance: Chance, flight: Flight) -> Str {
@@ -51,22 +52,14 @@ fn draw_pointer(pen: Pen, camera: Camera, flight: Flight, tag: Tag) {
 
   (anchor, end) = (point_at(tag.anchor.center()), point_at(line_end(tag.anchor, tag.place.offset)))
   is_off_screen = not tag.anchor.overlaps(Area.around(place.x, place.y, 0.0, 0.0))
-  angle = direction(end - if is_off_screen { anchor } else { place })
+  step = end - if is_off_screen { anchor } else { place }
+  angle = step.y.atan2(step.x)
   start = if is_off_screen { anchor } else { place + polar(radius, angle) }
   line(pen, start, end - polar(tag.area().size().y / 2.0, angle), 2.0, color)
-  if is_off_screen {
-    placed(
-      pen,
-      anchor,
-      angle,
-      1.0,
-      () => polygon(pen, [(0.0, 0.0), (12.0, -6.0), (12.0, 6.0)], color),
-    )
-  }
+  if is_off_screen { placed(pen, anchor, angle, 1.0, () => polygon(pen, arrowhead, color)) }
 }
 
 fn point_at(pixel: Vector) -> Point { point(F64(pixel.x), F64(pixel.y)) }
-fn direction(step: Point) -> F64 { step.y.atan2(step.x) }
 
 fn draw_words(pen: Pen, flight: Flight, tag: Tag) {
   (middle, size) = (tag.area().middle(), tag.area().size() - point(2.0, 2.0))

@@ -1,5 +1,5 @@
-// Finds a place on the screen for each piece's tag. A tag travels with its piece, and only changes
-// its place when something gets in the way. It then looks ahead for one that will stay clear.
+// Finds a place on the screen for each piece's tag. A tag travels with its piece, and keeps its
+// place for as long as it can. When it has to move, it looks ahead for one that will stay clear.
 import math { tau }
 import ../rules/forecast { Chance }
 import ../rules/vector { Vector }
@@ -13,7 +13,7 @@ const half_height = 11
 const shortest_stay = 8
 
 // Other places are compared by their distance from the piece. This many pixels are added for each
-// moment of the outlook after which it's no longer plain whose tag it is, and more if that's soon.
+// moment of the outlook that a place wouldn't stay plain for, and more for a muddle that's soon.
 const cost_of_a_moment = 3
 const cost_of_a_muddle = 250
 
@@ -180,8 +180,8 @@ fn Search.plain_for(self, offset: Vector, stay: Int) -> Int {
   stay
 }
 
-// Whether a tag covers no tagged piece, its line passes through the middle of no other, and no line
-// runs behind it or behind one of the tags at `places`.
+// Whether it's plain whose tag this is. It mustn't cover a tagged piece, or the line of one of the
+// tags at `places`. Its own line mustn't run through another tagged piece, or behind those tags.
 fn Search.is_plain(self, offset: Vector, moment: Int, margin: Int, places: [Place?]) -> Bool {
   anchor = @track.anchors[moment]
   (area, end) = (area_at(anchor, offset).grown(margin), line_end(anchor, offset))
