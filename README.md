@@ -65,6 +65,13 @@ These hold for every call that returns. A number too large for 64 bits would sto
 - Once it has come, the verdict, the load and the pay never change.
 - Noting a flight's pay never lowers a record, or changes another orbit's.
 
+**What's shown**
+
+- A goal's star is gold just when the ship's pay would reach that goal, if it came now or when it did. It's unlit just when the load is worth less.
+- No point of a tag is outside the window, under an instrument or under another tag. If some go without, they're the last in the list of those that are due. Measuring the instruments, ordering that list and finding room for them all are only tested.
+- The circle that's kept for the net's sweep is in the window and under no instrument, unless it has shrunk to nothing. One that was in sight already isn't moved. No load puts the net further along the tether from the balance point than that circle allows for. Its size on the screen, and that the rig is drawn in it, are only tested.
+- Every chance in the forecast gets one note, and notes that overlap in time have different rows.
+
 **Slow motion**
 
 - A stretch of slow motion passes at a third of the speed, to the millisecond, however it's cut into frames. When it's switched on is only tested.
@@ -78,9 +85,12 @@ The proofs stop at the rules' own values. They take the net's place in its sweep
 - That pieces set off inside the horizon, and that every third one heads for the net of a rig that drifts with the traffic.
 - That `Part.extent` measures rightly, and that the canvas agrees. A test reads 48 pixels just outside the circle of a piece of each kind, and 48 just inside. A flywheel's arrows and a probe's glow are marks that lie outside the circle, and needn't be in the net.
 - That cinching on a forecast beat catches that piece, and leaves the forecast spin if it's caught alone. That the forecast has every piece that's 1.5 m inside the rim, at any spin.
+- That the net's sweep is clear of the real instruments, at 4 pixels to a meter or more, in 64 sizes of window, with the longest status line and with a long list of pieces.
+- That in random flights, in six shapes of window, every piece that's due has a tag, and no tag is on the craft or the net. In the five fixed orbits, a tag keeps each place for at least 0.3 seconds unless there's a catch. In a crowd it may lie over another piece for a moment, most often on a small phone.
+- The ring of a piece that's across the rim, the color of the arrows, holds that are kept through R, and the report's rows.
 - That a careful automatic pilot earns three stars in each of the five fixed orbits, and a greedy one is refused in all but the first.
 - That the page saves a flight's pay, keeps the better of two tabs' records, and saves nothing for the pilot behind the menu.
-- The rest of the page: keys, mouse and touch, interrupted gestures, pausing, the instruments' figures, the order of the load's rows, the report, phone layouts, and a few pixels of the rig and the strip.
+- The rest of the page: keys, mouse and touch, interrupted gestures, pausing, the instruments' figures, the order of the load's rows, the report, phone layouts, and a few pixels of the rig, the tags and the strip.
 
 The rest of the drawing has only been looked at. Nobody has listened to the sound, and only its switch is tested.
 

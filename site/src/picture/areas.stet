@@ -99,3 +99,26 @@ pub fn Clearing.fit(self, wanted: Circle) -> Circle {
 
   best
 }
+
+// The claims about tags and the sweep go by the tests above. These say what those tests mean.
+spec fn has_point(area: Area, x: Int, y: Int) -> Bool {
+  area.left < x < area.right and area.top < y < area.bottom
+}
+
+pub proof fn a_shared_point_is_an_overlap(a: Area, b: Area, x: Int, y: Int) {
+  claim if has_point(a, x, y) and has_point(b, x, y) { a.overlaps(b) }
+}
+
+pub proof fn all_of_a_shown_area_is_in_sight(clearing: Clearing, area: Area, x: Int, y: Int) {
+  require clearing.shows(area), has_point(area, x, y)
+  claim has_point(clearing.window, x, y)
+  claim every instrument in clearing.instruments { not has_point(instrument, x, y) }
+}
+
+pub proof fn all_of_a_shown_circle_is_in_sight(clearing: Clearing, circle: Circle, x: Int, y: Int) {
+  require clearing.shows_circle(circle), circle.radius >= 0
+  require (x - circle.x) * (x - circle.x) + (y - circle.y) * (y - circle.y)
+    < circle.radius * circle.radius
+  claim has_point(clearing.window, x, y)
+  claim every instrument in clearing.instruments { not has_point(instrument, x, y) }
+}

@@ -56,7 +56,9 @@ fn draw_pointer(pen: Pen, camera: Camera, flight: Flight, tag: Tag) {
   angle = step.y.atan2(step.x)
   start = if is_off_screen { anchor } else { place + polar(radius, angle) }
   line(pen, start, end - polar(tag.area().size().y / 2.0, angle), 2.0, color)
-  if is_off_screen { placed(pen, anchor, angle, 1.0, () => polygon(pen, arrowhead, color)) }
+  if is_off_screen {
+    placed(pen, anchor, angle, 1.0, () => polygon(pen, arrowhead, color))
+  }
 }
 
 fn point_at(pixel: Vector) -> Point { point(F64(pixel.x), F64(pixel.y)) }

@@ -7,10 +7,11 @@ import ./camera { Camera }
 import ./scene { focus_of }
 import ./shapes { point }
 
-type Device = desktop | square | phone | small_phone | phone_on_its_side
+type Device = wall | desktop | square | phone | small_phone | phone_on_its_side
 
 // The window's size, and the edges of the two panels and the status line, as Chromium has them.
 table layout(device: Device) -> (Int, Int, [(Int, Int, Int, Int); 3]) {
+  :wall              => (3840, 2160, [(16, 16, 266, 260), (3574, 16, 3824, 430), (1635, 16, 2205, 45)])
   :desktop           => (1280, 800, [(16, 16, 266, 260), (1014, 16, 1264, 430), (355, 16, 925, 45)])
   :square            => (900, 850, [(16, 16, 232, 242), (668, 16, 884, 430), (240, 16, 660, 68)])
   :phone             => (390, 844, [(8, 8, 191, 187), (199, 8, 382, 187), (8, 195, 382, 241)])
