@@ -1,6 +1,6 @@
 # The Lopsided Space Net
 
-A one-button game on a 2D canvas. A cleanup craft and its net whirl around each other on a tether while junk drifts past. Every catch moves their balance point and changes their spin, so the next sweep comes on a different beat. Gather a valuable load that still turns slowly enough for the collection ship to take.
+A game on a 2D canvas. A cleanup craft and its net whirl around each other on a tether while junk drifts past. Every catch moves their balance point and changes their spin, so the next sweep comes on a different beat. Gather a valuable load that still turns slowly enough for the collection ship to take.
 
 It's written in Stet, whose pages are experimental. It has only been tried in Chromium.
 
@@ -13,14 +13,28 @@ It's written in Stet, whose pages are experimental. It has only been tried in Ch
 - **Hold** Space, the mouse button or a finger to open the net. **Let go** to cinch it. It glows green while a piece is wholly inside.
 - Satellites pay best, but most have a flywheel that speeds you up. Heavy scrap slows you down, most of all when you meet it head on.
 - A tag gives a piece's value, and about how much it would change your spin. The strip along the bottom shows the next five seconds of chances, but not a piece that would only graze the net.
+- **Brake** (Down arrow) and **Spin up** (Up arrow) throw a piece out of the load to change your spin. Each button shows the spin that it would leave. You have three throws a flight.
 - When the time is up, the ship takes the load if its spin is within the limit, and otherwise pays nothing. You can call it early with a load that it would take.
 - **C** calls the ship, **Esc** pauses, **R** starts over and **M** mutes. Whatever you're still holding when you press R starts to open the new flight's net at once.
 
 There are six orbits, with three stars each. Five start the same way every time, and Uncharted is always new. Your best pay from each is kept in the browser.
 
+## Throwing
+
+- Brake throws a piece ahead of the net, the way that the rig turns, and Spin up throws it behind. Holding a key throws once.
+- The piece is the one that's worth least for its mass: booster, tank, panel, dish, weather satellite, relay, telescope, cubesat, then probe. Among equals, it's the one caught last.
+- It leaves from the net's middle without tumbling, with that point's velocity plus 20 m/s at right angles to the tether. The rig recoils and may reverse, but the craft and the net don't jump.
+- A throw shuts the net, catches nothing, and starts the same 0.3 second wait as a cinch. If you're still holding, the net then opens again.
+- There's no throw during that wait, with an empty load or no throws left, while paused, or once the ship has come. The buttons are then disabled. A press costs nothing, and isn't kept for later.
+- A thrown piece is loose junk again, and catching it gives back its value, but not the throw. A flywheel stops for good when it's first caught, so a thrown satellite has no arrows, and brings no flywheel's spin back.
+- A button's figure is blue if it's slower than the dial's, and otherwise orange. Between the buttons are the next piece's picture and value, and the throws that are left.
+- Using a button is never a hold or a release, so a second finger can press it while the first holds the net. Space works only the net.
+- In the last 15 seconds, a load that's too fast gets "Too fast for the ship! Press Brake." if Brake would slow the rig.
+- The report lists and pays for only what's in the load. If you threw anything, it says how many throws you used.
+
 ## What you can see
 
-- Once the view has settled after a catch, no panel, status line or strip covers the open net, in any window from 320 by 568, or 568 by 320, upward. The rig is moved or drawn smaller where it has to be. It leaves room for the longest status line and list of pieces, so it keeps its size through a flight. In a window under 540 pixels high, the status line is under the Load panel.
+- Once the view has settled after a catch or a throw, no panel, throw button, status line or strip covers the open net, in any window from 320 by 568, or 568 by 320, upward. The rig is moved or drawn smaller where it has to be. It leaves room for the longest status line and list of pieces, so it keeps its size through a flight. In a window under 540 pixels high, the status line is under the Load panel.
 - A tag is wholly on the screen, and clear of the instruments and the other tags. Where there's room, it also keeps off the craft and the net. If they can't all fit, the pieces that will enter the net soonest keep theirs.
 - A line in the tag's color joins it to its piece's ring. While the piece is off the screen, the line ends in an arrow at the edge.
 - A tag travels with its piece. It only changes its place when something is in the way, or when it has stood for 0.4 seconds and a much plainer place has come free.
