@@ -25,6 +25,45 @@ pub fn Load.add(edit self, piece: Piece) {
   @value += piece.kind.value
 }
 
+spec fn is_worth_less_for_its_mass(a: Piece, b: Piece) -> Bool {
+  a.kind.value * b.kind.mass < b.kind.value * a.kind.mass
+}
+
+// No piece is worth less for its mass than this one, and every later one is worth more.
+pub spec fn is_next_to_throw(pieces: [Piece], index: Int) -> Bool {
+  0 <= index < pieces.size
+    and (every other in pieces { not is_worth_less_for_its_mass(other, pieces[index]) })
+    and every later in index + 1..pieces.size {
+      is_worth_less_for_its_mass(pieces[index], pieces[later])
+    }
+}
+
+// Where in the list the piece that a throw would take is.
+pub fn Load.next_to_throw(self) -> Int? {
+  claim (result is none) == @pieces.is_empty()
+  claim if result is some(index) { is_next_to_throw(@pieces, index) }
+
+  if @pieces.is_empty() { return none }
+  var next = 0
+  for index, piece in @pieces {
+    poorest = @pieces[next].kind
+    if piece.kind.value * poorest.mass <= poorest.value * piece.kind.mass { next = index }
+  }
+
+  next
+}
+
+pub fn Load.remove(edit self, index: Int) -> Piece {
+  require 0 <= index < @pieces.size
+  claim result == old @pieces[index]
+  claim @pieces == old @pieces[..index] + old @pieces[index + 1..]
+
+  piece = @pieces.remove(index)
+  @mass -= piece.kind.mass
+  @value -= piece.kind.value
+  piece
+}
+
 pub data Group { kind: Kind, count: Int, mass: Int }
 
 // Each kind among the pieces has one row, which counts and weighs just the pieces of that kind.

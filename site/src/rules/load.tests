@@ -12,3 +12,19 @@ test "a load adds up the pieces that it lists" {
   expect load.groups().map(group => "{group.count} {group.kind.name} {group.mass}")
     == ["1 relay 90", "2 tank 300", "1 cubesat 12"]
 }
+
+test "pieces are thrown from the booster to the probe, and among equals the last one caught goes first" (
+  kinds: List<Kind>,
+) {
+  order: List<Kind> = [
+    :booster, :tank, :panel, :dish, :weather, :relay, :telescope, :cubesat, :probe,
+  ]
+  var load = Load()
+  for id, kind in kinds + Kind.all { load.add(Piece { id, kind, start: Vector {} }) }
+  expected = load.pieces.sorted_by(piece => (order.find(piece.kind) else 0, -piece.id))
+
+  var thrown = List<Piece>()
+  while load.next_to_throw() is some(index) { thrown.push(load.remove(index)) }
+  expect thrown == expected
+  expect (load.mass, load.value) == (0, 0)
+}
