@@ -32,6 +32,7 @@ pub data Piece {
   velocity: Vector = Vector {},
   turn: Turn = :clockwise,
   tumble: Int = 0,
+  was_thrown: Bool = false,
 }
 
 pub spec fn count_with_id(pieces: [Piece], id: Int) -> Int { pieces.count(piece => piece.id == id) }
@@ -57,10 +58,13 @@ pub fn Piece.angle(self, time: Int) -> F64 {
 
 pub fn Piece.momentum(self) -> Vector { @velocity.times(@kind.mass) }
 
+// A flywheel stops for good when it's first caught.
+pub fn Piece.flywheel(self) -> Int { if @was_thrown { 0 } else { @kind.flywheel } }
+
 // The moment of inertia of an even disc, in kg·mm².
 pub fn Kind.inertia(self) -> Int { @mass * @radius * @radius / 2 }
 
 // The spin momentum about the piece's own center, in kg·mm²/s.
 pub fn Piece.spin_momentum(self) -> Int {
-  @turn.sign * (@kind.inertia() * @tumble / 1000 + @kind.flywheel * meter * meter)
+  @turn.sign * (@kind.inertia() * @tumble / 1000 + @flywheel() * meter * meter)
 }

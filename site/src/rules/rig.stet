@@ -2,7 +2,7 @@
 // momentum and its spin momentum, and its drift and its spin are worked out from those.
 import math { tau }
 import ./junk { Piece, Turn, x_at, y_at }
-import ./load { Load }
+import ./load { Load, is_next_to_throw }
 import ./vector { Vector, fits_a_float, meter, nearest, second }
 
 pub const craft_mass = 2400
@@ -12,13 +12,22 @@ pub const tether_length = 23 * meter
 // The inertia of the craft and of the net, each about its own center.
 const own_inertia = 14_000 * meter * meter
 
+// A thrown piece gains this many mm/s.
+const throw_speed = 20 * meter
+
+// A piece is thrown ahead of the net to brake, and behind it to spin up.
+pub table Aim | label: Str | sign: Int {
+  brake       | "Brake"    | 1
+  spin_up     | "Spin up"  | -1
+}
+
 pub type Rig {
   pub readonly load: Load,
   // In kg·mm/s.
   pub readonly momentum: Vector,
   // About the balance point, in kg·mm²/s.
   pub readonly spin_momentum: Int,
-  // The time of the last catch, and where the balance point was and the net pointed at that time.
+  // The time of the last catch or throw, and where the balance point was and the net pointed then.
   since: Int,
   start: Vector,
   start_angle: F64,
@@ -146,7 +155,8 @@ spec fn piece_spin_about(piece: Piece, point: Vector, time: Int) -> Int {
   opaque
 
   (mass, radius) = (piece.kind.mass, piece.kind.radius)
-  own = mass * radius * radius / 2 * piece.tumble / 1000 + piece.kind.flywheel * 1_000_000
+  flywheel = if piece.was_thrown { 0 } else { piece.kind.flywheel }
+  own = mass * radius * radius / 2 * piece.tumble / 1000 + flywheel * 1_000_000
   (x, y) = (x_at(piece, time) - point.x, y_at(piece, time) - point.y)
   piece.turn.sign * own + x * (piece.velocity.y * mass) - y * (piece.velocity.x * mass)
 }
@@ -250,4 +260,56 @@ pub fn Rig.absorb(edit self, piece: Piece, time: Int) {
   @spin_momentum += piece_at.minus(center).cross(piece.momentum()) + piece.spin_momentum()
   @momentum = @momentum.plus(piece.momentum())
   @load.add(piece)
+}
+
+// Whether `piece` is the one from the rig's load that's next to go, just setting off from the net's
+// middle without a tumble or a flywheel, and `rest` is the load without it.
+pub spec fn is_thrown_from(rig: Rig, piece: Piece, rest: [Piece], time: Int) -> Bool {
+  pieces = rig.load.pieces
+  is_next = any index in 0..pieces.size {
+    is_next_to_throw(pieces, index)
+      and (piece.id, piece.kind) == (pieces[index].id, pieces[index].kind)
+      and rest == pieces[..index] + pieces[index + 1..]
+  }
+
+  is_next
+    and piece.start == rig.net_position(time)
+    and piece.since == time
+    and piece.tumble == 0
+    and piece.was_thrown
+}
+
+// The piece that a throw would set loose, and the rig that it would leave.
+pub fn Rig.after_throw(self, aim: Aim, time: Int) -> (Piece, Rig)? {
+  claim (result is none) == @load.pieces.is_empty()
+  claim if result is some((piece, after)) { is_thrown_from(self, piece, after.load.pieces, time) }
+
+  // It's a catch run backward.
+  claim if result is some((piece, after)) { conserves(after, [piece], self, time) }
+
+  // Nothing jumps.
+  claim if result is some((_, after)) {
+    after.angle(time) == @angle(time) and after.net_position(time) == @net_position(time)
+  }
+
+  var load = copy @load
+  packed = load.remove(try @load.next_to_throw())
+  (angle, net_at) = (@angle(time), @net_position(time))
+  speed = nearest(@radians_a_second() * F64(@reach())) + aim.sign * @turn().sign * throw_speed
+  velocity = @velocity().plus(Vector.polar(speed, angle + tau / 4.0))
+  piece = Piece {
+    id: packed.id,
+    kind: packed.kind,
+    start: net_at,
+    since: time,
+    velocity,
+    was_thrown: true,
+  }
+
+  center = net_at.minus(Vector.polar(reach_with(load.mass), angle))
+  spin_momentum = @spin_momentum
+    + @balance_point(time).minus(center).cross(@momentum)
+    - net_at.minus(center).cross(piece.momentum())
+  momentum = @momentum.minus(piece.momentum())
+  (piece, Rig { load, momentum, spin_momentum, since: time, start: center, start_angle: angle })
 }

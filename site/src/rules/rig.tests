@@ -75,7 +75,8 @@ fn observe_rig(rig: Rig, origin: Vector, time: Int) -> Totals {
 fn observe_piece(piece: Piece, origin: Vector, time: Int) -> Totals {
   disc = F64(piece.kind.mass) * (F64(piece.kind.radius) / 1000.0).powi(2) / 2.0
   tumbling = (piece.angle(time + 500) - piece.angle(time - 500)) * disc
-  own = Totals { x: 0.0, y: 0.0, spin: tumbling + F64(piece.turn.sign * piece.kind.flywheel) }
+  flywheel = if piece.was_thrown { 0 } else { piece.kind.flywheel }
+  own = Totals { x: 0.0, y: 0.0, spin: tumbling + F64(piece.turn.sign * flywheel) }
   observe(piece.kind.mass, t => piece.position(t).minus(origin), time) + own
 }
 
@@ -139,3 +140,71 @@ fn expect_conserved_motion(throws: [Throw]) {
 }
 
 expect [100, 0, -100].map(spin => Rig(spin).turn()) == [:clockwise, :clockwise, :counterclockwise]
+
+fn thrown_from(rig: Rig, aim: Aim, time: Int) -> (Piece, Rig) {
+  rig.after_throw(aim, time) else panic("the load is empty")
+}
+
+test "Brake throws ahead of the net and Spin up behind it, whichever way the rig turns" {
+  (way, aim) = (each(1, -1), each(Aim.all))
+  var rig = Rig(100 * way)
+  rig.absorb(at_net(rig, :booster), 0)
+
+  // The net's middle is 17.58 m out at 0.6 radians a second, which is 10.56 m/s. The push is 380 kg
+  // at 20 m/s, 20 m from the new balance point. On 179,600 kg·m², that's worth 8.08 rpm, from 5.73.
+  (piece, after) = thrown_from(rig, aim, 0)
+  (speed, spin, turn) = if aim == :brake { (30_556, 23, -way) } else { (-9444, 138, way) }
+  expect (piece.start, piece.velocity) == (Vector { x: 19_999 }, Vector { y: speed * way })
+  expect (after.spin(), after.turn().sign) == (spin, turn)
+}
+
+test "a rig that has stopped counts as clockwise, so Spin up sets it turning that way" {
+  var rig = Rig(0)
+  rig.absorb(at_net(rig, :booster), 0)
+  expect Aim.all.map(aim => thrown_from(rig, aim, 0).1.turn()) == [:counterclockwise, :clockwise]
+}
+
+test "a thrown satellite has no spin of its own, so it brings none back" {
+  var rig = Rig(100)
+  rig.absorb(Piece { ..at_net(rig, :relay), tumble: 900 }, 0)
+  var (piece, after) = thrown_from(rig, each(Aim.all), 0)
+  expect piece.spin_momentum() == 0 and piece.angle(0) == piece.angle(1000)
+
+  // Catching it at once undoes the throw.
+  after.absorb(piece, 0)
+  expect after.spin() == rig.spin()
+}
+
+test "the motion that can be seen is conserved by each throw, and nothing jumps" (
+  spin: i8,
+  catches: [(Kind, Turn, i8, i8); 5],
+  throws: [(Aim, u8); 3],
+) {
+  var rig = Rig(spin), time = 0
+  for (kind, turn, x, y) in catches {
+    rig.absorb(Piece { ..at_net(rig, kind, Vector { x, y }.times(100)), turn }, 0)
+  }
+
+  for (aim, wait) in throws {
+    time += Int(wait) * 30
+    (piece, after) = thrown_from(rig, aim, time)
+    expect piece.position(time) == rig.net_position(time)
+    expect after.net_position(time) == rig.net_position(time)
+    expect after.craft_position(time).minus(rig.craft_position(time)).length() <= 3
+
+    // These have the same rounding as the measurements of a catch.
+    origin = rig.balance_point(time).plus(Vector { x: 3000, y: -4000 })
+    apart = observe_rig(after, origin, time) + observe_piece(piece, origin, time)
+    (error, slack) = (apart - observe_rig(rig, origin, time), F64(rig.mass()) * 0.1)
+    expect error.x.abs() < slack and error.y.abs() < slack
+    expect error.spin.abs() < slack * 20.0
+
+    // The piece gains 20 m/s on the net's middle, and none of that is along the tether.
+    gain = observe(1, t => piece.position(t).minus(rig.net_position(t)), time)
+    (cos, sin) = (rig.angle(time).cos(), rig.angle(time).sin())
+    ahead = (gain.y * cos - gain.x * sin) * F64(rig.turn().sign)
+    expect (gain.x * cos + gain.y * sin).abs() < 0.1
+    expect (ahead - if aim == :brake { 20.0 } else { -20.0 }).abs() < 0.2
+    rig = after
+  }
+}
