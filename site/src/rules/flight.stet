@@ -2,9 +2,11 @@
 import ./junk { Piece, count_with_id }
 import ./net { Mouth, Net, shut_until, those_inside, those_not_inside }
 import ./orbits { Orbit }
-import ./rig { Rig, balances, conserves }
+import ./rig { Aim, Rig, balances, conserves, is_thrown_from }
 import ./traffic { Traffic, forget_distant, is_inside_horizon, sets_off_out_of_reach }
 import ./vector { second }
+
+pub const throws_a_flight = 3
 
 pub type Verdict = taken | too_fast | empty
 pub data Ending { verdict: Verdict, time: Int }
@@ -16,6 +18,7 @@ pub type Flight {
   pub readonly time: Int = 0,
   pub readonly net: Net = :furled,
   pub readonly ending: Ending? = none,
+  pub readonly throws_used: Int = 0,
   traffic: Traffic,
 }
   // The ship is never late, and working the net doesn't bring it early.
@@ -39,11 +42,11 @@ pub type Flight {
     if old @ending is not none { @pay() == old @pay() }
   }
   claim every method { @orbit == old @orbit }
-  // Only a cinch changes the load, the momentum or the spin momentum.
-  claim every method except [cinch] { identical(@rig, old @rig) }
-  claim every method except [advance, cinch] { @junk == old @junk and @time == old @time }
-  // Only a cinch starts a wait.
-  claim every method except [cinch] {
+  // Only a cinch or a throw changes the load, the momentum or the spin momentum.
+  claim every method except [cinch, throw] { identical(@rig, old @rig) }
+  claim every method except [advance, cinch, throw] { @junk == old @junk and @time == old @time }
+  // Only a cinch or a throw starts a wait.
+  claim every method except [cinch, throw] {
     shut_until(@net, @time) == max(@time, shut_until(old @net, old @time))
   }
   // A wait that's under way ends on time, whatever is pressed or let go.
@@ -52,7 +55,10 @@ pub type Flight {
       shut_until(@net, @time) == max(@time, shut_until(old @net, old @time))
     }
   }
-  // No piece is listed twice, in the sky and the load together, so none can be caught twice.
+  // No flight has more than three throws, and nothing gives one back.
+  claim 0 <= @throws_used <= 3
+  claim every method except [throw] { @throws_used == old @throws_used }
+  // No piece is listed twice, in the sky and the load together, so none can be paid for twice.
   claim every id: Int {
     count_with_id(@junk, id) + count_with_id(@rig.load.pieces, id)
       <= if id < @traffic.next_id { 1 } else { 0 }
@@ -68,10 +74,11 @@ spec fn is_fair(verdict: Verdict, rig: Rig, orbit: Orbit) -> Bool {
   }
 }
 
-// What came of one cinch.
+// What came of shutting the net once, by a cinch or by a throw.
 pub data Haul {
   caught: List<Piece>,
   clipped: List<Piece>,
+  thrown: Piece? = none,
   mouth: Mouth,
   before: Rig,
   after: Rig,
@@ -80,7 +87,7 @@ pub data Haul {
 
 pub fn Flight.new(orbit: Orbit, seed: Int) -> Flight {
   claim result.orbit == orbit and result.rig.load.pieces.is_empty() and result.ending is none
-  claim result.time == 0 and result.net == :furled
+  claim result.time == 0 and result.net == :furled and result.throws_used == 0
   claim every piece in result.junk { sets_off_out_of_reach(piece, result.rig) }
 
   rig = Rig(orbit.start_spin)
@@ -171,6 +178,7 @@ pub fn Flight.cinch(edit self) -> Haul? {
       and identical(haul.after, @rig)
       and haul.mouth == rim
       and haul.time == @time
+      and haul.thrown is none
   }
 
   // A cinch takes no time, and the tether keeps its direction through it.
@@ -193,6 +201,78 @@ pub fn Flight.cinch(edit self) -> Haul? {
   }
 
   Haul { caught, clipped, mouth, before, after: @rig, time }
+}
+
+pub fn Flight.throws_left(self) -> Int { throws_a_flight - @throws_used }
+
+// The piece that the next throw would take, even if that has to wait for the net.
+pub fn Flight.next_to_throw(self) -> Piece? {
+  if @ending is not none or @throws_left() == 0 { return none }
+  @rig.load.pieces[try @rig.load.next_to_throw()]
+}
+
+// The spin that throwing that piece would leave, which is what the button shows.
+pub fn Flight.spin_after(self, aim: Aim) -> Int? {
+  if @next_to_throw() is none { return none }
+  (_, after) = try @rig.after_throw(aim, @time)
+  after.spin()
+}
+
+pub fn Flight.would_slow(self, aim: Aim) -> Bool {
+  @spin_after(aim) is some(spin) and spin < @rig.spin()
+}
+
+pub fn Flight.can_throw(self) -> Bool {
+  claim result
+    == (@ending is none
+      and @throws_used < 3
+      and @rig.load.pieces.size > 0
+      and shut_until(@net, @time) == @time)
+
+  @next_to_throw() is not none and not @net.is_waiting(@time)
+}
+
+// Returns none if there's no throw to be had.
+pub fn Flight.throw(edit self, aim: Aim) -> Haul? {
+  claim (result is not none) == old @can_throw()
+  claim if result is none { identical(self, old self) }
+  claim if result is not none { @throws_used == old @throws_used + 1 }
+
+  // One piece goes from the load to the sky, and nothing comes the other way.
+  claim if result is some(haul) {
+    haul.thrown is some(piece)
+      and is_thrown_from(old @rig, piece, @rig.load.pieces, @time)
+      and @junk == old @junk + [piece]
+      and conserves(@rig, [piece], old @rig, @time)
+  }
+
+  // It takes the piece that was shown, and leaves the spin that was shown.
+  claim if result is some(haul) { haul.thrown?.id == (old @next_to_throw())?.id }
+  claim if result is not none { old @spin_after(aim) == some(@rig.spin()) }
+
+  // It takes no time, the net doesn't jump, and the wait is a cinch's.
+  claim @time == old @time and @rig.angle(@time) == old @rig.angle(@time)
+  claim @rig.net_position(@time) == old @rig.net_position(@time)
+  claim if result is not none {
+    @net is not :open(_) and shut_until(@net, @time) == @time + 300
+  }
+
+  // The puff and the camera go by the haul.
+  claim if result is some(haul) {
+    haul.caught.is_empty()
+      and identical(haul.before, old @rig)
+      and identical(haul.after, @rig)
+      and haul.time == @time
+  }
+
+  if not @can_throw() { return none }
+  (mouth, time, before) = (@mouth(), @time, @rig)
+  (piece, after) = try before.after_throw(aim, time)
+  @rig = after
+  @junk.push(piece)
+  @net = :cinched(time)
+  @throws_used += 1
+  Haul { caught: [], clipped: [], thrown: piece, mouth, before, after, time }
 }
 
 pub fn Flight.is_too_fast(self) -> Bool { @rig.spin() > @orbit.spin_limit }

@@ -144,3 +144,48 @@ test "once the ship has come, nothing that the player does changes the load or t
 
   expect (flight.rig.load.mass, flight.pay()) == (kind.mass, pay)
 }
+
+test "there's no throw until the wait after a cinch is over, whether the net is held or not" {
+  var flight = flight_toward(:tank)
+  _ = sweep(edit flight)
+  if each(true, false) { flight.open_net() }
+  flight.advance(299)
+  expect flight.throw(:brake) is none and flight.throws_left() == 3
+  flight.advance(1)
+  expect flight.throw(:brake)?.thrown?.id == some(-1) and flight.throws_left() == 2
+}
+
+type Press = hold | let_go | throw(Aim)
+
+test "a flight has three throws at most, each as it was shown, and no piece is in two places" (
+  orbit: Orbit,
+  seed: u32,
+  presses: [(Press, u8); 40],
+) {
+  var flight = Flight(orbit, seed), throws = 0
+  for (press, wait) in presses {
+    flight.advance(Int(wait) * 4)
+    match press {
+      :hold => flight.open_net()
+      :let_go => {
+        while flight.net is :open(_) and flight.inside().is_empty() { flight.advance(40) }
+        _ = flight.cinch()
+      }
+      :throw(aim) => {
+        (shown, next) = (flight.spin_after(aim), flight.next_to_throw())
+        haul = flight.throw(aim) else continue
+        throws += 1
+        expect shown == some(flight.rig.spin()) and next?.id == haul.thrown?.id
+        expect flight.mouth().radius == 0 and not flight.can_throw()
+
+        // Brake pushes against the rig's turn, and Spin up with it.
+        push = haul.after.radians_a_second() - haul.before.radians_a_second()
+        expect (push * F64(haul.before.turn().sign) < 0.0) == (aim == :brake)
+      }
+    }
+
+    ids = (flight.junk + flight.rig.load.pieces).map(piece => piece.id)
+    expect Set.of(ids).size == ids.size
+    expect throws <= 3 and flight.throws_left() == 3 - throws
+  }
+}

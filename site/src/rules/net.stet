@@ -19,6 +19,16 @@ pub spec fn shut_until(net: Net, time: Int) -> Int {
   }
 }
 
+pub fn Net.is_waiting(self, time: Int) -> Bool {
+  claim result == (shut_until(self, time) > time)
+
+  match self {
+    :furled => false
+    :open(since) => time < since
+    :cinched(since) => time < since + cinching_time
+  }
+}
+
 // A net that's still being cinched has to finish before it starts to open.
 pub fn Net.opened(self, time: Int) -> Net {
   match self {
