@@ -2,7 +2,7 @@
 // player plays to, and every catch changes them.
 import ./flight { Flight }
 import ./junk { Piece }
-import ./net { Mouth, full_radius }
+import ./net { Mouth, cinching_time, full_radius }
 import ./rig { Rig }
 
 pub const look_ahead = 5000
@@ -22,7 +22,7 @@ pub data Chance { piece: Piece, from: Int, until: Int, spin: Int }
 
 pub fn Chance.beat(self) -> Int { (@from + @until) / 2 }
 
-pub type Forecast { pub readonly chances: List<Chance>, made_at: Int, pieces_caught: Int }
+pub type Forecast { pub readonly chances: List<Chance>, made_at: Int, pieces_held: Int }
 
 pub fn Forecast.new(flight: Flight) -> Forecast {
   first = flight.time / step * step - look_back
@@ -35,11 +35,11 @@ pub fn Forecast.new(flight: Flight) -> Forecast {
   var chances = flight.junk.flat_map(piece => chances_at(piece, flight.rig, sweep))
   chances.retain(chance => chance.until >= flight.time)
   chances.sort_by(chance => chance.beat())
-  Forecast { chances, made_at: flight.time, pieces_caught: flight.rig.load.pieces.size }
+  Forecast { chances, made_at: flight.time, pieces_held: flight.rig.load.pieces.size }
 }
 
 pub fn Forecast.follow(edit self, flight: Flight) {
-  is_stale = flight.time - @made_at >= shelf_life or flight.rig.load.pieces.size != @pieces_caught
+  is_stale = flight.time - @made_at >= shelf_life or flight.rig.load.pieces.size != @pieces_held
   if is_stale { self = Forecast(flight) }
   @chances.retain(chance => chance.until >= flight.time and flight.ending is none)
 }
@@ -47,6 +47,8 @@ pub fn Forecast.follow(edit self, flight: Flight) {
 fn chances_at(piece: Piece, rig: Rig, sweep: [(Int, Mouth)]) -> List<Chance> {
   var chances = List<Chance>(), from: Int? = none
   for index, (time, mouth) in sweep {
+    // A thrown piece starts in the net's middle, but it's gone before the net can open again.
+    if piece.was_thrown and time < piece.since + cinching_time { continue }
     if index + 1 < sweep.size and mouth.surrounds(piece, time) {
       from = from else time
     } else if from.take() is some(start) and not is_graze(piece, rig, start, time - step) {

@@ -1,5 +1,7 @@
+import ../steps { flown }
 import ./junk { Kind }
 import ./orbits { Orbit }
+import ./rig { Aim }
 import ./vector { Vector }
 
 fn early_chances_at(piece: Piece, rig: Rig) -> List<Chance> {
@@ -72,4 +74,21 @@ test "a catch changes the forecast at once" {
   forecast.follow(flight)
   expect forecast.chances == Forecast(flight).chances
   expect not forecast.chances.any(other => other.piece == chance.piece)
+}
+
+test "a throw changes the forecast at once, and its piece is only a chance when it comes round again" {
+  var flight = flown(:weather, [3960, 6520], 7000)
+  var forecast = Forecast(flight)
+  for aim in [Aim.brake, Aim.spin_up] {
+    expect flight.throw(aim) is not none
+    forecast.follow(flight)
+    expect forecast.chances == Forecast(flight).chances
+    expect forecast.chances.all(it => not it.piece.was_thrown or it.from > flight.time + 1000)
+    flight.advance(1000)
+    forecast.follow(flight)
+  }
+
+  chance = forecast.chances.first_where(it => it.piece.was_thrown) else panic("it isn't due")
+  expect chance.piece.kind == :weather and chance.from <= 13_360 <= chance.until
+  expect chance.spin == 108
 }
