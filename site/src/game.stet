@@ -5,6 +5,7 @@ import ./rules/forecast { Forecast }
 import ./rules/orbits { Orbit, seed_of }
 import ./rules/pilot { next_move }
 import ./rules/records { Records }
+import ./rules/rig { Aim }
 import ./rules/slow_motion { slowed_time }
 import ./rules/vector { second }
 import ./sound
@@ -128,6 +129,15 @@ pub fn release(grip: Grip) {
 // A touch that the system interrupts wasn't meant as a cinch.
 pub fn lose(grip: Grip) {
   if @grips.swap_remove(grip) and @grips.is_empty() { @flight.furl_net() }
+}
+
+// Whatever is holding the net keeps its grip, and opens it again after the wait.
+pub fn throw(aim: Aim) {
+  if not @is_in_control { return }
+  haul = @flight.throw(aim) else return
+  sound.throw(aim)
+  @hauls.push(haul)
+  if not @grips.is_empty() { @flight.open_net() }
 }
 
 pub fn hand_over() {

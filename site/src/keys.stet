@@ -4,9 +4,11 @@ import widgets/shortcuts { Command }
 import ./game
 import ./sound
 
-pub type Action = call_ship | pause | restart | mute
+pub type Action = brake | spin_up | call_ship | pause | restart | mute
 
 pub const commands: List<Command<Action>> = [
+  Command { id: Action.brake, label: "Throw a piece to brake", keys: "down" },
+  Command { id: Action.spin_up, label: "Throw a piece to spin up", keys: "up" },
   Command { id: Action.call_ship, label: "Call the ship now", keys: "c" },
   Command { id: Action.pause, label: "Pause", keys: "escape" },
   Command { id: Action.restart, label: "Start over", keys: "r" },
@@ -56,6 +58,8 @@ pub fn ignore_held_key(event: KeyEvent) {
 
 fn run(chosen: Action) {
   match chosen {
+    :brake => game.throw(:brake)
+    :spin_up => game.throw(:spin_up)
     :call_ship => game.hand_over()
     :pause => game.pause()
     :restart => game.restart()

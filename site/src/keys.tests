@@ -1,5 +1,5 @@
 import test_tabs { BrowserTab, css, role, wait }
-import ./steps { hold_for, reading, start_flying }
+import ./steps { flown, hold_for, let_go_at, reading, start_flying }
 
 test "every shortcut works at the first press, even while a tip is showing" with test_tabs {
   set_time_limit(3m)
@@ -12,6 +12,8 @@ test "every shortcut works at the first press, even while a tip is showing" with
 
   tab.press(command.keys)
   match command.id {
+    :brake => expect reading(tab, "spin") == "1.9 rpm"
+    :spin_up => expect reading(tab, "spin") == "14.2 rpm"
     :call_ship => expect reading(tab, "advice") == "“Nice and steady. We have it.”"
     :pause => expect tab.is_visible("Resume")
     :restart => expect reading(tab, "mass") == "0 kg"
@@ -111,5 +113,36 @@ test "only R keeps a hold, and the Start over button doesn't" with test_tabs {
   tab.key_down("space")
   tab.press("escape")
   tab.click("Start over")
+  expect reading(tab, "advice").starts_with("Hold Space")
+}
+
+test "a throw shuts a green net on nothing, and it opens again if it's still held" with test_tabs {
+  set_time_limit(2m)
+  tab = start_flying(orbit: "weather")
+  let_go_at(tab, [3040])
+  wait(1400ms)
+  expect flown(:weather, [3040], 4440).inside().map(piece => piece.kind) == [:weather]
+  tab.press("up")
+  expect reading(tab, "advice") == "Threw a spent booster."
+  expect (reading(tab, "mass"), reading(tab, "spin")) == ("0 kg", "14.2 rpm")
+
+  // The wait ends at 4.74 s. Letting go at 4.60 s isn't a cinch, and at 4.76 s it is, across a
+  // panel.
+  (time, status) = each(
+    (160ms, "Threw a spent booster."),
+    (320ms, "It slipped out. A piece has to be wholly inside."),
+  )
+  wait(time)
+  tab.key_up("space")
+  expect reading(tab, "advice") == status and reading(tab, "mass") == "0 kg"
+}
+
+test "a throw leaves the net shut if nothing is holding it" with test_tabs {
+  set_time_limit(2m)
+  tab = start_on_a_phone()
+  hold_for(tab, 3040ms)
+  wait(1s)
+  tab.press("down")
+  wait(3s)
   expect reading(tab, "advice").starts_with("Hold Space")
 }

@@ -3,6 +3,7 @@
 import browser
 import storage
 import ./rules/flight { Haul, Verdict }
+import ./rules/rig { Aim }
 
 // Pitches are in semitones from the A below middle C.
 const bass_line = [-12, -5, 0, -5, -16, -9, -4, -9, -9, -2, 3, -2, -14, -7, -2, -7]
@@ -33,6 +34,12 @@ pub fn cinch(haul: Haul) {
   for step in 0..min(value.ceil_div(110), chimes.size) {
     note(chimes[step], 0.5, delay: 0.06 * F64(step))
   }
+}
+
+// A thump, and a whistle that falls for Brake and rises for Spin up.
+pub fn throw(aim: Aim) {
+  note(-12, 0.15, volume: 0.2, slide: -12)
+  note(12, 0.4, volume: 0.08, slide: -12 * aim.sign)
 }
 
 pub fn verdict(outcome: Verdict) {

@@ -31,7 +31,11 @@ pub fn advice(flight: Flight, last_haul: read Haul?) -> Text {
 
   is_beginning = flight.rig.load.pieces.is_empty()
   if is_beginning and not flight.inside().is_empty() { return "Let go!" }
-  if is_urgent(flight) { return "Too fast for the ship! Catch heavy scrap to brake." }
+  if is_urgent(flight) {
+    remedy = if flight.would_slow(:brake) { "Press Brake" } else { "Catch heavy scrap to brake" }
+    return "Too fast for the ship! {remedy}."
+  }
+
   if last_haul is some(haul) { return describe(haul) }
   if not is_beginning { return briefing(flight.orbit) }
   if flight.net is :open(_) { return "Keep holding until a piece is wholly inside." }
@@ -39,6 +43,7 @@ pub fn advice(flight: Flight, last_haul: read Haul?) -> Text {
 }
 
 fn describe(haul: Haul) -> Text {
+  if haul.thrown is some(piece) { return "Threw a {piece.kind.label.lower_ascii()}." }
   match haul.caught {
     [] if haul.clipped.is_empty() => "The net closed on nothing."
     [] => "It slipped out. A piece has to be wholly inside."
