@@ -12,10 +12,10 @@ pub fn draw_piece(pen: Pen, camera: Camera, piece: Piece, flight: Flight) {
   time = flight.time
   (place, radius) = (camera.show(piece.position(time)), camera.pixels(piece.kind.radius))
 
-  // A piece may set off within view, so it fades in.
-  faded(pen, progress(time, piece.since, 1000), () => {
+  // A piece may set off within view, so it fades in. One that's thrown was in sight already.
+  faded(pen, if piece.was_thrown { 1.0 } else { progress(time, piece.since, 1000) }, () => {
     if piece.kind == :probe { glow(pen, place, radius * 2.4, gold) }
-    if piece.kind.flywheel > 0 { draw_flywheel(pen, place, radius, piece, flight) }
+    if piece.flywheel() > 0 { draw_flywheel(pen, place, radius, piece, flight) }
     placed(pen, place, piece.angle(time), radius, () => draw_sprite(pen, piece.kind))
   })
 }

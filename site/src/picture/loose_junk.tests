@@ -1,8 +1,9 @@
 import test_tabs { BrowserTab, css, wait }
-import ../rules/flight { Flight }
+import ../rules/flight { Flight, Haul }
 import ../rules/junk { Kind, Turn }
 import ../rules/orbits { Orbit, seed_of }
 import ../steps { flown, hue_of, let_go_at, reading, start_flying }
+import ./scene { focus_of }
 import ./shapes { point, polar }
 
 // The number of a piece of each kind, and a time when it has no neighbor and no forecast ring.
@@ -126,4 +127,39 @@ test "no circle across the rim is green, with a tag or without, even while the n
   }
 
   expect seen_in_green_net > 0
+}
+
+fn camera_after(haul: Haul, time: Int) -> Camera {
+  Camera { focus: focus_of(haul.after, [haul], time), center: point(640.0, 376.0), scale: 12.0 }
+}
+
+test "a thrown satellite leaves in a puff, with no fade and no arrows, and the rig doesn't jump"
+    with test_tabs {
+  set_time_limit(2m)
+  tab = start_flying(orbit: "weather")
+  let_go_at(tab, [3960])
+  wait(3040ms)
+  tab.press("up")
+  var flight = flown(:weather, [3960], 7000)
+  haul = flight.throw(:spin_up) else panic("there was no throw")
+  piece = haul.thrown else panic("nothing was thrown")
+  expect piece.kind == :weather
+  expect focus_of(flight.rig, [haul], 7000) == haul.before.balance_point(7000)
+
+  // The puff is white, where a cinch that missed would leave only an orange ring.
+  wait(200ms)
+  puff = camera_after(haul, 7200).show(piece.start) + point(22.0, 0.0)
+  cloud = tab.color_at(css("#stage"), puff.x, puff.y)
+  expect cloud.a > 60 and cloud.b > 200
+
+  // Now the puff has gone, and any other piece would still be fading in.
+  wait(520ms)
+  center = camera_after(haul, 7720).show(piece.position(7720))
+  expect tab.color_at(css("#stage"), center.x, center.y).a == 255
+
+  // There's a cubesat just above it, but any half of a ring of arrows would have one.
+  for step in 0..=12 {
+    spot = center + polar(F64(piece.kind.radius) * 0.012 * 1.14, F64(step) / 24.0 * tau)
+    expect hue_of(tab.color_at(css("#stage"), spot.x, spot.y)) == "faint"
+  }
 }

@@ -11,7 +11,7 @@ import ./sparks { draw_sparks }
 import ./tether { Pose, draw_sweep, draw_tether }
 import ./ship { Ship }
 
-// The camera follows the balance point, but takes a moment to catch up when a catch moves it.
+// The camera follows the balance point, but takes a moment to catch up when a haul moves it.
 pub fn focus_of(rig: Rig, hauls: [Haul], time: Int) -> Vector {
   var focus = rig.balance_point(time)
   for haul in hauls {

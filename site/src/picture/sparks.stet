@@ -1,12 +1,13 @@
-// The flash that follows a cinch, and says what came of it.
+// The flash that follows a cinch and says what came of it, and the puff that follows a throw.
 import ../rules/flight { Haul }
 import ../words { dollars }
 import ./camera { Camera }
 import ./shapes {
-  Pen, ease_out, ember, faded, glow, gold, label, line, point, polar, progress, ring,
+  Pen, disc, ease_out, ember, faded, glow, gold, ink, label, line, point, polar, progress, ring,
 }
 
 pub fn draw_sparks(pen: Pen, camera: Camera, haul: Haul, time: Int) {
+  if haul.thrown is not none { return draw_puff(pen, camera, haul, time) }
   if not haul.caught.is_empty() {
     draw_burst(pen, camera, haul, time)
     return
@@ -18,6 +19,19 @@ pub fn draw_sparks(pen: Pen, camera: Camera, haul: Haul, time: Int) {
     for piece in haul.clipped {
       (place, radius) = (camera.show(piece.position(haul.time)), camera.pixels(piece.kind.radius))
       ring(pen, place, radius, 2.0, ember)
+    }
+  })
+}
+
+// A cloud billows out from where the piece left the net.
+fn draw_puff(pen: Pen, camera: Camera, haul: Haul, time: Int) {
+  (center, age) = (camera.show(haul.mouth.center), progress(time, haul.time, 700))
+  spread = camera.scale * (1.5 + 4.0 * ease_out(age))
+  faded(pen, 1.0 - age, () => {
+    glow(pen, center, spread * 1.4, ink)
+    for billow in 0..12 {
+      place = center + polar(spread * (0.35 + F64(billow) * 0.05), F64(billow) * 2.4)
+      disc(pen, place, spread * (0.42 - F64(billow) * 0.02), "{ink}48")
     }
   })
 }

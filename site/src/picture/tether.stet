@@ -45,7 +45,7 @@ pub fn draw_tether(pen: Pen, pose: Pose, load: Load) {
   placed(pen, pose.center, pose.angle, pose.scale * 0.7, () => draw_balance_mark(pen))
 }
 
-// A notch marks each place where the balance point has been.
+// Each piece in the load has a notch, where the rig would balance with just the earlier ones.
 fn draw_notches(pen: Pen, load: Load) {
   var mass = 0
   for piece in load.pieces {

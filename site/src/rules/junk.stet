@@ -59,7 +59,9 @@ pub fn Piece.angle(self, time: Int) -> F64 {
 pub fn Piece.momentum(self) -> Vector { @velocity.times(@kind.mass) }
 
 // A flywheel stops for good when it's first caught.
-pub fn Piece.flywheel(self) -> Int { if @was_thrown { 0 } else { @kind.flywheel } }
+pub fn Piece.flywheel(self) -> Int {
+  if @was_thrown { 0 } else { @kind.flywheel }
+}
 
 // The moment of inertia of an even disc, in kg·mm².
 pub fn Kind.inertia(self) -> Int { @mass * @radius * @radius / 2 }
