@@ -6,19 +6,23 @@ import ./rules/load { Load }
 import ./rules/orbits { Orbit }
 import ./rules/stars { star_for }
 import ./sound
+import ./throws { Throws }
 import ./tokens { Portrait }
 import ./words { advice, countdown, dollars, is_urgent, kilograms, longest_advice }
 
+const fixed_places = ["#spin-panel", "#brake", "#next-throw", "#spin_up", "#status-place"]
+
 // The status line and the Load panel change size during a flight. Each has a place that's kept for
 // it at its largest, so that a rig that stays out of those needn't move.
-pub const reserved_places = ["#spin-panel", "#status-place", "#load-place"]
+pub const reserved_places = fixed_places[..] + ["#load-place"]
 
 // A tag may use the sky that the Load panel hasn't grown into yet.
-pub const covered_places = ["#spin-panel", "#status-place", "#load-panel"]
+pub const covered_places = fixed_places[..] + ["#load-panel"]
 
 pub view Cockpit() {
   <div class="cockpit">
     <SpinPanel/>
+    <Throws/>
     <div id="status-place" data-longest={longest_advice}>
       <p id="advice" role="status" class.urgent={is_urgent(game.flight)}>
         {advice(game.flight, game.hauls.last())}

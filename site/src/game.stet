@@ -30,6 +30,7 @@ var grips = Set<Grip>()
 // All that's down, even if it has lost its grip to a pause, or came too late to get one.
 var pressed = Set<Grip>()
 live is_in_control = @screen == :flying and @flight.ending is none
+pub live can_throw = @is_in_control and @flight.can_throw()
 
 pub live records = storage.slot("records", Records {})
 pub var is_new_record = false

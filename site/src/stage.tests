@@ -91,7 +91,7 @@ fn sees_rim(tab: BrowserTab, center: Point, radius: F64) -> Bool {
   spots.all(spot => tab.color_at(css("#stage"), spot.x, spot.y).a > 128)
 }
 
-// Whether all of a circle is in the window, and clear of the panels, the status line and the strip.
+// Whether all of a circle is in the window, and clear of every instrument.
 fn is_in_sight(tab: BrowserTab, center: Point, radius: F64) -> Bool {
   stage = tab.bounding_box(css("#stage"))
   width = min(stage.width - 16.0, 680.0)
@@ -102,7 +102,7 @@ fn is_in_sight(tab: BrowserTab, center: Point, radius: F64) -> Bool {
     height: 56.0,
   }
 
-  is_clear = (tab.bounding_boxes(css(".panel, #advice")) + [strip]).all(box => {
+  is_clear = (tab.bounding_boxes(css(".panel, .throws > *, #advice")) + [strip]).all(box => {
     x = center.x - center.x.clamp(box.x, box.x + box.width)
     y = center.y - center.y.clamp(box.y, box.y + box.height)
     x * x + y * y >= radius * radius
@@ -272,7 +272,7 @@ test "two notes that overlap each show their own color, start and end" {
 test "the tag of a piece that's off the screen points to it with an arrow at the edge" {
   set_time_limit(2m)
   tab = start_flying(orbit: "weather")
-  tab.resize(320, 568)
+  tab.resize(320, 592)
   wait(3040ms)
   flight = flown(:weather, [], 3040)
   tank = Forecast(flight).chances.first_where(it => it.piece.kind == :tank) else panic("no tank")

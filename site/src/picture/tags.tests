@@ -2,6 +2,7 @@ import ../rules/flight { Flight, Haul }
 import ../rules/forecast { Forecast }
 import ../rules/junk { Kind, Piece }
 import ../rules/orbits { Orbit, seed_of }
+import ../rules/rig { Aim }
 import ./beats { strip_area }
 import ./camera { Camera }
 import ./scene { focus_of }
@@ -19,6 +20,15 @@ table layout(device: Device) -> (Int, Int, [(Int, Int, Int, Int); 3]) {
   :phone_on_its_side => (568, 320, [(8, 8, 145, 183), (423, 8, 560, 151), (423, 158, 560, 230)])
 }
 
+// The same for Brake, the next piece and Spin up.
+table throw_layout(device: Device) -> [(Int, Int, Int, Int); 3] {
+  :wall or :desktop  => [(16, 268, 103, 345), (107, 268, 175, 345), (179, 268, 266, 345)]
+  :square            => [(16, 249, 86, 326), (90, 249, 158, 326), (162, 249, 232, 326)]
+  :phone             => [(8, 724, 58, 770), (120, 750, 270, 770), (332, 724, 382, 770)]
+  :small_phone       => [(8, 448, 58, 494), (85, 474, 235, 494), (262, 448, 312, 494)]
+  :phone_on_its_side => [(8, 200, 58, 246), (60, 200, 110, 246), (112, 200, 162, 246)]
+}
+
 // A flight as it's shown, a frame at a time, with the net held open.
 type Show {
   flight: Flight,
@@ -32,7 +42,13 @@ type Show {
 fn Show.new(orbit: Orbit, seed: Int, device: Device) -> Show {
   (width, height, edges) = layout(device)
   window = Area { right: width, bottom: height }
-  panels = edges.map(((left, top, right, bottom)) => Area { left, top, right, bottom })
+  panels = (edges[..] + throw_layout(device)).map(((left, top, right, bottom)) => Area {
+    left,
+    top,
+    right,
+    bottom,
+  })
+
   clearing = Clearing { window, instruments: panels + [strip_area(window)] }
   camera = Camera(Vector {}, point(0.0, 40.0), window.size() - point(0.0, 88.0))
   flight = Flight(orbit, seed)
@@ -78,6 +94,7 @@ test "every piece that's due has a tag, which is in plain sight and off the rig"
   seed: u32,
   device: Device,
   cheapest: Kind,
+  throws: List<(u8, Aim)>,
 ) {
   var show = Show(orbit, seed, device)
   while show.flight.time < 20_000 {
@@ -92,6 +109,11 @@ test "every piece that's due has a tag, which is in plain sight and off the rig"
     }
 
     show.catch_from(cheapest)
+    for (moment, aim) in throws {
+      if show.flight.time == Int(moment) * 80 and show.flight.throw(aim) is some(haul) {
+        show.hauls.push(haul)
+      }
+    }
   }
 }
 
