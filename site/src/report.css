@@ -10,7 +10,7 @@ h2, p { margin: 0 }
 
 #pay { color: var(--gold); font-size: 46px; font-weight: 800; line-height: 1.1 }
 #pay.lost { color: var(--ember) }
-#reason { color: var(--dim); text-wrap: balance }
+#reason, #throws-used { color: var(--dim); text-wrap: balance }
 
 .manifest { --portrait: 24px; flex: 0 1 auto; min-height: 0; margin-block: 14px 8px }
 .piece { display: flex; align-items: center; gap: 8px }

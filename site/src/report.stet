@@ -4,7 +4,7 @@ import extra/data_table
 import widgets/dialog
 import ./game
 import ./keys { ignore_held_key }
-import ./rules/flight { Verdict }
+import ./rules/flight { Verdict, throws_a_flight }
 import ./rules/junk { Kind }
 import ./rules/load { Load }
 import ./rules/orbits { Orbit }
@@ -33,6 +33,9 @@ pub view Report(verdict: Verdict, orbit: Orbit, pay: Int) {
       <p id="pay" class.lost={pay == 0}>{dollars(pay)}</p>
       if game.is_new_record { <span class="badge success">"Your best yet"</span> }
       <p id="reason">{reason(verdict, orbit, game.flight.rig.spin(), @stars)}</p>
+      if game.flight.throws_used > 0 {
+        <p id="throws-used">"Throws used: {game.flight.throws_used} of {throws_a_flight}"</p>
+      }
     </div>
     if verdict != :empty { <Manifest cargo={game.flight.rig.load}/> }
     <div class="choices">

@@ -105,6 +105,55 @@ test "a net that's still empty when the ship comes gets a hint, and another try"
   expect tab.texts(role(:timer)) == ["0:45"]
 }
 
+test "a load that's thrown away isn't paid for, and the report counts the throw" {
+  set_time_limit(3m)
+  tab = start_flying(orbit: "weather")
+  let_go_at(tab, [3040])
+  wait(960ms)
+  tab.press("down")
+  tab.resize(390, 700)
+  tab.set_frame_rate(10)
+  wait(60s)
+  expect tab.is_visible("An empty net") and reading(tab, "pay") == "$0"
+  expect reading(tab, "throws-used") == "Throws used: 1 of 3"
+}
+
+test "Brake saves a load that's too fast, by its key or by a second finger" {
+  set_time_limit(5m)
+  (width, height) = each((1280, 800), (320, 568), (568, 320))
+  (is_phone, sky) = (width < 1280, css("#stage"))
+  tab = start_flying(orbit: "crosstown")
+  tab.resize(width, height)
+  let_go_at(tab, [1880, 2560, 3160, 8680, 11_640, 13_600, 14_240, 14_840])
+  if is_phone {
+    tab.finger_down(sky, 280.0, 260.0)
+    tab.key_up("space")
+  }
+
+  wait(160ms)
+  tab.set_frame_rate(10)
+  wait(35s)
+  expect (reading(tab, "value"), reading(tab, "mass"), reading(tab, "spin"))
+    == ("$2,090", "960 kg", "8.9 rpm")
+  expect tab.texts(css(".too-fast")) == ["$700", "$1,800"]
+  expect reading(tab, "advice") == "Too fast for the ship! Press Brake."
+
+  if is_phone { tab.finger_down("Brake", 20.0, 20.0, finger: 2) } else { tab.press("down") }
+  wait(500ms)
+  if is_phone { tab.finger_up(finger: 2) }
+  expect (reading(tab, "value"), reading(tab, "mass"), reading(tab, "spin"))
+    == ("$2,040", "580 kg", "5.7 rpm")
+  expect tab.texts(css(".met")) == ["$700", "$1,800"]
+  expect reading(tab, "advice") == "Threw a spent booster."
+
+  // The net has opened again, so letting go is a cinch, though a piece lies across the rim.
+  if is_phone { tab.finger_up() } else { tab.key_up("space") }
+  expect reading(tab, "advice") == "It slipped out. A piece has to be wholly inside."
+  wait(13s)
+  expect reading(tab, "pay") == "$2,040" and reading(tab, "totals") == "7 pieces · 580 kg · $2,040"
+  expect reading(tab, "throws-used") == "Throws used: 1 of 3"
+}
+
 // Nineteen pieces that turn much too fast.
 fn fly_a_long_storm() -> BrowserTab {
   tab = start_flying(orbit: "storm")
@@ -134,7 +183,8 @@ test "the report of a long load shows nine rows at 1280 by 800, and its stars ar
   expect whole_rows(tab) >= 9
 }
 
-// This report has the most in it besides its list: a record, a next star and a third button.
+// This report has the most in it besides its list: a record, a next star, a throw and a third
+// button.
 fn deliver_a_long_load() -> BrowserTab {
   tab = start_flying(orbit: "weather")
   tab.resize(390, 700)
@@ -143,8 +193,11 @@ fn deliver_a_long_load() -> BrowserTab {
     3100, 4400, 9200, 10_900, 19_700, 23_100, 26_400, 27_100, 30_800, 33_500, 34_700, 36_300,
     38_800, 41_900, 43_300, 45_000, 48_700, 54_200, 57_200, 59_100,
   ])
-  wait(5s)
+  wait(400ms)
+  tab.press("down")
+  wait(4600ms)
   expect tab.is_visible("Your best yet") and tab.is_visible("Next orbit")
+  expect tab.is_visible("Throws used: 1 of 3")
   tab
 }
 
