@@ -65,5 +65,14 @@ pub view Lessons() {
         ". The ship won't take a load that spins over its limit."
       </p>
     </li>
+    <li>
+      <Portrait kind={:tank}/>
+      <p>
+        <b>"Brake ↓"</b>
+        " or "
+        <b>"Spin up ↑"</b>
+        " throws a piece back out to change your spin. You have three throws."
+      </p>
+    </li>
   </ul>
 }

@@ -12,7 +12,10 @@ pub view Pause() {
       <Lessons/>
       <p class="muted">
         "The strip along the bottom shows the pieces that will fit in the net. Let go as one crosses the line. "
-        "A piece's tag gives its value, and about how many rpm it would add or take away."
+        "A piece's tag gives its value, and about how many rpm it would add or take away. "
+        <span class="wide-only">
+          "A throw takes the piece that's worth least for its mass, and its button shows the spin that it would leave."
+        </span>
       </p>
       <div class="wide-only">
         <h3>"Keys while you fly"</h3>

@@ -65,3 +65,24 @@ test "a key that was let go during a pause doesn't keep the net from closing aft
   tab.pointer_up()
   expect reading(tab, "mass") == "55 kg"
 }
+
+test "the menu and the pause screen teach throwing" {
+  lesson =
+    "Brake ↓ or Spin up ↑ throws a piece back out to change your spin. You have three throws."
+  tab = start_flying()
+  tab.click("Pause")
+  expect tab.is_visible(lesson)
+  expect tab.is_visible("Throw a piece to brake") and tab.is_visible("Throw a piece to spin up")
+  tab.click("All orbits")
+  expect tab.is_visible(lesson)
+}
+
+test "the smallest upright phone has room for the lessons and the Resume button" {
+  tab = start_flying()
+  tab.resize(320, 568)
+  tab.click("Pause")
+  wait(400ms)
+  (screen, buttons) = (tab.bounding_box(css("dialog")), tab.bounding_box(css(".choices")))
+  expect buttons.y + buttons.height <= screen.y + screen.height
+  expect tab.bounding_box(css(".lessons")).y >= screen.y
+}
