@@ -35,6 +35,7 @@ button b { color: var(--tone); font-size: 2.1em }
 
 #next-throw { --portrait: 30px; flex: none; flex-wrap: wrap; gap: 0 2px; width: 68px; color: var(--dim); text-align: center }
 #next-throw span { display: flex }
+#throws-left { max-width: 5em }
 #next-value { color: var(--gold) }
 
 /* Elsewhere it's just above the strip, where the round sweep leaves corners free. It's kept small,
@@ -52,4 +53,5 @@ button b { color: var(--tone); font-size: 2.1em }
 @media (orientation: portrait) {
   .throws { inset-inline: max(8px, 50vw - 200px); justify-content: space-between }
   #next-throw { flex-wrap: nowrap; align-self: end; gap: 6px; width: 150px; height: 20px; font-size: 12px }
+  #throws-left { max-width: none }
 }
