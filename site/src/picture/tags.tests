@@ -151,6 +151,27 @@ test "in the charted orbits, a tag keeps each place for a while, and seldom cove
   expect moves < tags * 2 and frames_on_a_piece < frames / 30
 }
 
+test "a thrown satellite has no tag as it leaves, and gets one before it comes round again" {
+  var show = Show(:weather, 5, :desktop), first_tagged: Int? = none
+  while show.flight.time < 13_360 {
+    show.next_frame()
+    if show.tags.any(tag => tag.chance.piece.was_thrown and tag.chance.piece.kind == :weather) {
+      first_tagged = first_tagged else show.flight.time
+    }
+
+    haul = match show.flight.time {
+      3960 | 6520 => show.flight.cinch()
+      7000 => show.flight.throw(:brake)
+      8000 => show.flight.throw(:spin_up)
+      else => continue
+    }
+
+    show.hauls.push(haul else panic("nothing happened"))
+  }
+
+  expect first_tagged is some(time) and 9500 < time < 10_500
+}
+
 test "if the tags can't all fit, the soonest pieces keep theirs" {
   var show = Show(:weather, 5, :small_phone)
   crowd = List.filled_by(60, id => {

@@ -1,4 +1,5 @@
-import ./junk { Kind }
+import ../steps { flown }
+import ./junk { Kind, Turn }
 import ./vector { Vector }
 
 // A flight through an empty sky, but for one piece that's at rest where the net will be at 0.5 s.
@@ -153,6 +154,33 @@ test "there's no throw until the wait after a cinch is over, whether the net is 
   expect flight.throw(:brake) is none and flight.throws_left() == 3
   flight.advance(1)
   expect flight.throw(:brake)?.thrown?.id == some(-1) and flight.throws_left() == 2
+}
+
+// The spin after a throw at this time, and which way that is.
+fn throw_at(edit flight: Flight, time: Int, aim: Aim) -> (Int, Turn) {
+  flight.advance(time - flight.time)
+  expect flight.throw(aim) is not none
+  (flight.rig.spin(), flight.rig.turn())
+}
+
+test "Brake can reverse the rig, and Spin up keeps it turning the way that it is" {
+  var lone = flown(:weather, [3040], 3040)
+  expect throw_at(edit lone, 4000, :brake) == (19, :counterclockwise)
+
+  var slow = flown(:crosstown, [9560, 13_280, 22_160], 22_160)
+  expect throw_at(edit slow, 23_000, :spin_up) == (40, :clockwise)
+
+  var reversed = flown(:weather, [3040, 5120, 6840], 6840)
+  expect throw_at(edit reversed, 8000, :brake) == (4, :counterclockwise)
+  expect throw_at(edit reversed, 9000, :spin_up) == (33, :counterclockwise)
+}
+
+test "a net that's held through a throw starts to open 0.3 s later, and is open 0.4 s after that" {
+  var flight = flown(:weather, [3040], 3040)
+  _ = throw_at(edit flight, 4440, :spin_up)
+  flight.open_net()
+  expect [4440, 4740, 4760, 5120, 5140].map(time => flight.net.radius(time))
+    == [0, 0, 702, 7182, 7200]
 }
 
 type Press = hold | let_go | throw(Aim)
