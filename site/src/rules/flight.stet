@@ -248,7 +248,9 @@ pub fn Flight.throw(edit self, aim: Aim) -> Haul? {
 
   // It takes the piece that was shown, and leaves the spin that was shown.
   claim if result is some(haul) { haul.thrown?.id == (old @next_to_throw())?.id }
-  claim if result is not none { old @spin_after(aim) == some(@rig.spin()) }
+  claim if result is not none and (old self).spin_after(aim) returns shown {
+    if @rig.spin() returns spin { shown == some(spin) }
+  }
 
   // It takes no time, the net doesn't jump, and the wait is a cinch's.
   claim @time == old @time and @rig.angle(@time) == old @rig.angle(@time)

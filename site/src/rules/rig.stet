@@ -116,6 +116,7 @@ pub fn Rig.angle(self, time: Int) -> F64 {
   claim not result.is_nan()
   claim if time == @since { result == @start_angle }
 
+  if time == @since { return @start_angle }
   turned = @radians_a_second() * F64(time - @since) / F64(second)
   proof fits_a_float(time - @since)
   prove turned.abs() <= 1e40
