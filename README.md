@@ -35,6 +35,7 @@ There are six orbits, with three stars each. Five start the same way every time,
 ## What you can see
 
 - Once the view has settled after a catch or a throw, no panel, throw button, status line or strip covers the open net, in any window from 320 by 568, or 568 by 320, upward. The rig is moved or drawn smaller where it has to be. It leaves room for the longest status line and list of pieces, so it keeps its size through a flight. In a window under 540 pixels high, the status line is under the Load panel.
+- The throw buttons are under the Spin panel in a large window, and just above the strip in a small or upright one.
 - A tag is wholly on the screen, and clear of the instruments and the other tags. Where there's room, it also keeps off the craft and the net. If they can't all fit, the pieces that will enter the net soonest keep theirs.
 - A line in the tag's color joins it to its piece's ring. While the piece is off the screen, the line ends in an arrow at the edge.
 - A tag travels with its piece. It only changes its place when something is in the way, or when it has stood for 0.4 seconds and a much plainer place has come free.
@@ -57,7 +58,17 @@ These hold for every call that returns. A number too large for 64 bits would sto
 - The tether keeps its direction through it, and a cinch that catches nothing leaves the motion alone.
 - It catches every loose piece that's wholly inside the net, and no other. A piece counts as its circle, and no point of a caught piece's circle is outside the rim. The list that the green glow goes by has just those pieces.
 - The net then stays shut for 0.3 seconds, and nothing that's pressed makes that shorter or longer. It's fully open 0.4 seconds after it starts to open.
-- Nothing but a cinch changes a flight's load, momentum or spin momentum.
+- Nothing but a cinch or a throw changes a flight's load, momentum or spin momentum.
+
+**A throw**
+
+- Afterward, the rig and the piece together have just the momentum that the rig had before it. The same goes for their spin momentum, about any point.
+- It leaves just the spin that's worked out for its button at that moment. That the button shows that figure is only tested.
+- It moves one piece from the load to the sky, and catches nothing. No piece in the load is worth less for its mass, and every one that was caught later is worth more.
+- The piece starts at the net's middle, with no tumble and no flywheel. Its velocity is only tested.
+- The net's middle stays where it is, and the tether keeps its direction. The net then stays shut for 0.3 seconds.
+- It happens just when the ship hasn't come, the load isn't empty, a throw is left and the net isn't waiting. Otherwise the flight is unchanged. Refusing it during a pause is only tested.
+- No flight has more than three, and nothing gives one back.
 
 **The spin**
 
@@ -66,9 +77,9 @@ These hold for every call that returns. A number too large for 64 bits would sto
 
 **The junk**
 
-- A piece sets off at least 35 m from the balance point, however the rig is loaded or drifting.
-- It stays on its course until it's caught, or is 115 m from the balance point. The only pieces that appear are those that have just set off.
-- No piece is listed twice, in the sky and the load together, so none comes back or is caught twice.
+- A piece that wasn't thrown sets off at least 35 m from the balance point, however the rig is loaded or drifting.
+- It stays on its course until it's caught, or is 115 m from the balance point. The only pieces that appear are those that have just set off or been thrown.
+- No piece is listed twice, in the sky and the load together, so none is both loose and in the load, or paid for twice.
 - The parts of each piece's drawing, as `Part.extent` measures them, fit in its circle.
 
 **The load and the ship**
@@ -94,14 +105,16 @@ These hold for every call that returns. A number too large for 64 bits would sto
 
 The proofs stop at the rules' own values. They take the net's place in its sweep, and the drawing, as given.
 
-- Turning momentum into motion: how far the tether has turned, and so where the craft and the net are. One test measures both kinds of momentum from positions alone, before and after random catches.
+- Turning momentum into motion: how far the tether has turned, and so where the craft and the net are. One test measures both kinds of momentum from positions alone, before and after random catches, and another before and after random throws.
+- That a thrown piece gains 20 m/s at right angles to the tether, ahead for Brake and behind for Spin up, and that the craft moves no more than 3 mm.
 - That 35 m is out of reach. In flights that catch all they can, a new piece's edge is over 3 m outside the open net's sweep.
 - That pieces set off inside the horizon, and that every third one heads for the net of a rig that drifts with the traffic.
 - That `Part.extent` measures rightly, and that the canvas agrees. A test reads 48 pixels just outside the circle of a piece of each kind, and 48 just inside. A flywheel's arrows and a probe's glow are marks that lie outside the circle, and needn't be in the net.
 - That cinching on a forecast beat catches that piece, and leaves the forecast spin if it's caught alone. That the forecast has every piece that's 1.5 m inside the rim, at any spin.
 - That the net's sweep is clear of the real instruments, at 4 pixels to a meter or more, in 64 sizes of window, with the longest status line and with a long list of pieces.
-- That in random flights, in six shapes of window, every piece that's due has a tag, and no tag is on the craft or the net. In the five fixed orbits, a tag keeps each place for at least 0.3 seconds unless there's a catch. In a crowd it may lie over another piece for a moment, most often on a small phone.
+- That in random flights, in six shapes of window, every piece that's due has a tag, and no tag is on the craft or the net. Those flights have throws. In the five fixed orbits, flown without throws, a tag keeps each place for at least 0.3 seconds unless there's a catch. In a crowd it may lie over another piece for a moment, most often on a small phone.
 - The ring of a piece that's across the rim, the color of the arrows, holds that are kept through R, and the report's rows.
+- The throw buttons' figures, their size and place in 64 sizes of window, a second finger, held keys, the warning, the puff, and a thrown satellite's tag and lack of arrows. The tests check a figure's color only by its class.
 - That a careful automatic pilot earns three stars in each of the five fixed orbits, and a greedy one is refused in all but the first.
 - That the page saves a flight's pay, keeps the better of two tabs' records, and saves nothing for the pilot behind the menu.
 - The rest of the page: keys, mouse and touch, interrupted gestures, pausing, the instruments' figures, the order of the load's rows, the report, phone layouts, and a few pixels of the rig, the tags and the strip.
@@ -122,9 +135,14 @@ The rest of the drawing has only been looked at. Nobody has listened to the soun
 ## Where the brief was silent
 
 - The craft, tether and net turn as one rigid body, with the load packed at the net's middle. There's no gravity or drag, and loose pieces pass behind the rig and each other without colliding.
-- The net closes at the instant that you let go. It takes 0.4 seconds to open, and can't start until 0.3 seconds after the last cinch. Letting go before it has started isn't a cinch.
+- The net closes at the instant that you let go. It takes 0.4 seconds to open, and can't start until 0.3 seconds after the last cinch or throw. Letting go before it has started isn't a cinch.
 - If the game is paused, a touch is interrupted or the ship arrives while the net is open, it goes slack and catches nothing. Leaving the window pauses the game.
 - A piece that would have to start within 35 m to reach its target starts further out, and moves a little differently to get there on time.
+- A throw button acts as it's pressed, and not as it's let go. A press on a disabled one doesn't reach the net.
+- During the wait or a pause, the buttons keep their figures in gray, and the warning still names Brake. With nothing to throw, they show a dash.
+- A thrown piece gets no tag or note for the moment in which it's leaving the net, since it can't be caught then.
+- Positions are in whole millimeters, so about one button's figure in 250 wavers between two neighboring tenths. The throw leaves the one that's showing.
+- The automatic pilot never throws.
 - Below ten frames a second, the game slows down instead of jumping ahead.
 
 ## The code
