@@ -24,6 +24,7 @@ button {
   border-color: var(--tone);
   pointer-events: auto;
   touch-action: none;
+  transition: none; /* They are disabled at every cinch, and a fade would slow those frames. */
   -webkit-tap-highlight-color: transparent;
 }
 
