@@ -10,7 +10,7 @@ It's written in Stet, whose pages are experimental. It has only been tried in Ch
 
 ## How to play
 
-- **Hold** Space, the mouse button or a finger to open the net. **Let go** to cinch it. It glows green while a piece is wholly inside.
+- **Hold** Space, the mouse button or a finger to open the net. **Let go** to cinch it. It glows green while a piece is wholly inside. If you let go up to 0.1 seconds early, it waits for the piece.
 - Satellites pay best, but most have a flywheel that speeds you up. Heavy scrap slows you down, most of all when you meet it head on.
 - A tag gives a piece's value, and about how much it would change your spin. The strip along the bottom shows the next five seconds of chances, but not a piece that would only graze the net.
 - **Brake** (Down arrow) and **Spin up** (Up arrow) throw a piece out of the load to change your spin. Each button shows the spin that it would leave. You have three throws a flight.
@@ -18,6 +18,16 @@ It's written in Stet, whose pages are experimental. It has only been tried in Ch
 - **C** calls the ship, **Esc** pauses, **R** starts over and **M** mutes. Whatever you're still holding when you press R starts to open the new flight's net at once.
 
 There are six orbits, with three stars each. Five start the same way every time, and Uncharted is always new. Your best pay from each is kept in the browser.
+
+## Letting go a blink early
+
+- If a piece isn't wholly inside when you let go, but will be within 0.1 seconds by the flight's clock, the net waits. It closes at the first millisecond at which that piece is inside, and brings it in with everything that was green when you let go.
+- It waits only for the first piece to arrive, and not for one that comes with the ship or later. With nothing to wait for, it closes at once. A late release isn't forgiven.
+- It also closes at once if a green piece would leave before the other arrived. Only what's wholly inside the net can be caught, so waiting would lose the green one.
+- While it waits, it's drawn open and goes on opening. The sound, the flash, the status line and the 0.3 second wait all begin when it closes.
+- Pressing, letting go again or an interrupted touch doesn't change when it closes. If you're holding then, it reopens after the usual wait.
+- Pausing, either throw or calling the ship cinches it at once, and then acts as it would just after any cinch, so nothing is thrown. The keys do that whatever the load is, but a disabled button does nothing. Starting over leaves nothing of it.
+- The automatic pilot gets no allowance, and the strip and tags don't show it.
 
 ## Throwing
 
@@ -135,8 +145,8 @@ The rest of the drawing has only been looked at. Nobody has listened to the soun
 ## Where the brief was silent
 
 - The craft, tether and net turn as one rigid body, with the load packed at the net's middle. There's no gravity or drag, and loose pieces pass behind the rig and each other without colliding.
-- The net closes at the instant that you let go. It takes 0.4 seconds to open, and can't start until 0.3 seconds after the last cinch or throw. Letting go before it has started isn't a cinch.
-- If the game is paused, a touch is interrupted or the ship arrives while the net is open, it goes slack and catches nothing. Leaving the window pauses the game.
+- The net closes at the instant that you let go, unless it waits for a piece. It takes 0.4 seconds to open, and can't start until 0.3 seconds after the last cinch or throw. Letting go before it has started isn't a cinch.
+- If the game is paused, a touch is interrupted or the ship arrives while the net is held open, it goes slack, catches nothing and waits for nothing. Leaving the window pauses the game.
 - A piece that would have to start within 35 m to reach its target starts further out, and moves a little differently to get there on time.
 - A throw button acts as it's pressed, and not as it's let go. A press on a disabled one doesn't reach the net.
 - During the wait or a pause, the buttons keep their figures in gray, and the warning still names Brake. With nothing to throw, they show a dash.
