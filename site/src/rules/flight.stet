@@ -1,4 +1,5 @@
 // One attempt at an orbit, from the first sweep to the collection ship's verdict.
+import ./allowance { time_to_wait_for }
 import ./junk { Piece, count_with_id }
 import ./net { Mouth, Net, shut_until, those_inside, those_not_inside }
 import ./orbits { Orbit }
@@ -17,13 +18,15 @@ pub type Flight {
   pub readonly junk: List<Piece>,
   pub readonly time: Int = 0,
   pub readonly net: Net = :furled,
+  // When the net will close, if it has been let go and is staying open for a piece.
+  pub readonly closes_at: Int? = none,
   pub readonly ending: Ending? = none,
   pub readonly throws_used: Int = 0,
   traffic: Traffic,
 }
   // The ship is never late, and working the net doesn't bring it early.
   claim @ending is not none or @time < @orbit.seconds * second
-  claim every method except [advance, hand_over, end] { @ending == old @ending }
+  claim every method except [play, advance, hand_over, end] { @ending == old @ending }
   // Once it has come, the net stays shut, and the ending's verdict is true of the load.
   claim if @ending is some(ending) {
     @net is not :open(_) and is_fair(ending.verdict, @rig, @orbit)
@@ -42,11 +45,14 @@ pub type Flight {
     if old @ending is not none { @pay() == old @pay() }
   }
   claim every method { @orbit == old @orbit }
-  // Only a cinch or a throw changes the load, the momentum or the spin momentum.
-  claim every method except [cinch, throw] { identical(@rig, old @rig) }
-  claim every method except [advance, cinch, throw] { @junk == old @junk and @time == old @time }
+  // Only a cinch or a throw changes the load, the momentum or the spin momentum. `let_go` and
+  // `play` may make a cinch, and their own claims say the same of them.
+  claim every method except [let_go, play, cinch, throw] { identical(@rig, old @rig) }
+  claim every method except [let_go, play, advance, cinch, throw] {
+    @junk == old @junk and @time == old @time
+  }
   // Only a cinch or a throw starts a wait.
-  claim every method except [cinch, throw] {
+  claim every method except [let_go, play, cinch, throw] {
     shut_until(@net, @time) == max(@time, shut_until(old @net, old @time))
   }
   // A wait that's under way ends on time, whatever is pressed or let go.
@@ -103,7 +109,7 @@ pub fn Flight.mouth(self) -> Mouth {
   // The claims about what's caught go by this rim, so it has to be the net's own.
   claim result.center == @rig.net_position(@time) and result.radius == @net.radius(@time)
 
-  Mouth { center: @rig.net_position(@time), radius: @net.radius(@time) }
+  Mouth.at(@rig, @net, @time)
 }
 
 // The pieces that a cinch would catch now.
@@ -119,8 +125,28 @@ pub fn Flight.inside(self) -> List<Piece> {
   inside
 }
 
+// Lets time pass. A net that's staying open for a piece is cinched on the way, at its own moment.
+pub fn Flight.play(edit self, elapsed: Size) -> Haul? {
+  claim @time == old @time + elapsed
+  claim if result is none {
+    identical(@rig, old @rig)
+      and shut_until(@net, @time) == max(@time, shut_until(old @net, old @time))
+  }
+
+  until = @time + elapsed
+  var haul: Haul? = none
+  if @closes_at is some(time) and time <= until {
+    @advance(time - @time)
+    haul = @cinch()
+  }
+
+  @advance(until - @time)
+  haul
+}
+
 // The sky goes on turning after the flight has ended, but nothing more can be caught.
 pub fn Flight.advance(edit self, elapsed: Size) {
+  require @closes_at is none or @closes_at is some(time) and @time + elapsed <= time
   claim @time == old @time + elapsed
   claim if old @ending is none { (@ending is none) == (@time < @orbit.seconds * second) }
   claim if @ending is none { @net == old @net }
@@ -150,11 +176,27 @@ pub fn Flight.open_net(edit self) {
   if @ending is none { @net = @net.opened(@time) }
 }
 
-// Lets an open net go slack, without closing it on anything.
+// Lets an open net go slack, without closing it on anything, unless it has been let go already.
 pub fn Flight.furl_net(edit self) {
-  claim @net is not :open(_)
+  claim (@net is :open(_)) == (old @closes_at is not none)
 
-  @net = @net.slackened(@time)
+  if @closes_at is none { @net = @net.slackened(@time) }
+}
+
+// The player's release. It's a cinch, unless the net stays open for a piece that's about to fit.
+pub fn Flight.let_go(edit self) -> Haul? {
+  claim @time == old @time
+  claim if result is none {
+    identical(@rig, old @rig)
+      and @junk == old @junk
+      and shut_until(@net, @time) == shut_until(old @net, @time)
+  }
+
+  if @closes_at is none and @net is :open(since) and since <= @time {
+    @closes_at = time_to_wait_for(@junk, @rig, @net, @time, @deadline())
+  }
+
+  if @closes_at is none { @cinch() } else { none }
 }
 
 // Returns none if the net wasn't open. One that was still waiting to open just goes slack.
@@ -194,6 +236,7 @@ pub fn Flight.cinch(edit self) -> Haul? {
   (mouth, time, before) = (@mouth(), @time, @rig)
   caught = mouth.close(edit @rig, edit @junk, time)
   @net = :cinched(time)
+  @closes_at = none
 
   var clipped = List<Piece>()
   for piece in @junk {
@@ -232,8 +275,9 @@ pub fn Flight.can_throw(self) -> Bool {
   @next_to_throw() is not none and not @net.is_waiting(@time)
 }
 
-// Returns none if there's no throw to be had.
+// Returns none if there's no throw to be had. A net that has been let go has to be cinched first.
 pub fn Flight.throw(edit self, aim: Aim) -> Haul? {
+  require @closes_at is none
   claim (result is not none) == old @can_throw()
   claim if result is none { identical(self, old self) }
   claim if result is not none { @throws_used == old @throws_used + 1 }
@@ -291,8 +335,10 @@ pub fn Flight.verdict(self) -> Verdict {
 
 pub fn Flight.can_hand_over(self) -> Bool { @ending is none and @verdict() == :taken }
 
-// Calls the ship early.
+// Calls the ship early. A net that has been let go has to be cinched first.
 pub fn Flight.hand_over(edit self) {
+  require @closes_at is none
+
   // Nobody can lose a load by calling too soon.
   claim @ending == old @ending or @ending?.verdict == some(Verdict.taken)
   claim if old @verdict() == :taken { @pay() == @rig.load.value }
@@ -301,7 +347,7 @@ pub fn Flight.hand_over(edit self) {
 }
 
 fn Flight.end(edit self, time: Int) {
-  proved require @ending is none
+  proved require @ending is none and @closes_at is none
 
   @furl_net()
   @ending = Ending { verdict: @verdict(), time }

@@ -129,6 +129,29 @@ test "a net that's open when the ship comes catches nothing, and can't be opened
   expect flight.net == :furled and flight.ending?.verdict == some(Verdict.empty)
 }
 
+test "the net waits for a piece that arrives just before the ship, but not for one that's with it" {
+  // The net is at rest, and this tank comes to fit in it at `arrival`.
+  (arrival, closing, pay) = each((59_999, 59_999, 20), (60_000, 59_950, 0))
+  start = Vector { x: 20_000 + 7200 - 1900 }
+  tank = Piece { id: -1, kind: :tank, start, since: arrival, velocity: Vector { x: -5000 } }
+  var flight = Flight { ..Flight(:weather, 1), rig: Rig(0) }
+  flight.open_net()
+  flight.advance(59_950)
+  flight.junk = [tank]
+  hauls = [flight.let_go(), flight.play(100)]
+  expect hauls.filter_map(haul => haul?.time) == [closing]
+  expect flight.ending?.time == some(60_000) and flight.pay() == pay
+}
+
+test "letting go before the net has started to open isn't a cinch, even with a piece about to fit" {
+  // The net is at rest round a cubesat, which fits once it has been opening for 38 ms.
+  (opens_at, closing) = each((0, some(38)), (1, none))
+  cubesat = Piece { id: -1, kind: :cubesat, start: Vector { x: 20_000 } }
+  var flight = Flight { ..Flight(:weather, 1), rig: Rig(0), junk: [cubesat], net: :open(opens_at) }
+  expect flight.let_go() is none
+  expect flight.play(100)?.time == closing and flight.net is not :open(_)
+}
+
 test "once the ship has come, nothing that the player does changes the load or the pay" {
   (kind, pay) = each((Kind.booster, 50), (Kind.relay, 0))
   var flight = flight_toward(kind)

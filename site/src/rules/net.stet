@@ -59,6 +59,10 @@ pub fn Net.radius(self, time: Int) -> Int {
 // The circle that the net's rim makes at one moment.
 pub data Mouth { center: Vector, radius: Int }
 
+pub fn Mouth.at(rig: Rig, net: Net, time: Int) -> Mouth {
+  Mouth { center: rig.net_position(time), radius: net.radius(time) }
+}
+
 pub spec fn is_within(x: Int, y: Int, radius: Int) -> Bool {
   radius >= 0 and x * x + y * y <= radius * radius
 }
