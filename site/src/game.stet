@@ -66,6 +66,7 @@ fn begin(take next: Flight) {
 
 pub fn pause() {
   if not @is_in_control { return }
+  cut_allowance_short()
   @screen = :paused
   @grips = Set<Grip>()
   @flight.furl_net()
@@ -77,7 +78,7 @@ pub fn tick(now: Int, elapsed: Size) {
   if @screen == :paused { return }
   before = copy @flight
   is_slowed = @flight.orbit == :parking and not @flight.inside().is_empty()
-  @flight.advance(if is_slowed { slowed_time(now - elapsed, now) } else { elapsed })
+  follow_cinch(@flight.play(if is_slowed { slowed_time(now - elapsed, now) } else { elapsed }))
   @forecast.follow(@flight)
   @hauls.retain(haul => before.time < haul.time + afterglow)
   if @screen == :menu {
@@ -107,7 +108,7 @@ fn let_pilot_fly() {
   match next_move(@flight, @forecast) {
     :wait => return
     :open => @flight.open_net()
-    :cinch => cinch()
+    :cinch => follow_cinch(@flight.cinch())
   }
 }
 
@@ -124,7 +125,7 @@ pub fn hold(grip: Grip) {
 }
 
 pub fn release(grip: Grip) {
-  if @grips.swap_remove(grip) and @grips.is_empty() { cinch() }
+  if @grips.swap_remove(grip) and @grips.is_empty() { follow_cinch(@flight.let_go()) }
 }
 
 // A touch that the system interrupts wasn't meant as a cinch.
@@ -135,6 +136,7 @@ pub fn lose(grip: Grip) {
 // Whatever is holding the net keeps its grip, and opens it again after the wait.
 pub fn throw(aim: Aim) {
   if not @is_in_control { return }
+  cut_allowance_short()
   haul = @flight.throw(aim) else return
   sound.throw(aim)
   @hauls.push(haul)
@@ -142,6 +144,7 @@ pub fn throw(aim: Aim) {
 }
 
 pub fn hand_over() {
+  cut_allowance_short()
   if not @flight.can_hand_over() { return }
   @flight.hand_over()
   sound.verdict(:taken)
@@ -155,8 +158,19 @@ fn save_record() {
   @records.change(it => it.note(orbit, pay))
 }
 
-fn cinch() {
-  haul = @flight.cinch() else return
+// Cinches a net that's staying open for a piece.
+fn cut_allowance_short() {
+  if @flight.closes_at is none { return }
+  follow_cinch(@flight.cinch())
+
+  // No frame does this during a pause, and what was caught mustn't keep its tag.
+  @forecast.follow(@flight)
+}
+
+// If the net was taken hold of again before it closed, it reopens after the wait.
+fn follow_cinch(cinch: Haul?) {
+  haul = cinch else return
   if @screen == :flying { sound.cinch(haul) }
   @hauls.push(haul)
+  if not @grips.is_empty() { @flight.open_net() }
 }

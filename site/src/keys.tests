@@ -1,5 +1,7 @@
 import test_tabs { BrowserTab, css, role, wait }
-import ./steps { flown, hold_for, let_go_at, reading, start_flying }
+import ./steps {
+  Holder, flown, hold_for, let_go_at, let_go_with, press_with, reading, start_flying,
+}
 
 test "every shortcut works at the first press, even while a tip is showing" with test_tabs {
   set_time_limit(3m)
@@ -33,27 +35,7 @@ test "Space that's held through R opens the new flight's net" with test_tabs {
     == ("380 kg", "$50", "6.1 rpm")
 }
 
-type Holder = space | mouse | finger
 type Interlude = nothing | a_pause | the_ship
-
-fn press_with(tab: BrowserTab, holder: Holder) {
-  match holder {
-    :space => tab.key_down("space")
-    :finger => tab.finger_down(css("#stage"), 200.0, 400.0)
-    :mouse => {
-      tab.point_at(css("#stage"), 200.0, 400.0)
-      tab.pointer_down()
-    }
-  }
-}
-
-fn let_go_with(tab: BrowserTab, holder: Holder) {
-  match holder {
-    :space => tab.key_up("space")
-    :finger => tab.finger_up()
-    :mouse => tab.pointer_up()
-  }
-}
 
 fn start_on_a_phone() -> BrowserTab {
   tab = start_flying(orbit: "weather")

@@ -154,7 +154,7 @@ test "Brake saves a load that's too fast, by its key or by a second finger" {
   expect reading(tab, "throws-used") == "Throws used: 1 of 3"
 }
 
-// Nineteen pieces that turn much too fast.
+// Twenty-four pieces that turn much too fast.
 fn fly_a_long_storm() -> BrowserTab {
   tab = start_flying(orbit: "storm")
   tab.resize(390, 700)
@@ -176,8 +176,8 @@ test "the report of a long load shows nine rows at 1280 by 800, and its stars ar
   set_time_limit(4m)
   tab = fly_a_long_storm()
   tab.resize(1280, 800)
-  expect reading(tab, "totals") == "19 pieces · 1,781 kg · $5,190"
-  expect tab.is_visible("Too fast to take") and reading(tab, "spin") == "15.2 rpm"
+  expect reading(tab, "totals") == "24 pieces · 2,220 kg · $5,060"
+  expect tab.is_visible("Too fast to take") and reading(tab, "spin") == "8.7 rpm"
   expect tab.texts(css(".too-fast")) == ["$1,200", "$3,000", "$5,000"]
   expect tab.count(css(".met")) == 0
   expect whole_rows(tab) >= 9
@@ -212,7 +212,7 @@ test "in any window, a long list takes what room there is, and the totals and bu
       expect box.y >= report.y and box.y + box.height <= report.y + report.height
     }
 
-    expect rows >= 19 or F64(height) - report.height <= 40.0
+    expect rows >= 21 or F64(height) - report.height <= 40.0
     expect rows >= if height >= 800 and width >= 568 { 9 } else { 1 }
   }
 }

@@ -136,10 +136,10 @@ test "the open net stays clear of the instruments for a whole turn" {
 test "the net's whole sweep is in sight in any window, whatever the load and the status line" {
   set_time_limit(5m)
 
-  // These give the longest status line, and a list of eight kinds.
+  // These give the longest status line, and a list of all nine kinds.
   (orbit, cinches, status, rows) = each(
     ("crosstown", [1900], "Traffic runs both ways. Scrap that you meet head on brakes hardest.", 1),
-    ("storm", List.filled_by(90, count => 750 * (count + 1)), "Too fast", 8),
+    ("storm", List.filled_by(90, count => 750 * (count + 1)), "Too fast", 9),
   )
   tab = start_flying(orbit: orbit)
   tab.set_frame_rate(10)

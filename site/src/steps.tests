@@ -4,9 +4,9 @@ import test_tabs { BrowserTab, TestColor, css, open_tab, wait }
 import ./rules/flight { Flight }
 import ./rules/orbits { Orbit, seed_of }
 
-pub fn start_flying(orbit: Str = "parking") -> BrowserTab {
+pub fn start_flying(orbit: Str = "parking", rate: Int = 25) -> BrowserTab {
   tab = open_tab("/")
-  tab.set_frame_rate(25)
+  tab.set_frame_rate(rate)
   tab.click(css(".orbit-{orbit}"))
   tab
 }
@@ -36,6 +36,31 @@ pub fn hue_of(color: TestColor) -> Str {
 
 pub fn reading(tab: BrowserTab, id: Str) -> Text { tab.texts(css("#{id}")).join("") }
 
+pub fn load_and_spin(tab: BrowserTab) -> Text {
+  ["value", "mass", "spin"].map(id => reading(tab, id)).join(", ")
+}
+
+pub type Holder = space | mouse | finger
+
+pub fn press_with(tab: BrowserTab, holder: Holder) {
+  match holder {
+    :space => tab.key_down("space")
+    :finger => tab.finger_down(css("#stage"), 200.0, 400.0)
+    :mouse => {
+      tab.point_at(css("#stage"), 200.0, 400.0)
+      tab.pointer_down()
+    }
+  }
+}
+
+pub fn let_go_with(tab: BrowserTab, holder: Holder) {
+  match holder {
+    :space => tab.key_up("space")
+    :finger => tab.finger_up()
+    :mouse => tab.pointer_up()
+  }
+}
+
 pub fn hold_for(tab: BrowserTab, time: Duration) {
   tab.key_down("space")
   wait(time)
@@ -57,13 +82,19 @@ pub fn flown(orbit: Orbit, times: [Int], until: Int) -> Flight {
   var flight = Flight(orbit, seed_of(orbit) else panic("the orbit has no seed"))
   flight.open_net()
   for time in times {
-    flight.advance(time - flight.time)
-    _ = flight.cinch()
-    flight.open_net()
+    hold_until(edit flight, time)
+    _ = flight.let_go()
   }
 
-  flight.advance(until - flight.time)
+  hold_until(edit flight, until)
   flight
+}
+
+// A net that was let go early closes within 0.1 s, and the hold then opens it again.
+fn hold_until(edit flight: Flight, time: Int) {
+  _ = flight.play(min(time - flight.time, 100))
+  flight.open_net()
+  flight.advance(time - flight.time)
 }
 
 // The smallest windows, and those on each side of a change in the layout.

@@ -28,8 +28,8 @@ view ThrowButton(aim: Aim) {
     aria-describedby="after-{aim.name}"
     disabled={not game.can_throw}
     // A second finger makes no click, so a pointer throws as it goes down. A click that no pointer
-    // made is from Enter or a screen reader.
-    on.pointerdown={if event.button == 0 { game.throw(aim) }}
+    // made is from Enter or a screen reader. A disabled button hears pointers too.
+    on.pointerdown={if event.button == 0 and game.can_throw { game.throw(aim) }}
     on.click={if event.click_count == 0 { game.throw(aim) }}
     on.keydown.enter={if event.repeat { event.prevent_default() }}
     // The focus is left alone, since a button that's disabled while it has that may swallow keys.

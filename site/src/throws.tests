@@ -1,5 +1,5 @@
 import test_tabs { BoundingBox, BrowserTab, css, wait }
-import ./steps { hold_for, let_go_at, reading, start_flying, window_sizes }
+import ./steps { hold_for, let_go_at, load_and_spin, reading, start_flying, window_sizes }
 
 with test_tabs
 
@@ -9,10 +9,6 @@ fn figures(tab: BrowserTab) -> List<Text> {
     color = if tab.count(css("#{aim.name}.slower")) == 1 { "blue" } else { "orange" }
     "{reading(tab, "after-{aim.name}")} {color}"
   })
-}
-
-fn load_and_spin(tab: BrowserTab) -> Text {
-  ["value", "mass", "spin"].map(id => reading(tab, id)).join(", ")
 }
 
 fn are_disabled(tab: BrowserTab) -> Bool { tab.is_disabled("Brake") and tab.is_disabled("Spin up") }

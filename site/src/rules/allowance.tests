@@ -68,6 +68,16 @@ test "pressing, letting go or losing a touch meanwhile doesn't change when the n
   expect outcome(flight) == (3736, [:weather], 127)
 }
 
+test "a net that's held again starts to open 0.3 s after it closes, and is open 0.4 s later" {
+  expect flown(:weather, [2800], 2899).net == :open(3199)
+  expect [3199, 3219, 3579, 3599].map(time => flown(:weather, [2800], time).mouth().radius)
+    == [0, 702, 7182, 7200]
+}
+
+test "a loaded net waits for a piece in the same way" {
+  expect outcome(flown(:weather, [3040], 4280)) == (4359, [:booster, :weather], 77)
+}
+
 test "a net that has gone slack waits for nothing" {
   var slack = flown(:weather, [], 2840)
   slack.furl_net()
