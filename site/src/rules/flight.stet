@@ -1,7 +1,7 @@
 // One attempt at an orbit, from the first sweep to the collection ship's verdict.
-import ./allowance { time_to_wait_for }
+import ./allowance { fits, is_fair_wait, is_far_off, time_to_wait_for }
 import ./junk { Piece, count_with_id }
-import ./net { Mouth, Net, shut_until, those_inside, those_not_inside }
+import ./net { Mouth, Net, is_wholly_inside, shut_until, those_inside, those_not_inside }
 import ./orbits { Orbit }
 import ./rig { Aim, Rig, balances, conserves, is_thrown_from }
 import ./traffic { Traffic, forget_distant, is_inside_horizon, sets_off_out_of_reach }
@@ -23,6 +23,8 @@ pub type Flight {
   pub readonly ending: Ending? = none,
   pub readonly throws_used: Int = 0,
   traffic: Traffic,
+  // What was green when the net was let go, for the claims about `closes_at`.
+  green: ProofOnly<List<Piece>> = proof_only([]),
 }
   // The ship is never late, and working the net doesn't bring it early.
   claim @ending is not none or @time < @orbit.seconds * second
@@ -61,6 +63,39 @@ pub type Flight {
       shut_until(@net, @time) == max(@time, shut_until(old @net, old @time))
     }
   }
+  // A net that's staying open for a piece is due to close within 0.1 s, and before the ship comes.
+  claim if @closes_at is some(time) {
+    @net is :open(since)
+      and since <= @time <= time <= @time + 100
+      and time < @orbit.seconds * second
+  }
+  // Only a release leaves it so. Then nothing changes its time, and only a cinch ends it.
+  claim every method except [let_go] {
+    if old @closes_at is none { @closes_at is none }
+  }
+  claim every method {
+    if old @closes_at is some(time) {
+      (@closes_at == some(time)
+          and @net == old @net
+          and identical(@rig, old @rig)
+          and @green == old @green)
+        or (@closes_at is none and @net is :cinched(since) and since <= time)
+    }
+  }
+  // Whenever and however that comes, it brings in all that was green.
+  claim every method {
+    if old @closes_at is some(time) and @closes_at is none {
+      every piece in old @green {
+        @rig.load.pieces.has(piece) or is_far_off(piece, old @rig, time)
+      }
+    }
+  }
+  claim if @closes_at is some(time) {
+    every piece in @green {
+      (@junk.has(piece) or is_far_off(piece, @rig, time))
+        and every moment in @time..=time { fits(piece, @rig, @net, moment) }
+    }
+  }
   // No flight has more than three throws, and nothing gives one back.
   claim 0 <= @throws_used <= 3
   claim every method except [throw] { @throws_used == old @throws_used }
@@ -94,6 +129,7 @@ pub data Haul {
 pub fn Flight.new(orbit: Orbit, seed: Int) -> Flight {
   claim result.orbit == orbit and result.rig.load.pieces.is_empty() and result.ending is none
   claim result.time == 0 and result.net == :furled and result.throws_used == 0
+  claim result.closes_at is none
   claim every piece in result.junk { sets_off_out_of_reach(piece, result.rig) }
 
   rig = Rig(orbit.start_spin)
@@ -128,9 +164,55 @@ pub fn Flight.inside(self) -> List<Piece> {
 // Lets time pass. A net that's staying open for a piece is cinched on the way, at its own moment.
 pub fn Flight.play(edit self, elapsed: Size) -> Haul? {
   claim @time == old @time + elapsed
+  claim if old @ending is none { (@ending is none) == (@time < @orbit.seconds * second) }
   claim if result is none {
     identical(@rig, old @rig)
       and shut_until(@net, @time) == max(@time, shut_until(old @net, old @time))
+  }
+
+  // However the time is cut into frames, there's one cinch, just when it's due.
+  claim (result is not none) == (old @closes_at is some(time) and time <= @time)
+  claim if result is some(haul) {
+    old @closes_at == some(haul.time) and @closes_at is none and @net == :cinched(haul.time)
+  }
+
+  // It's like any other, and catches just the pieces that are wholly inside at that moment.
+  claim if result is some(haul) {
+    @rig.load.pieces == old @rig.load.pieces + haul.caught
+      and conserves(old @rig, haul.caught, @rig, haul.time)
+      and balances(old @rig, haul.caught, @rig, haul.time)
+      and @rig.angle(haul.time) == (old @rig).angle(haul.time)
+      and (haul.caught.size > 0 or identical(@rig, old @rig))
+  }
+
+  claim if result is some(haul) and Mouth.at(old @rig, old @net, haul.time) returns rim {
+    haul.mouth == rim
+  }
+
+  claim if result is some(haul) {
+    every piece in haul.caught { is_wholly_inside(piece, haul.mouth, haul.time) }
+  }
+
+  claim if result is some(haul) {
+    every piece in old @junk {
+      haul.caught.has(piece)
+        or not is_wholly_inside(piece, haul.mouth, haul.time)
+        or is_far_off(piece, old @rig, haul.time)
+    }
+  }
+
+  // The other pieces go and come as they do in `advance`.
+  claim every piece in old @junk {
+    @junk.has(piece)
+      or not is_inside_horizon(piece, @rig, @time)
+      or (result is some(haul)
+        and (haul.caught.has(piece) or not is_inside_horizon(piece, old @rig, haul.time)))
+  }
+
+  claim every piece in @junk {
+    is_out_of_reach = sets_off_out_of_reach(piece, @rig) or sets_off_out_of_reach(piece, old @rig)
+    is_inside_horizon(piece, @rig, @time)
+      and ((old @junk).has(piece) or (old @time < piece.since <= @time and is_out_of_reach))
   }
 
   until = @time + elapsed
@@ -146,10 +228,11 @@ pub fn Flight.play(edit self, elapsed: Size) -> Haul? {
 
 // The sky goes on turning after the flight has ended, but nothing more can be caught.
 pub fn Flight.advance(edit self, elapsed: Size) {
-  require @closes_at is none or @closes_at is some(time) and @time + elapsed <= time
+  proved require @closes_at is none or @closes_at is some(time) and @time + elapsed <= time
   claim @time == old @time + elapsed
   claim if old @ending is none { (@ending is none) == (@time < @orbit.seconds * second) }
   claim if @ending is none { @net == old @net }
+  claim every piece in @junk { is_inside_horizon(piece, @rig, @time) }
 
   // A loose piece stays, on the same course, for just as long as it's inside the horizon.
   claim every piece in old @junk { @junk.has(piece) == is_inside_horizon(piece, @rig, @time) }
@@ -192,7 +275,33 @@ pub fn Flight.let_go(edit self) -> Haul? {
       and shut_until(@net, @time) == shut_until(old @net, @time)
   }
 
+  // It only counts if the net has started to open, and hasn't been let go already.
+  spec counts = old @closes_at is none and old @net is :open(since) and since <= old @time
+  claim if not counts { result is none and @closes_at == old @closes_at }
+  claim if counts {
+    is_fair_wait(@closes_at, old @junk, old @rig, old @net, @time, @orbit.seconds * second)
+      and (result is none) == (@closes_at is not none)
+  }
+
+  // What's green is caught now, or else is what the type's claims promise to catch.
+  spec inside = those_inside(old @junk, old @mouth(), old @time)
+  claim if counts and result is none { @green == inside and @net == old @net }
+  claim if result is some(haul) {
+    haul.caught == inside
+      and @junk == those_not_inside(old @junk, old @mouth(), old @time)
+      and (inside.size > 0 or identical(@rig, old @rig))
+      and @rig.load.pieces == old @rig.load.pieces + inside
+      and conserves(old @rig, inside, @rig, @time)
+      and balances(old @rig, inside, @rig, @time)
+      and @net == :cinched(@time)
+  }
+
+  claim if (old @rig).angle(@time) returns was and @rig.angle(@time) returns now { now == was }
+
   if @closes_at is none and @net is :open(since) and since <= @time {
+    green = @inside()
+    prove every piece in green { @junk.has(piece) and fits(piece, @rig, @net, @time) }
+    @green = proof_only(green)
     @closes_at = time_to_wait_for(@junk, @rig, @net, @time, @deadline())
   }
 
@@ -205,7 +314,7 @@ pub fn Flight.cinch(edit self) -> Haul? {
   spec inside = those_inside(old @junk, rim, old @time)
   spec outside = those_not_inside(old @junk, rim, old @time)
   claim (result is not none) == (old @net is :open(since) and since <= old @time)
-  claim @net is not :open(_)
+  claim @net is not :open(_) and @closes_at is none
   claim if old @net is not :open(_) { identical(self, old self) }
   claim if result is none { identical(@rig, old @rig) and @junk == old @junk }
   claim if result is some(haul) { haul.caught == inside and @junk == outside }
@@ -225,7 +334,9 @@ pub fn Flight.cinch(edit self) -> Haul? {
 
   // A cinch takes no time, and the tether keeps its direction through it.
   claim @time == old @time and @rig.angle(@time) == old @rig.angle(@time)
-  claim if result is not none { shut_until(@net, @time) == @time + 300 }
+  claim if result is not none {
+    @net == :cinched(@time) and shut_until(@net, @time) == @time + 300
+  }
 
   :open(opens_at) = @net else return none
   if opens_at > @time {
