@@ -70,6 +70,14 @@ These hold for every call that returns. A number too large for 64 bits would sto
 - The net then stays shut for 0.3 seconds, and nothing that's pressed makes that shorter or longer. It's fully open 0.4 seconds after it starts to open.
 - Nothing but a cinch or a throw changes a flight's load, momentum or spin momentum.
 
+**An early release**
+
+- The net waits just when a piece will be newly inside within 0.1 seconds, before the ship comes and before any green piece leaves. It waits for the first such millisecond. Otherwise, a net that has started to open is cinched at once.
+- It's cinched at that millisecond however the time is cut into frames, unless it's cinched sooner. So it closes no more than 0.1 seconds after the release. Pressing, letting go or losing a touch changes neither that time nor the net's size.
+- A release makes one cinch at most, and that cinch catches only what's wholly inside.
+- Whenever it comes, it brings in every piece that was green at the release, and on time it brings in the arriving one too. The proof leaves out a piece that's over the 115 m horizon at the time. That the net is never so far out is only tested.
+- That the page cinches it before a pause, a throw or a call is only tested. For a throw or a call, it's also checked each time.
+
 **A throw**
 
 - Afterward, the rig and the piece together have just the momentum that the rig had before it. The same goes for their spin momentum, about any point.
@@ -123,6 +131,7 @@ The proofs stop at the rules' own values. They take the net's place in its sweep
 - That cinching on a forecast beat catches that piece, and leaves the forecast spin if it's caught alone. That the forecast has every piece that's 1.5 m inside the rim, at any spin.
 - That the net's sweep is clear of the real instruments, at 4 pixels to a meter or more, in 64 sizes of window, with the longest status line and with a long list of pieces.
 - That in random flights, in six shapes of window, every piece that's due has a tag, and no tag is on the craft or the net. Those flights have throws. In the five fixed orbits, flown without throws, a tag keeps each place for at least 0.3 seconds unless there's a catch. In a crowd it may lie over another piece for a moment, most often on a small phone.
+- The allowance on the page: with Space, the mouse and a finger, at 10, 25 and 50 frames a second, the net's drawing and the status line while it waits, its reopening, and starting over. In random flights, each release is compared with holding on a millisecond at a time.
 - The ring of a piece that's across the rim, the color of the arrows, holds that are kept through R, and the report's rows.
 - The throw buttons' figures, their size and place in 64 sizes of window, a second finger, held keys, the warning, the puff, and a thrown satellite's tag and lack of arrows. The tests check a figure's color only by its class.
 - That a careful automatic pilot earns three stars in each of the five fixed orbits, and a greedy one is refused in all but the first.
