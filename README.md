@@ -55,37 +55,42 @@ There are six orbits, with three stars each. Five start the same way every time,
 
 ## The rules that it keeps
 
-The rules are in site/src/rules. They count in whole millimeters, kilograms and milliseconds, so the sums below are exact.
+The rules are in site/src/rules. They count in whole millimeters, kilograms and milliseconds, so the sums below are exact. The rig is the craft, the tether, the net and its load. Times go by the flight's clock, which runs slower in slow motion.
 
 ### Proved
 
-These hold for every call that returns. A number too large for 64 bits would stop the call instead.
+The proofs are about the rules, and leave two things to the tests:
+
+- **The page:** that a key or a touch reaches the right rule, that what's drawn matches the answer, and that records are saved.
+- **The rig's turning:** how far its spin momentum has turned the tether, and so where the net is. The proofs take that place as given.
+
+A number too large for 64 bits would stop a rule before it gave an answer.
 
 **A cinch**
 
-- Afterward, the craft, net and load have just the momentum that they and the caught pieces had before it. The same goes for their spin momentum, about any point.
+- Afterward, the rig has just the momentum that it and the caught pieces had before. The same goes for their spin momentum, about any point.
 - It moves the balance point to the center of mass that they shared. On each axis, rounding may cost a millimeter for each piece that it caught.
 - The tether keeps its direction through it, and a cinch that catches nothing leaves the motion alone.
-- It catches every loose piece that's wholly inside the net, and no other. A piece counts as its circle, and no point of a caught piece's circle is outside the rim. The list that the green glow goes by has just those pieces.
+- It catches every loose piece that's wholly inside the net, and no other. A piece counts as its circle, and no point of a caught piece's circle is outside the rim. The green glow goes by the same rule.
 - The net then stays shut for 0.3 seconds, and nothing that's pressed makes that shorter or longer. It's fully open 0.4 seconds after it starts to open.
 - Nothing but a cinch or a throw changes a flight's load, momentum or spin momentum.
 
 **An early release**
 
-- The net waits just when a piece will be newly inside within 0.1 seconds, before the ship comes and before any green piece leaves. It waits for the first such millisecond. Otherwise, a net that has started to open is cinched at once.
-- It's cinched at that millisecond however the time is cut into frames, unless it's cinched sooner. So it closes no more than 0.1 seconds after the release. Pressing, letting go or losing a touch changes neither that time nor the net's size.
+- The net stays open just when another piece will fit within 0.1 seconds, before the ship comes and before any green piece leaves. Otherwise it's cinched at once, if it has started to open.
+- It's cinched at the first millisecond at which that piece fits, at any frame rate. Pressing, letting go or losing a touch changes neither that time nor the net's size.
+- It may be cinched sooner, but never later. That a pause, a throw or a call does cinch it is only tested.
 - A release makes one cinch at most, and that cinch catches only what's wholly inside.
-- Whenever it comes, it brings in every piece that was green at the release, and on time it brings in the arriving one too. The proof leaves out a piece that's over the 115 m horizon at the time. That the net is never so far out is only tested.
-- That the page cinches it before a pause, a throw or a call is only tested. For a throw or a call, it's also checked each time.
+- The cinch brings in every piece that was green at the release. Unless it's made sooner, it brings in the arriving one too. The proof assumes that a piece in the net is within 115 m of the balance point, which is only tested.
 
 **A throw**
 
 - Afterward, the rig and the piece together have just the momentum that the rig had before it. The same goes for their spin momentum, about any point.
-- It leaves just the spin that's worked out for its button at that moment. That the button shows that figure is only tested.
-- It moves one piece from the load to the sky, and catches nothing. No piece in the load is worth less for its mass, and every one that was caught later is worth more.
-- The piece starts at the net's middle, with no tumble and no flywheel. Its velocity is only tested.
+- It leaves just the spin that's worked out for its button at that moment.
+- It moves one piece from the load to the sky, and catches nothing. That piece is the one that's worth least for its mass, and among equals the one caught last.
+- The piece starts at the net's middle, with no tumble and no flywheel. Its speed and direction are only tested, so it isn't proved that Brake throws ahead and Spin up behind.
 - The net's middle stays where it is, and the tether keeps its direction. The net then stays shut for 0.3 seconds.
-- It happens just when the ship hasn't come, the load isn't empty, a throw is left and the net isn't waiting. Otherwise the flight is unchanged. Refusing it during a pause is only tested.
+- It happens just when the ship hasn't come, the load isn't empty, a throw is left, and 0.3 seconds have passed since the last cinch or throw. Otherwise it changes nothing, apart from the cinch that ends an early release. Refusing it during a pause is only tested.
 - No flight has more than three, and nothing gives one back.
 
 **The spin**
@@ -98,37 +103,36 @@ These hold for every call that returns. A number too large for 64 bits would sto
 - A piece that wasn't thrown sets off at least 35 m from the balance point, however the rig is loaded or drifting.
 - It stays on its course until it's caught, or is 115 m from the balance point. The only pieces that appear are those that have just set off or been thrown.
 - No piece is listed twice, in the sky and the load together, so none is both loose and in the load, or paid for twice.
-- The parts of each piece's drawing, as `Part.extent` measures them, fit in its circle.
+- The shapes in each piece's drawing fit in its circle. Measuring those shapes is only tested.
 
 **The load and the ship**
 
-- The load's mass and value are the sums of its listed pieces. The list by kind has one row for each kind that was caught, with just that kind's count and mass.
-- The ship comes when the time is up, and no sooner unless it's called. Calling it early never ends in a refusal, and always delivers a load that it would take.
-- Its verdict is to take a load just when it isn't empty and its spin is within the limit. It pays the load's value if it takes it, and otherwise nothing.
+- The load's mass and value are the sums of its listed pieces. The Load panel's list has one row for each kind that was caught, with just that kind's count and mass.
+- The ship comes when the time is up, and no sooner unless it's called. A call delivers the load if the ship would take it, and otherwise the flight goes on. During an early release, that's the load after the cinch.
+- It takes a load just when it isn't empty and its spin is within the limit. It pays the load's value if it takes it, and otherwise nothing.
 - Once it has come, the verdict, the load and the pay never change.
-- Noting a flight's pay never lowers a record, or changes another orbit's.
+- A flight's pay never lowers a record, or changes another orbit's.
 
 **What's shown**
 
-- A goal's star is gold just when the ship's pay would reach that goal, if it came now or when it did. It's unlit just when the load is worth less.
-- No point of a tag is outside the window, under an instrument or under another tag. If some go without, they're the last in the list of those that are due. Measuring the instruments, ordering that list and finding room for them all are only tested.
-- The circle that's kept for the net's sweep is in the window and under no instrument, unless it has shrunk to nothing. One that was in sight already isn't moved. No load puts the net further along the tether from the balance point than that circle allows for. Its size on the screen, and that the rig is drawn in it, are only tested.
-- Every chance in the forecast gets one note, and notes that overlap in time have different rows.
+- A goal's star in the Load panel is gold just when the ship would take the load, and pay at least that goal. It's unlit just when the load is worth less. The stars in the report and the menu are only tested.
+- A tag's box is wholly in the window, and under no instrument or other tag. That a piece gets a tag at all, and that the soonest pieces come first, are only tested.
+- The circle that's kept for the net's sweep is in the window and under no instrument, and is wide enough for any load. It's only moved or shrunk if it wasn't in sight. The proof would let it shrink to nothing, so its size on the screen is only tested.
+- Both of those rely on measuring the instruments, which is only tested.
+- Every chance that's been found gets one note on the strip, and notes that overlap in time have different rows. Finding the chances, and the spin that their tags give, are only tested.
 
 **Slow motion**
 
-- A stretch of slow motion passes at a third of the speed, to the millisecond, however it's cut into frames. When it's switched on is only tested.
+- Slow motion runs at a third of the speed, to the millisecond, at ten frames a second or more. When it's switched on is only tested.
 
 ### Only tested
-
-The proofs stop at the rules' own values. They take the net's place in its sweep, and the drawing, as given.
 
 - Turning momentum into motion: how far the tether has turned, and so where the craft and the net are. One test measures both kinds of momentum from positions alone, before and after random catches, and another before and after random throws.
 - That a thrown piece gains 20 m/s at right angles to the tether, ahead for Brake and behind for Spin up, and that the craft moves no more than 3 mm.
 - That 35 m is out of reach. In flights that catch all they can, a new piece's edge is over 3 m outside the open net's sweep.
 - That pieces set off inside the horizon, and that every third one heads for the net of a rig that drifts with the traffic.
-- That `Part.extent` measures rightly, and that the canvas agrees. A test reads 48 pixels just outside the circle of a piece of each kind, and 48 just inside. A flywheel's arrows and a probe's glow are marks that lie outside the circle, and needn't be in the net.
-- That cinching on a forecast beat catches that piece, and leaves the forecast spin if it's caught alone. That the forecast has every piece that's 1.5 m inside the rim, at any spin.
+- That a drawing's shapes are measured rightly, and that the canvas agrees. A test reads 48 pixels just outside the circle of a piece of each kind, and 48 just inside. A flywheel's arrows and a probe's glow are marks that lie outside the circle, and needn't be in the net.
+- That cinching on a forecast beat catches that piece, and leaves the forecast spin if it's caught alone. That a piece is in the forecast by the time it's 1.5 m inside the rim, at any spin. No test asks for five seconds' notice.
 - That the net's sweep is clear of the real instruments, at 4 pixels to a meter or more, in 64 sizes of window, with the longest status line and with a long list of pieces.
 - That in random flights, in six shapes of window, every piece that's due has a tag, and no tag is on the craft or the net. Those flights have throws. In the five fixed orbits, flown without throws, a tag keeps each place for at least 0.3 seconds unless there's a catch. In a crowd it may lie over another piece for a moment, most often on a small phone.
 - The allowance on the page: with Space, the mouse and a finger, at 10, 25 and 50 frames a second, the net's drawing and the status line while it waits, its reopening, and starting over. In random flights, each release is compared with holding on a millisecond at a time.
@@ -138,7 +142,7 @@ The proofs stop at the rules' own values. They take the net's place in its sweep
 - That the page saves a flight's pay, keeps the better of two tabs' records, and saves nothing for the pilot behind the menu.
 - The rest of the page: keys, mouse and touch, interrupted gestures, pausing, the instruments' figures, the order of the load's rows, the report, phone layouts, and a few pixels of the rig, the tags and the strip.
 
-The rest of the drawing has only been looked at. Nobody has listened to the sound, and only its switch is tested.
+No layout is tested with a touch screen, where text and buttons are larger. The rest of the drawing has only been looked at. Nobody has listened to the sound, and only its switch is tested.
 
 ## What the owner has decided
 
