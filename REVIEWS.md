@@ -43,3 +43,51 @@ All of it was in Chromium, on the built page. Touch screens were emulated, and I
 2. **Which piece should win when the green one leaves before the next one arrives?** The ticket says that the cinch brings in both, and SPEC.md rules that out, so README.md keeps the green one. In Kessler Storm, letting go at 2.54 s catches a $300 weather satellite, and misses the $700 probe that fits within 0.1 s.
 3. **Should a second finger be able to pause or call the ship?** While one finger holds the net, a tap on Pause or Call the ship now does nothing, though Brake works. The player has to let go first, which catches whatever is green. In Weather Belt, after catching the booster at 3.04 s, a call at 4.44 s was ignored, and lifting the finger caught a satellite. With a keyboard, C and Esc work during a hold.
 4. **Should a press on the disabled Call the ship now work the net?** It does, as a press on the sky would. In Weather Belt, holding the mouse on it for the first 3.04 s catches the booster. A disabled throw button keeps the press from the net.
+
+## 2027-01-08, a second look, at 654aefd
+
+I looked where the review above didn't, and found four small bugs, all in the page's layout or controls. I found no panic, lost record or wrong figure. The code is unchanged since that review, so its three bugs still stand.
+
+Times are from the start of the flight, and the net is held from the start.
+
+### What I tried
+
+The page was the built one, in Chromium. Touch screens were emulated.
+
+- The menu and the pause screen as they first open, in 13 windows, eight of them with a touch screen. The Load panel with all nine kinds. High contrast and reduced motion. Resizing during a flight, from 1 by 1 to 5120 by 1440.
+- The dialogs with the keyboard alone, held keys, fast presses of Esc, double clicks, and a press straight after Resume or Start over. A focused button that becomes disabled, and two mouse buttons at once.
+- Which notes sound, and when: in the menu, during the allowance, paused, muted and at the countdown. I logged them, and didn't listen.
+- Damaged records, a record for an unknown orbit, R straight after a call, leaving the page and coming back, and half an hour of the flight's clock on the report.
+- In tests that I didn't commit, a tag's spin against the real one, in every frame with one green piece, in 108 whole flights. It was never more than 0.1 rpm out. In 54 more with throws, at up to 36 rpm, every piece that was due had a tag.
+
+### Bugs, worst first
+
+**1. On a phone that's on its side, the game opens with its title and its first lesson scrolled out of sight.**
+
+- Input: open the page on a touch screen of 844 by 390, and touch nothing.
+- Right: the first screen starts at its top, with the game's name and "Hold Space or the screen to open the net." That's the one lesson that a newcomer needs, and README.md supports this size.
+- Seen: it's scrolled down by 279 pixels, and starts at "Satellites pay best". The same lesson is hidden at 667 by 375 and 568 by 320. Upright at 320 by 568, the title is hidden.
+- Also: the pause screen opens scrolled to its end. On a touch screen of 844 by 390, it shows the keyboard's shortcuts and no lesson. On one of 320 by 568, it hides "Hold" and "Let go", though the project's own test, which has no touch screen, asks that the lessons fit at that size.
+
+**2. Letting go of the mouse button doesn't cinch the net while the right button is down.**
+
+- Input: in Weather Belt, hold the left button on the sky. Press the right one too at 2.00 s. Let go of the left at 3.04 s, while the net is green, and of the right at 3.44 s.
+- Right: the booster is caught at 3.04 s, for $50, as it is without the right button. README.md says that letting go cinches the net, and the right button can't open it.
+- Seen: the net stays open, with "Keep holding until a piece is wholly inside." It closes at 3.44 s with "It slipped out", and the load is empty. The ticket allows 0.1 s at most.
+
+**3. Space can't press any button in the report.**
+
+- Input: in Weather Belt, let go at 3.04 s and press C. Wait for the report, where Fly again has the focus. A few seconds later, press Space and let it go.
+- Right: a new flight starts, as it does with Enter. Space presses the focused button in the menu and on the pause screen. The report is meant to ignore only a key that's still held from the flight.
+- Seen: nothing happens, however often it's pressed. It doesn't work the column headings either.
+
+**4. On a phone, the figure that says what a catch was worth can leave the screen.**
+
+- Input: on a touch screen of 568 by 320, let go at 3.96 s in Weather Belt.
+- Right: "+$300" can be read while it rises and fades, which takes 1.3 s.
+- Seen: it's too far over the top edge to read after 0.24 s, and gone after 0.4 s. At 844 by 390, it's gone after 0.7 s. Upright at 320 by 568, letting go at 4.00 s in The Graveyard sends "+$50" behind the status line.
+
+### For the owner to decide
+
+1. **Should the warning say "Press Brake" when that would throw away the whole load?** In Weather Belt, let go at 3.72 s, and wait for the last 15 seconds. The load is one $300 satellite at 12.7 rpm. Brake leaves an empty net at 11.3 rpm, still over the limit of 8.0. README.md's rule asks for that warning, but doing as it says gives up the satellite and cures nothing.
+2. **Should R and M work on the pause screen, and R in the report?** They do nothing there. The pause screen lists them as "Keys while you fly", but README.md just says that R starts over and M mutes.
