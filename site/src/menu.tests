@@ -1,5 +1,5 @@
-import test_tabs { css, open_blank_tab, open_tab, role, wait }
-import ./steps { reading }
+import test_tabs { BrowserTab, css, open_blank_tab, open_tab, role, wait }
+import ./steps { open_game, reading, shows_whole }
 
 with test_tabs
 
@@ -44,4 +44,22 @@ test "records that can't be read don't stop the game" {
   tab.visit("/")
   tab.click("Launch into Parking Orbit")
   expect reading(tab, "spin") == "9.5 rpm"
+}
+
+fn shows_how_to_start(tab: BrowserTab) -> Bool {
+  shows_whole(tab, ".welcome", ["h1", ".lessons li:first-child", ".primary"])
+    and tab.is_focused(css(".welcome .primary"))
+}
+
+test "a phone opens on the game's name, the first lesson and Launch, and comes back to them" {
+  set_time_limit(2m)
+  (width, height) = each((844, 390), (568, 320), (320, 568))
+  tab = open_game(:touch_screen, width: width, height: height)
+  expect tab.texts(css("h1, .primary")) == ["The Lopsided Space Net", "Launch into Parking Orbit"]
+  expect shows_how_to_start(tab)
+  tab.press("enter")
+  expect tab.texts(role(:timer)) == ["0:45"]
+  tab.press("escape")
+  tab.click("All orbits")
+  expect shows_how_to_start(tab)
 }

@@ -1,5 +1,5 @@
-import test_tabs { css, role, wait }
-import ./steps { hold_for, reading, start_flying }
+import test_tabs { BrowserTab, css, role, wait }
+import ./steps { hold_for, reading, shows_whole, start_flying }
 
 with test_tabs
 
@@ -85,4 +85,22 @@ test "the smallest upright phone has room for the lessons and the Resume button"
   (screen, buttons) = (tab.bounding_box(css("dialog")), tab.bounding_box(css(".choices")))
   expect buttons.y + buttons.height <= screen.y + screen.height
   expect tab.bounding_box(css(".lessons")).y >= screen.y
+}
+
+fn shows_how_to_go_on(tab: BrowserTab) -> Bool {
+  shows_whole(tab, "dialog", ["h2", ".lessons li:first-child", ".choices"])
+    and tab.is_focused("Resume")
+}
+
+test "on a phone, the pause screen opens on its heading, the first lesson and Resume" {
+  set_time_limit(2m)
+  (width, height) = each((844, 390), (568, 320), (320, 568))
+  tab = start_flying(orbit: "weather", device: :touch_screen)
+  tab.resize(width, height)
+  tab.tap("Pause")
+  wait(400ms)
+  expect tab.is_visible("Paused in Weather Belt") and shows_how_to_go_on(tab)
+  tab.press("enter")
+  wait(1s)
+  expect not tab.is_visible("Resume") and tab.texts(role(:timer)) == ["0:59"]
 }

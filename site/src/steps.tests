@@ -1,14 +1,41 @@
 // Steps that the page tests share.
 import math { tau }
-import test_tabs { BrowserTab, TestColor, css, open_tab, wait }
+import test_tabs { BoundingBox, BrowserTab, TestColor, css, open_blank_tab, wait }
 import ./rules/flight { Flight }
 import ./rules/orbits { Orbit, seed_of }
 
-pub fn start_flying(orbit: Str = "parking", rate: Int = 25) -> BrowserTab {
-  tab = open_tab("/")
+// Stet's look makes text, buttons and rows larger on a touch screen.
+pub type Device = desktop | touch_screen
+
+pub fn open_game(device: Device, width: Int = 1280, height: Int = 800) -> BrowserTab {
+  tab = open_blank_tab()
+  if device == :touch_screen { tab.add_touch_screen() }
+  tab.resize(width, height)
+  tab.visit("/")
+  tab
+}
+
+pub fn start_flying(orbit: Str = "parking", rate: Int = 25, device: Device = :desktop) -> BrowserTab {
+  tab = open_game(device)
   tab.set_frame_rate(rate)
   tab.click(css(".orbit-{orbit}"))
   tab
+}
+
+// A box that has been scrolled to may stop up to half a pixel short.
+pub fn is_within(inner: BoundingBox, outer: BoundingBox) -> Bool {
+  outer.x - 0.5 <= inner.x
+    and inner.x + inner.width <= outer.x + outer.width + 0.5
+    and outer.y - 0.5 <= inner.y
+    and inner.y + inner.height <= outer.y + outer.height + 0.5
+}
+
+// Whether these parts of a screen are all wholly in view, with none over another.
+pub fn shows_whole(tab: BrowserTab, screen: Str, parts: [Str]) -> Bool {
+  frame = tab.bounding_box(css(screen))
+  boxes = parts.map(part => tab.bounding_box(css("{screen} {part}")))
+  is_within(frame, tab.bounding_box(css("main")))
+    and boxes.all(box => is_within(box, frame) and boxes.count(other => other.overlaps(box)) == 1)
 }
 
 // The color that's so many meters from the balance point, and so many turns clockwise from the
