@@ -1,5 +1,5 @@
 import test_tabs { BrowserTab, css, open_blank_tab, open_tab, role, wait }
-import ./steps { open_game, reading, shows_whole }
+import ./steps { Device, open_game, reading, scrolls_through, shows_whole, window_sizes }
 
 with test_tabs
 
@@ -62,4 +62,17 @@ test "a phone opens on the game's name, the first lesson and Launch, and comes b
   tab.press("escape")
   tab.click("All orbits")
   expect shows_how_to_start(tab)
+}
+
+test "in any window, the menu opens on how to start, and scrolling reaches the rest" {
+  set_time_limit(5m)
+  tab = open_game(each(Device.all))
+  for (width, height) in window_sizes() {
+    tab.press("enter")
+    tab.press("escape")
+    tab.resize(width, height)
+    tab.click("All orbits")
+    expect shows_how_to_start(tab) and not tab.overflows_horizontally(css(".welcome"))
+    expect scrolls_through(tab, ".welcome", "h1 + p, li", ".primary")
+  }
 }

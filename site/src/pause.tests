@@ -1,5 +1,7 @@
 import test_tabs { BrowserTab, css, role, wait }
-import ./steps { hold_for, reading, shows_whole, start_flying }
+import ./steps {
+  Device, hold_for, reading, scrolls_through, shows_whole, start_flying, window_sizes,
+}
 
 with test_tabs
 
@@ -103,4 +105,17 @@ test "on a phone, the pause screen opens on its heading, the first lesson and Re
   tab.press("enter")
   wait(1s)
   expect not tab.is_visible("Resume") and tab.texts(role(:timer)) == ["0:59"]
+}
+
+test "in any window, the pause screen opens on how to go on, and scrolling reaches the rest" {
+  set_time_limit(5m)
+  tab = start_flying(rate: 5, device: each(Device.all))
+  for (width, height) in window_sizes() {
+    tab.resize(width, height)
+    tab.press("escape")
+    wait(400ms)
+    expect shows_how_to_go_on(tab) and not tab.overflows_horizontally(css("dialog"))
+    expect scrolls_through(tab, "dialog", "li, p, h3, kbd", ".choices")
+    tab.press("enter")
+  }
 }

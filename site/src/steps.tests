@@ -38,6 +38,25 @@ pub fn shows_whole(tab: BrowserTab, screen: Str, parts: [Str]) -> Bool {
     and boxes.all(box => is_within(box, frame) and boxes.count(other => other.overlaps(box)) == 1)
 }
 
+// Whether scrolling down a screen shows the whole of each of its parts, clear of what may stay in
+// view over them.
+pub fn scrolls_through(tab: BrowserTab, screen: Str, parts: Str, pinned: Str) -> Bool {
+  frame = tab.bounding_box(css(screen))
+  var seen = Set<Int>(), before = List<BoundingBox>()
+  loop {
+    boxes = tab.bounding_boxes(css("{screen} :is({parts})"))
+    if boxes == before { return false }
+    cover = tab.bounding_box(css("{screen} {pinned}"))
+    for index, box in boxes {
+      if is_within(box, frame) and not box.overlaps(cover) { seen.add(index) }
+    }
+
+    if seen.size == boxes.size { return true }
+    before = boxes
+    tab.scroll_by(css(screen), 0.0, frame.height / 4.0)
+  }
+}
+
 // The color that's so many meters from the balance point, and so many turns clockwise from the
 // right. In a test's window, that point is at (640, 376), and a meter is 12 pixels.
 pub fn color_round(tab: BrowserTab, meters: F64, turns: F64) -> TestColor {
