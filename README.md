@@ -51,6 +51,7 @@ There are six orbits, with three stars each. Five start the same way every time,
 - A tag travels with its piece. It only changes its place when something is in the way, or when it has stood for 0.4 seconds and a much plainer place has come free.
 - Notes that overlap share the strip's height, in a row each, so each shows its own color, start and end. More than three get a row each in the same way. The rows just get thinner, so the pictures are soon too small to tell apart.
 - A goal's star in the Load panel is gold while the load is worth that much and its spin is within the limit. It's hollow and orange if the load is worth that much but is too fast, also after a refusal.
+- In any of those windows, the first screen opens at its top, with the game's name, the "Hold" lesson and Launch in view. The pause screen opens with its heading, that lesson and Resume in view. Those two buttons have the focus, and the rest may need scrolling.
 - The report's list takes what room the window has, which is at least nine rows at 1280 by 800. Its totals and buttons stay in view.
 
 ## The rules that it keeps

@@ -15,7 +15,8 @@ h1 span { display: inline-block; color: var(--gold); rotate: -5deg; transform-or
 h1 + p { font-size: 17px }
 h1, p { margin: 0 }
 
-.primary { min-height: 50px; font-size: 17px; font-weight: 700 }
+/* Launch takes the focus, so the menu would open scrolled down to it if it were out of view. */
+.primary { position: sticky; bottom: 0; min-height: 50px; font-size: 17px; font-weight: 700 }
 
 ol, ul { display: grid; gap: 10px; margin: 0; padding: 0; list-style: none }
 
@@ -45,6 +46,13 @@ ol, ul { display: grid; gap: 10px; margin: 0; padding: 0; list-style: none }
 .orbits button:hover { border-color: var(--mint) }
 .orbits small { grid-column: 1 / 3; color: var(--dim) }
 
+/* A phone on its side has room for the first lesson only if the name takes one line. */
+@media (height < 540px) {
+  .welcome { gap: 12px; padding-block: 16px 12px }
+  h1 { max-width: none; font-size: 34px }
+  h1 + p { font-size: 15px }
+}
+
 /* The pilot flies in the top 40% of an upright screen. */
 @media (orientation: portrait) {
   .welcome {
@@ -55,5 +63,6 @@ ol, ul { display: grid; gap: 10px; margin: 0; padding: 0; list-style: none }
   }
 
   h1 + p, .lessons { font-size: 14px }
+  .primary { bottom: -12px }
   .orbits button { padding-inline: 9px; font-size: 13px }
 }

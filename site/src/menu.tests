@@ -67,6 +67,7 @@ test "a phone opens on the game's name, the first lesson and Launch, and comes b
 test "in any window, the menu opens on how to start, and scrolling reaches the rest" {
   set_time_limit(5m)
   tab = open_game(each(Device.all))
+  tab.set_frame_rate(1)
   for (width, height) in window_sizes() {
     tab.press("enter")
     tab.press("escape")

@@ -6,7 +6,12 @@ import ./keys { commands, ignore_held_key }
 import ./menu { Lessons }
 
 pub view Pause() {
-  <dialog.Dialog aria-label="Paused" on.close={game.resume()} on.keydown={ignore_held_key(event)}>
+  <dialog.Dialog
+    class="pause"
+    aria-label="Paused"
+    on.close={game.resume()}
+    on.keydown={ignore_held_key(event)}
+  >
     <div class="stack">
       <h2>"Paused in {game.flight.orbit.title}"</h2>
       <Lessons/>

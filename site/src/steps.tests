@@ -15,7 +15,11 @@ pub fn open_game(device: Device, width: Int = 1280, height: Int = 800) -> Browse
   tab
 }
 
-pub fn start_flying(orbit: Str = "parking", rate: Int = 25, device: Device = :desktop) -> BrowserTab {
+pub fn start_flying(
+  orbit: Str = "parking",
+  rate: Int = 25,
+  device: Device = :desktop,
+) -> BrowserTab {
   tab = open_game(device)
   tab.set_frame_rate(rate)
   tab.click(css(".orbit-{orbit}"))
@@ -51,9 +55,10 @@ pub fn scrolls_through(tab: BrowserTab, screen: Str, parts: Str, pinned: Str) ->
       if is_within(box, frame) and not box.overlaps(cover) { seen.add(index) }
     }
 
-    if seen.size == boxes.size { return true }
+    next = List.filled_by(boxes.size, index => index).first_where(index => not seen.has(index))
+      else return true
     before = boxes
-    tab.scroll_by(css(screen), 0.0, frame.height / 4.0)
+    tab.scroll_by(css(screen), 0.0, (boxes[next].y - frame.y).floor() - 2.0)
   }
 }
 
