@@ -1,6 +1,6 @@
 // The spins here were worked out apart from the code, from each piece's place and velocity.
 import test_tabs { BrowserTab, css, role, wait }
-import ./steps { hold_for, let_go_at, reading, start_flying, window_sizes }
+import ./steps { hold_for, let_go_at, reading, shows_whole, start_flying, window_sizes }
 
 with test_tabs
 
@@ -215,4 +215,36 @@ test "in any window, a long list takes what room there is, and the totals and bu
     expect rows >= 21 or F64(height) - report.height <= 40.0
     expect rows >= if height >= 800 and width >= 568 { 9 } else { 1 }
   }
+}
+
+// One satellite that's too fast. This report has the longest reason, and a throw.
+fn be_refused_after_a_throw() -> BrowserTab {
+  tab = start_flying(orbit: "weather", device: :touch_screen)
+  tab.resize(568, 320)
+  let_go_at(tab, [3040, 4280])
+  wait(720ms)
+  tab.tap("Spin up")
+  tab.set_frame_rate(10)
+  wait(59s)
+  expect reading(tab, "reason").starts_with("It was turning at 14.6 rpm")
+  tab
+}
+
+test "a phone on its side shows a refused load's row, with the totals and the buttons" {
+  set_time_limit(2m)
+  tab = be_refused_after_a_throw()
+  expect tab.texts(css("tbody tr:has(.piece)")) == ["Weather satellite 65 kg $300"]
+  expect whole_rows(tab) == 1 and reading(tab, "totals") == "1 piece · 65 kg · $300"
+  expect shows_whole(tab, "dialog", [".outcome", ".manifest", "#totals", ".choices"])
+}
+
+test "a touch screen shows nine of 27 rows at 1280 by 800" {
+  set_time_limit(4m)
+  tab = start_flying(orbit: "storm", rate: 20, device: :touch_screen)
+  tab.resize(568, 320)
+  let_go_at(tab, List.filled_by(99, count => 750 * (count + 1)))
+  wait(4s)
+  expect reading(tab, "totals") == "27 pieces · 2,515 kg · $6,760"
+  tab.resize(1280, 800)
+  expect whole_rows(tab) >= 9
 }
