@@ -1,6 +1,8 @@
 // The spins here were worked out apart from the code, from each piece's place and velocity.
-import test_tabs { BrowserTab, css, role, wait }
-import ./steps { hold_for, let_go_at, reading, shows_whole, start_flying, window_sizes }
+import test_tabs { BoundingBox, BrowserTab, css, role, wait }
+import ./steps {
+  Device, flown, hold_for, is_within, let_go_at, reading, shows_whole, start_flying, window_sizes,
+}
 
 with test_tabs
 
@@ -154,22 +156,45 @@ test "Brake saves a load that's too fast, by its key or by a second finger" {
   expect reading(tab, "throws-used") == "Throws used: 1 of 3"
 }
 
-// Twenty-four pieces that turn much too fast.
-fn fly_a_long_storm() -> BrowserTab {
-  tab = start_flying(orbit: "storm")
+// Twenty-four pieces that turn much too fast, unless one is thrown.
+fn fly_a_long_storm(device: Device = :desktop, throws: Bool = false) -> BrowserTab {
+  tab = start_flying(orbit: "storm", device: device)
   tab.resize(390, 700)
   tab.set_frame_rate(10)
   let_go_at(tab, List.filled_by(95, count => 750 * (count + 1)))
-  wait(7s)
+  wait(1s)
+  if throws { tab.press("up") }
+  wait(6s)
+  expect tab.is_visible("Too fast to take") and tab.is_visible(css("#throws-used")) == throws
   tab
 }
 
-// The rows that can be seen from top to bottom, under the table's heading.
+// The part of the list that's under the table's heading, which stays there as it scrolls.
+fn room_for_rows(tab: BrowserTab) -> BoundingBox {
+  (list, heading) = (tab.bounding_box(css(".manifest")), tab.bounding_box(css("th:first-child")))
+  y = heading.y + heading.height
+  BoundingBox { ..list, y, height: list.y + list.height - y }
+}
+
 fn whole_rows(tab: BrowserTab) -> Int {
-  (list, heading) = (tab.bounding_box(css(".manifest")), tab.bounding_box(css("thead")))
-  tab.bounding_boxes(css("tbody tr:has(.piece)")).count(row => {
-    row.y >= heading.y + heading.height - 0.5 and row.y + row.height <= list.y + list.height
-  })
+  room = room_for_rows(tab)
+  tab.bounding_boxes(css("tbody tr:has(.piece)")).count(row => is_within(row, room))
+}
+
+// Scrolls to each row in turn, and gives those that were wholly in view with nothing cut off.
+fn read_rows(tab: BrowserTab) -> List<Text> {
+  room = room_for_rows(tab)
+  tab.scroll_by(css(".manifest"), 0.0, -10_000.0)
+  var rows = List<Text>(), number = 2
+  loop {
+    row = "tr[aria-rowindex='{number}']"
+    if tab.count(css(row)) == 0 { return rows }
+    tab.scroll_by(css(".manifest"), 0.0, (tab.bounding_box(css(row)).y - room.y).round())
+    box = tab.bounding_box(css(row))
+    is_whole = is_within(box, room) and is_within(tab.bounding_box(css("{row} .piece")), box)
+    if is_whole and not tab.overflows_horizontally(css("{row} td")) { rows += tab.texts(css(row)) }
+    number += 1
+  }
 }
 
 test "the report of a long load shows nine rows at 1280 by 800, and its stars are hollow" {
@@ -185,8 +210,8 @@ test "the report of a long load shows nine rows at 1280 by 800, and its stars ar
 
 // This report has the most in it besides its list: a record, a next star, a throw and a third
 // button.
-fn deliver_a_long_load() -> BrowserTab {
-  tab = start_flying(orbit: "weather")
+fn deliver_a_long_load(device: Device) -> BrowserTab {
+  tab = start_flying(orbit: "weather", device: device)
   tab.resize(390, 700)
   tab.set_frame_rate(10)
   let_go_at(tab, [
@@ -203,7 +228,13 @@ fn deliver_a_long_load() -> BrowserTab {
 
 test "in any window, a long list takes what room there is, and the totals and buttons stay in view" {
   set_time_limit(5m)
-  tab = if each(true, false) { deliver_a_long_load() } else { fly_a_long_storm() }
+  (device, is_taken) = (each(Device.all), each(true, false))
+  tab = if is_taken {
+    deliver_a_long_load(device)
+  } else {
+    fly_a_long_storm(device: device, throws: true)
+  }
+
   for (width, height) in window_sizes() + [(1280, 800)] {
     tab.resize(width, height)
     (report, rows) = (tab.bounding_box(css("dialog")), whole_rows(tab))
@@ -214,6 +245,7 @@ test "in any window, a long list takes what room there is, and the totals and bu
 
     expect rows >= 21 or F64(height) - report.height <= 40.0
     expect rows >= if height >= 800 and width >= 568 { 9 } else { 1 }
+    expect not tab.overflows_horizontally(css("dialog, .manifest, .manifest td"))
   }
 }
 
@@ -238,13 +270,23 @@ test "a phone on its side shows a refused load's row, with the totals and the bu
   expect shows_whole(tab, "dialog", [".outcome", ".manifest", "#totals", ".choices"])
 }
 
-test "a touch screen shows nine of 27 rows at 1280 by 800" {
+test "a touch screen shows nine of 27 rows at 1280 by 800, and a phone scrolls to each in full" {
   set_time_limit(4m)
   tab = start_flying(orbit: "storm", rate: 20, device: :touch_screen)
   tab.resize(568, 320)
-  let_go_at(tab, List.filled_by(99, count => 750 * (count + 1)))
+  releases = List.filled_by(99, count => 750 * (count + 1))
+  let_go_at(tab, releases)
   wait(4s)
   expect reading(tab, "totals") == "27 pieces · 2,515 kg · $6,760"
   tab.resize(1280, 800)
   expect whole_rows(tab) >= 9
+
+  rows = flown(:storm, releases, 75_000).rig.load.pieces.map(piece => {
+    "{piece.kind.label} {piece.kind.mass} kg ${piece.kind.value}"
+  })
+
+  for (width, height) in [(568, 320), (320, 568)] {
+    tab.resize(width, height)
+    expect read_rows(tab) == rows and rows.size == 27
+  }
 }

@@ -6,7 +6,8 @@ import ./rules/forecast { Forecast }
 import ./rules/orbits { Orbit }
 import ./rules/vector { Vector, nearest }
 import ./steps {
-  color_round, flown, hold_for, hue_of, is_green, let_go_at, reading, start_flying, window_sizes,
+  Device, color_round, flown, hold_for, hue_of, is_green, let_go_at, reading, start_flying,
+  window_sizes,
 }
 
 with test_tabs
@@ -116,7 +117,7 @@ fn is_in_sight(tab: BrowserTab, center: Point, radius: F64) -> Bool {
 test "the open net stays clear of the instruments for a whole turn" {
   set_time_limit(3m)
   (width, height) = each((900, 850), (1024, 768), (568, 320))
-  tab = start_flying(orbit: "weather")
+  tab = start_flying(orbit: "weather", device: each(Device.all))
 
   // On a phone the rim is under a point wide, so it takes a phone's finer pixels to read it.
   tab.resize(width, height, pixel_ratio: if height < 540 { 2.0 } else { 1.0 })
@@ -141,7 +142,7 @@ test "the net's whole sweep is in sight in any window, whatever the load and the
     ("crosstown", [1900], "Traffic runs both ways. Scrap that you meet head on brakes hardest.", 1),
     ("storm", List.filled_by(90, count => 750 * (count + 1)), "Too fast", 9),
   )
-  tab = start_flying(orbit: orbit)
+  tab = start_flying(orbit: orbit, device: each(Device.all))
   tab.set_frame_rate(10)
   let_go_at(tab, cinches)
   wait(3s)
@@ -154,13 +155,16 @@ test "the net's whole sweep is in sight in any window, whatever the load and the
     // No rig sweeps further out than an empty one.
     expect is_in_sight(tab, camera.center, camera.pixels(27_470))
     expect camera.scale >= 4.0
+
+    // The net and the tags keep off a panel's own box, so nothing may spill out of that.
+    expect not tab.overflows_horizontally(css(".panel"))
   }
 }
 
 test "the rig keeps its size and place as the status line and the list of pieces change" {
   set_time_limit(3m)
   (width, height) = each((1280, 800), (900, 850), (569, 568), (568, 320), (320, 568))
-  tab = start_flying(orbit: "weather")
+  tab = start_flying(orbit: "weather", device: each(Device.all))
   tab.resize(width, height)
   first = camera_in(tab, Vector {})
   if width == 1280 {

@@ -1,5 +1,5 @@
 import test_tabs { BoundingBox, BrowserTab, css, wait }
-import ./steps { hold_for, let_go_at, load_and_spin, reading, start_flying, window_sizes }
+import ./steps { Device, hold_for, let_go_at, load_and_spin, reading, start_flying, window_sizes }
 
 with test_tabs
 
@@ -166,7 +166,7 @@ test "a long press on a button throws once, and Space still works only the net" 
 
 test "in any window, the buttons are big enough for a finger, and clear of the other instruments" {
   set_time_limit(4m)
-  tab = start_flying(orbit: "crosstown")
+  tab = start_flying(orbit: "crosstown", device: each(Device.all))
   let_go_at(tab, [1880])
   tab.press("escape")
   for (width, height) in window_sizes() {
