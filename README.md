@@ -44,6 +44,8 @@ There are six orbits, with three stars each. Five start the same way every time,
 
 ## What you can see
 
+All of this holds with a touch screen or without.
+
 - Once the view has settled after a catch or a throw, no panel, throw button, status line or strip covers the open net, in any window from 320 by 568, or 568 by 320, upward. The rig is moved or drawn smaller where it has to be. It leaves room for the longest status line and list of pieces, so it keeps its size through a flight. In a window under 540 pixels high, the status line is under the Load panel.
 - The throw buttons are under the Spin panel in a large window, and just above the strip in a small or upright one.
 - A tag is wholly on the screen, and clear of the instruments and the other tags. Where there's room, it also keeps off the craft and the net. If they can't all fit, the pieces that will enter the net soonest keep theirs.
@@ -52,7 +54,7 @@ There are six orbits, with three stars each. Five start the same way every time,
 - Notes that overlap share the strip's height, in a row each, so each shows its own color, start and end. More than three get a row each in the same way. The rows just get thinner, so the pictures are soon too small to tell apart.
 - A goal's star in the Load panel is gold while the load is worth that much and its spin is within the limit. It's hollow and orange if the load is worth that much but is too fast, also after a refusal.
 - In any of those windows, the first screen opens at its top, with the game's name, the "Hold" lesson and Launch in view. The pause screen opens with its heading, that lesson and Resume in view. Those two buttons have the focus, and the rest may need scrolling.
-- The report's list takes what room the window has, which is at least nine rows at 1280 by 800. Its totals and buttons stay in view.
+- The report's list takes what room the window has, which is always at least one whole row, and at least nine at 1280 by 800. Scrolling shows each row in full, and a long name takes two lines where it has to. The totals and buttons stay in view.
 
 ## The rules that it keeps
 

@@ -18,6 +18,7 @@ button:disabled { background: var(--edge); color: var(--dim) }
 
 .panel {
   display: grid;
+  grid-template-columns: 100%;
   gap: 12px;
   padding: 14px 16px;
   border: 1px solid var(--edge);
@@ -26,7 +27,11 @@ button:disabled { background: var(--edge); color: var(--dim) }
 }
 
 header { display: flex; align-items: start; justify-content: space-between; gap: 4px }
-.switches { display: flex; margin: -4px -6px 0 0 }
+
+/* A touch screen's buttons are wider, and give way where a small phone's panel is too narrow. */
+.switches { display: flex; min-width: 0; margin: -4px -6px 0 0 }
+.switches button { flex-shrink: 1; min-width: 0 }
+
 h2 { color: var(--dim); font-size: 0.9em; font-weight: 500; line-height: 1.5 }
 .figure { font-size: 2.1em; font-weight: 700; line-height: 1.1 }
 .load header { position: relative }

@@ -13,13 +13,18 @@ h2, p { margin: 0 }
 #reason, #throws-used { color: var(--dim); text-wrap: balance }
 
 .manifest { --portrait: 24px; flex: 0 1 auto; min-height: 0; margin-block: 14px 8px }
-.piece { display: flex; align-items: center; gap: 8px }
+.piece { display: flex; align-items: center; gap: 8px; line-height: 1.05; white-space: normal }
 #totals { font-weight: 600; text-align: end }
 
-.manifest :global(td), .manifest :global(th) { padding-inline: 0 }
+/* A touch screen's rows would be taller, but these aren't for pressing. Two lines fit in one. */
+.manifest :global(td) { height: 36px; padding: 0 }
+.manifest :global(th) { height: 32px; padding: 0 }
 
-/* A phone on its side has room for the buttons only if the rest is squeezed. */
+/* A phone on its side has room for the list and the buttons only if the rest is squeezed. */
 @media (height < 540px) {
+  .report { padding-block: 12px }
+  .choices { margin-top: 8px }
+  #reason, #throws-used { font-size: 14px }
   .outcome { display: flex; flex-wrap: wrap; align-items: center; justify-content: center; gap: 4px 10px }
   .outcome h2, #pay { font-size: 18px }
   .outcome :global(.stars svg) { width: 18px; height: 18px }
