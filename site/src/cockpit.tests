@@ -1,6 +1,8 @@
 // In the first orbit, a radio dish is inside the open net from 2.3 to 2.9 seconds.
 import test_tabs { css, role, wait }
-import ./steps { hold_for, let_go_at, reading, start_flying }
+import ./steps {
+  hold_for, let_go_at, load_and_spin, press_with, reading, start_flying, tap_second_finger,
+}
 
 with test_tabs
 
@@ -97,4 +99,41 @@ test "a goal that a load reaches while it's too fast isn't gold, before the refu
   expect tab.is_visible("Too fast to take")
     and tab.name_of(css(".outcome .stars")) == "0 of 3 stars"
   expect tab.texts(css(".met")).is_empty() and tab.texts(css(".too-fast")) == ["$700"]
+}
+
+test "a second finger calls the ship, and lifting the first then catches nothing" {
+  set_time_limit(2m)
+  tab = start_flying(orbit: "weather", device: :touch_screen)
+  hold_for(tab, 3040ms)
+  wait(400ms)
+  press_with(tab, :finger)
+  wait(1s)
+  tap_second_finger(tab, "Call the ship now")
+  tab.finger_up()
+  expect load_and_spin(tab) == "$50, 380 kg, 6.1 rpm"
+  wait(3100ms)
+  expect tab.is_visible("Load delivered") and reading(tab, "pay") == "$50"
+}
+
+test "a second finger pauses, and lifting the first neither catches nor resumes" {
+  set_time_limit(2m)
+  tab = start_flying(orbit: "weather", device: :touch_screen)
+  press_with(tab, :finger)
+  wait(3040ms)
+  tap_second_finger(tab, "Pause")
+  tab.finger_up()
+  wait(2s)
+  expect tab.is_visible("Paused in Weather Belt") and tab.texts(role(:timer)) == ["0:57"]
+  expect load_and_spin(tab) == "$0, 0 kg, 11.0 rpm"
+}
+
+test "a second finger mutes, and the first goes on holding the net" {
+  set_time_limit(2m)
+  tab = start_flying(orbit: "weather", device: :touch_screen)
+  press_with(tab, :finger)
+  wait(2s)
+  tap_second_finger(tab, "Mute")
+  wait(1040ms)
+  tab.finger_up()
+  expect tab.is_visible("Unmute") and load_and_spin(tab) == "$50, 380 kg, 6.1 rpm"
 }

@@ -112,6 +112,11 @@ pub fn let_go_with(tab: BrowserTab, holder: Holder) {
   }
 }
 
+pub fn tap_second_finger(tab: BrowserTab, button: Str) {
+  tab.finger_down(button, 16.0, 16.0, finger: 2)
+  tab.finger_up(finger: 2)
+}
+
 pub fn hold_for(tab: BrowserTab, time: Duration) {
   tab.key_down("space")
   wait(time)
