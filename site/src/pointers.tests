@@ -1,0 +1,126 @@
+import test_tabs { BrowserTab, becomes_true, css, wait }
+import ./steps { hold_for, reading, start_flying, tap_second_finger }
+
+with test_tabs
+
+type Presser = its_key | second_finger | lone_finger
+
+// The booster is in the load. A second later, an open net has a satellite in it.
+fn carry_booster() -> BrowserTab {
+  tab = start_flying(orbit: "weather", device: :touch_screen)
+
+  // In this window, the pause screen comes up under the Pause button.
+  tab.resize(568, 320)
+  hold_for(tab, 3040ms)
+  wait(400ms)
+  tab
+}
+
+// What the page shows after a button is used during a hold, and after that hold has ended.
+fn outcome_of(button: Str, key: Str, presser: Presser) -> List<Text> {
+  tab = carry_booster()
+  is_touching = presser == :second_finger
+  if is_touching { tab.finger_down(css("#stage"), 280.0, 280.0) } else { tab.key_down("space") }
+  wait(1s)
+  match presser {
+    :its_key => tab.press(key)
+    :second_finger => tap_second_finger(tab, button)
+    :lone_finger => tab.tap(button)
+  }
+
+  wait(400ms)
+  during = tab.screen()
+  if is_touching { tab.finger_up() } else { tab.key_up("space") }
+  wait(400ms)
+  after = tab.screen()
+
+  // The next tab mustn't find this one's record, or its sound off.
+  for name in tab.stored_keys(:local) { tab.store(:local, name, none) }
+  tab.close()
+  [during, after]
+}
+
+test "during a hold, a tap on any of the flight's buttons does just what its key does" {
+  set_time_limit(4m)
+  (button, key) = each(
+    ("Call the ship now", "c"),
+    ("Pause", "escape"),
+    ("Mute", "m"),
+    ("Brake", "down"),
+    ("Spin up", "up"),
+  )
+  by_key = outcome_of(button, key, :its_key)
+  expect outcome_of(button, key, :second_finger) == by_key
+  expect outcome_of(button, key, :lone_finger) == by_key
+}
+
+test "a finger that's left down doesn't keep a second from the other screens' buttons" {
+  set_time_limit(2m)
+  tab = carry_booster()
+  tab.finger_down(css("#stage"), 280.0, 280.0)
+  for (button, then) in [
+    ("Pause", "Resume"),
+    ("Resume", "Pause"),
+    ("Call the ship now", "Fly again"),
+    ("Fly again", "1:00"),
+    ("Pause", "All orbits"),
+    ("All orbits", "Launch into Parking Orbit"),
+    ("Launch into Parking Orbit", "0:45"),
+  ] {
+    tap_second_finger(tab, button)
+    expect becomes_true(4s, () => tab.is_visible(then))
+    wait(600ms)
+  }
+}
+
+test "a tap counts once, even if the other finger comes or goes during it" {
+  set_time_limit(2m)
+  tab = start_flying(device: :touch_screen)
+  if each(true, false) {
+    tab.finger_down("Mute", 16.0, 16.0, finger: 2)
+    tab.finger_down(css("#stage"), 280.0, 400.0)
+  } else {
+    tab.finger_down(css("#stage"), 280.0, 400.0)
+    tab.finger_down("Mute", 16.0, 16.0, finger: 2)
+  }
+
+  if each(true, false) { tab.finger_up() }
+  tab.finger_up(finger: 2)
+  expect tab.is_visible("Unmute")
+}
+
+test "a second finger presses nothing if it slides off its button, slides onto one or is interrupted" {
+  set_time_limit(2m)
+  tab = start_flying(device: :touch_screen)
+  tab.finger_down(css("#stage"), 280.0, 400.0)
+  for start in ["Mute", css("#stage")] {
+    tab.finger_down(start, 10.0, 10.0, finger: 2)
+    tab.finger_move("Pause", 16.0, 16.0, finger: 2)
+    tab.finger_up(finger: 2)
+  }
+
+  tab.finger_down("Mute", 16.0, 16.0, finger: 2)
+  tab.cancel_touch()
+  expect tab.is_visible("Mute") and not tab.is_visible("Resume")
+}
+
+test "a second finger that wobbles or rests on a button uses it once, and the net stays held" {
+  set_time_limit(2m)
+  tab = start_flying(orbit: "weather", device: :touch_screen)
+  tab.finger_down(css("#stage"), 280.0, 400.0)
+  tab.finger_down("Mute", 8.0, 8.0, finger: 2)
+  tab.finger_move("Mute", 32.0, 32.0, finger: 2)
+  wait(3040ms)
+  tab.finger_up(finger: 2)
+  expect tab.is_visible("Unmute") and reading(tab, "advice") == "Let go!"
+
+  tab.finger_up()
+  hold_for(tab, 2080ms)
+  wait(400ms)
+  tab.finger_down(css("#stage"), 280.0, 400.0)
+  tab.finger_down("Brake", 16.0, 16.0, finger: 2)
+  wait(800ms)
+  expect tab.is_enabled("Brake")
+  tab.finger_up(finger: 2)
+  expect reading(tab, "throws-left") == "2 throws left"
+}
