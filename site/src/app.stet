@@ -5,6 +5,7 @@ import ./game
 import ./keys { key_down, key_up, listen_for_escape, track_presses }
 import ./menu { Menu }
 import ./pause { Pause }
+import ./pointers { click_for_second_fingers }
 import ./report { Report }
 import ./stage { Stage }
 
@@ -24,6 +25,7 @@ view Page() {
     on.mount={
       listen_for_escape()
       track_presses()
+      click_for_second_fingers()
     }
     on.keydown={key_down(event)}
     on.keyup={key_up(event)}

@@ -27,8 +27,8 @@ view ThrowButton(aim: Aim) {
     aria-label={aim.label}
     aria-describedby="after-{aim.name}"
     disabled={not game.can_throw}
-    // A second finger makes no click, so a pointer throws as it goes down. A click that no pointer
-    // made is from Enter or a screen reader. A disabled button hears pointers too.
+    // A pointer throws as it goes down, and not with its click. A click that no pointer made is from
+    // Enter or a screen reader. A disabled button hears pointers too.
     on.pointerdown={if event.button == 0 and game.can_throw { game.throw(aim) }}
     on.click={if event.click_count == 0 { game.throw(aim) }}
     on.keydown.enter={if event.repeat { event.prevent_default() }}
