@@ -10,11 +10,12 @@ It's written in Stet, whose pages are experimental. It has only been tried in Ch
 
 ## How to play
 
-- **Hold** Space, the mouse button or a finger to open the net. **Let go** to cinch it. It glows green while a piece is wholly inside. If you let go up to 0.1 seconds early, it waits for the piece.
+- **Hold** Space, the left mouse button or a finger to open the net. **Let go** to cinch it. It glows green while a piece is wholly inside. If you let go up to 0.1 seconds early, it waits for the piece.
 - Satellites pay best, but most have a flywheel that speeds you up. Heavy scrap slows you down, most of all when you meet it head on.
 - A tag gives a piece's value, and about how much it would change your spin. The strip along the bottom shows the next five seconds of chances, but not a piece that would only graze the net.
 - **Brake** (Down arrow) and **Spin up** (Up arrow) throw a piece out of the load to change your spin. Each button shows the spin that it would leave. You have three throws a flight.
 - When the time is up, the ship takes the load if its spin is within the limit, and otherwise pays nothing. You can call it early with a load that it would take.
+- Only the left mouse button counts, on the sky and on the throw buttons, whatever the others do.
 - While one finger holds the net, a second can tap any button, which does just what its key does. That tap is never a hold or a release. Apart from a throw, it acts as the finger lifts, and not if it has slid off the button.
 - **C** calls the ship, **Esc** pauses, **R** starts over and **M** mutes. Whatever you're still holding when you press R starts to open the new flight's net at once.
 

@@ -2,6 +2,7 @@
 import browser
 import widgets/shortcuts { Command }
 import ./game
+import ./pointers { is_left_release }
 import ./sound
 
 pub type Action = brake | spin_up | call_ship | pause | restart | mute
@@ -48,6 +49,10 @@ pub fn track_presses() {
   window.on_keydown(event => if event.key == " " { game.note_press(:space_bar) }, capture: true)
   window.on_keyup(event => if event.key == " " { game.note_release(:space_bar) }, capture: true)
   window.on_pointerup(event => game.note_release(:pointer(event.pointer_id)), capture: true)
+  window.on_pointermove(event => {
+    if is_left_release(event) { game.note_release(:pointer(event.pointer_id)) }
+  }, capture: true)
+
   window.on_pointercancel(event => game.note_release(:pointer(event.pointer_id)), capture: true)
 }
 

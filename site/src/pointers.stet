@@ -1,6 +1,11 @@
 // Fingers and mouse buttons that are down at the same time, which a browser reports in odd ways.
 import browser
 
+// Only the first mouse button to go down makes a pointerdown, and only the last to come up makes a
+// pointerup. The others each make a pointermove that names the button. A finger counts as the left.
+pub fn is_left_press(event: MouseEvent) -> Bool { event.button == 0 and event.buttons & 1 == 1 }
+pub fn is_left_release(event: MouseEvent) -> Bool { event.button >= 0 and event.buttons & 1 == 0 }
+
 // Whether two fingers have been down together since the screen was last untouched.
 var is_screen_shared = false
 

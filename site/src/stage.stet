@@ -11,6 +11,7 @@ import ./picture/scene { draw_scene, focus_of }
 import ./picture/shapes { Pen, Point, point }
 import ./picture/sky { draw_sky }
 import ./picture/tags { Tag, place_tags }
+import ./pointers { is_left_press, is_left_release }
 
 // After a longer gap than this, the game slows down instead of jumping ahead.
 const longest_frame = 100
@@ -26,14 +27,31 @@ pub view Stage() {
     id="stage"
     role="img"
     aria-label="The craft and its net, whirling among the junk"
-    on.mount={await animate(element)}
-    on.pointerdown={if event.button == 0 { game.hold(:pointer(event.id)) }}
-    // With this handler, the canvas hears of a release that happens outside it.
-    on.pointermove={}
-    on.pointerup={game.release(:pointer(event.id))}
+    on.mount={
+      listen_for_holds(element)
+      await animate(element)
+    }
     on.pointercancel={game.lose(:pointer(event.id))}
     on.contextmenu.prevent={}
   ></canvas>
+}
+
+// Handlers in the markup would have the canvas capture the mouse for any button.
+fn listen_for_holds(canvas: HTMLCanvasElement) {
+  canvas.on_pointerdown(event => follow_pointer(canvas, event))
+  canvas.on_pointermove(event => follow_pointer(canvas, event))
+  canvas.on_pointerup(event => follow_pointer(canvas, event))
+}
+
+// While it has captured a pointer, the canvas hears of a release that happens outside it.
+fn follow_pointer(canvas: HTMLCanvasElement, event: browser.PointerEvent) {
+  if is_left_press(event) {
+    game.hold(:pointer(event.pointer_id))
+    canvas.set_pointer_capture(event.pointer_id)
+  } else if is_left_release(event) {
+    game.release(:pointer(event.pointer_id))
+    canvas.release_pointer_capture(event.pointer_id)
+  }
 }
 
 fn animate(canvas: HTMLCanvasElement) {

@@ -1,6 +1,8 @@
 // The two buttons that throw a piece, and what they would throw.
+import browser
 import icons { Icon }
 import ./game
+import ./pointers { is_left_press }
 import ./rules/rig { Aim }
 import ./tokens { Portrait }
 import ./words { dollars, tenths }
@@ -27,9 +29,12 @@ view ThrowButton(aim: Aim) {
     aria-label={aim.label}
     aria-describedby="after-{aim.name}"
     disabled={not game.can_throw}
-    // A pointer throws as it goes down, and not with its click. A click that no pointer made is from
-    // Enter or a screen reader. A disabled button hears pointers too.
-    on.pointerdown={if event.button == 0 and game.can_throw { game.throw(aim) }}
+    // A pointer throws as it goes down, and not with its click. A click that no pointer made is
+    // from Enter or a screen reader.
+    on.mount={
+      element.on_pointerdown(event => throw_if_pressed(event, aim))
+      element.on_pointermove(event => throw_if_pressed(event, aim))
+    }
     on.click={if event.click_count == 0 { game.throw(aim) }}
     on.keydown.enter={if event.repeat { event.prevent_default() }}
     // The focus is left alone, since a button that's disabled while it has that may swallow keys.
@@ -43,4 +48,9 @@ view ThrowButton(aim: Aim) {
       if game.flight.spin_after(aim) is some(spin) { {tenths(spin)} } else { "–" }
     </b>
   </button>
+}
+
+// A disabled button hears pointers too.
+fn throw_if_pressed(event: MouseEvent, aim: Aim) {
+  if is_left_press(event) and game.can_throw { game.throw(aim) }
 }
