@@ -1,7 +1,8 @@
 // The spins here were worked out apart from the code, from each piece's place and velocity.
 import test_tabs { BoundingBox, BrowserTab, css, role, wait }
 import ./steps {
-  Device, flown, hold_for, is_within, let_go_at, reading, shows_whole, start_flying, window_sizes,
+  Device, flown, hold_for, is_within, let_go_at, load_and_spin, reading, shows_whole, start_flying,
+  window_sizes,
 }
 
 with test_tabs
@@ -289,4 +290,23 @@ test "a touch screen shows nine of 27 rows at 1280 by 800, and a phone scrolls t
     tab.resize(width, height)
     expect read_rows(tab) == rows and rows.size == 27
   }
+}
+
+test "a fresh Space flies again, but not one that was down when the report came up" {
+  set_time_limit(2m)
+  was_held = each(false, true)
+  tab = start_flying(orbit: "weather")
+  hold_for(tab, 3040ms)
+  tab.press("c")
+  if was_held { tab.key_down("space") }
+  wait(3200ms)
+  if was_held {
+    tab.key_repeat("space")
+    tab.key_up("space")
+  }
+
+  expect tab.is_focused("Fly again")
+  tab.press("space")
+  expect not tab.is_visible("Fly again") and load_and_spin(tab) == "$0, 0 kg, 11.0 rpm"
+  expect reading(tab, "advice").starts_with("Hold Space")
 }
