@@ -128,3 +128,43 @@ test "a throw leaves the net shut if nothing is holding it" with test_tabs {
   wait(3s)
   expect reading(tab, "advice").starts_with("Hold Space")
 }
+
+// What the page shows before and after a key is pressed on a button of the pause screen or the
+// report. Space has been down since the flight, and is let go first.
+fn screens_around(key: Str, interlude: Interlude, button: Str) -> (Text, Text) {
+  tab = start_on_a_phone()
+  let_go_at(tab, [3040, 5120])
+  tab.press(if interlude == :a_pause { "escape" } else { "c" })
+  wait(3200ms)
+  tab.focus(button)
+  before = tab.screen()
+  tab.key_repeat("space")
+  tab.key_up("space")
+  expect tab.screen() == before
+
+  tab.key_down(key)
+  tab.key_repeat(key)
+  tab.key_up(key)
+  after = tab.screen()
+  tab.store(:local, "records", none)
+  tab.close()
+  (before, after)
+}
+
+test "on any button of a dialog, a fresh Space does what Enter does, and a held one does nothing"
+    with test_tabs {
+  set_time_limit(5m)
+  (interlude, button) = each(
+    (Interlude.a_pause, "All orbits"),
+    (Interlude.a_pause, "Start over"),
+    (Interlude.a_pause, "Resume"),
+    (Interlude.the_ship, "All orbits"),
+    (Interlude.the_ship, "Fly again"),
+    (Interlude.the_ship, "Piece"),
+    (Interlude.the_ship, "Mass"),
+    (Interlude.the_ship, "Value"),
+  )
+  (before, after) = screens_around("enter", interlude, role(:button, button))
+  expect after != before
+  expect screens_around("space", interlude, role(:button, button)) == (before, after)
+}
