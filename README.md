@@ -18,6 +18,7 @@ It's written in Stet, whose pages are experimental. It has only been tried in Ch
 - Only the left mouse button counts, on the sky and on the throw buttons, whatever the others do.
 - While one finger holds the net, a second can tap any button, which does just what its key does. That tap is never a hold or a release. Apart from a throw, it acts as the finger lifts, and not if it has slid off the button.
 - **C** calls the ship, **Esc** pauses, **R** starts over and **M** mutes. Whatever you're still holding when you press R starts to open the new flight's net at once.
+- In the menu, on the pause screen and in the report, Space or Enter presses the focused button or column heading. A Space that's still down from the flight presses nothing.
 
 There are six orbits, with three stars each. Five start the same way every time, and Uncharted is always new. Your best pay from each is kept in the browser.
 
@@ -40,7 +41,7 @@ There are six orbits, with three stars each. Five start the same way every time,
 - There's no throw during that wait, with an empty load or no throws left, while paused, or once the ship has come. The buttons are then disabled. A press costs nothing, and isn't kept for later.
 - A thrown piece is loose junk again, and catching it gives back its value, but not the throw. A flywheel stops for good when it's first caught, so a thrown satellite has no arrows, and brings no flywheel's spin back.
 - A button's figure is blue if it's slower than the dial's, and otherwise orange. Between the buttons are the next piece's picture and value, and the throws that are left.
-- Using a button is never a hold or a release, so a second finger can press it while the first holds the net. Space works only the net.
+- Using a button is never a hold or a release, so a second finger can press it while the first holds the net. During a flight, Space works only the net.
 - In the last 15 seconds, a load that's too fast gets "Too fast for the ship! Press Brake." if Brake would slow the rig.
 - The report lists and pays for only what's in the load. If you threw anything, it says how many throws you used.
 

@@ -18,6 +18,9 @@ pub const commands: List<Command<Action>> = [
 
 var listener = shortcuts.Listener()
 
+// Whether the report was up when Space last went down. Only then may that press work its buttons.
+var is_space_for_report = false
+
 pub fn key_down(event: KeyEvent) {
   if game.screen != :flying { return }
   if event.key == " " {
@@ -31,7 +34,7 @@ pub fn key_down(event: KeyEvent) {
 
 pub fn key_up(event: KeyEvent) {
   if game.screen != :flying or event.key != " " { return }
-  event.prevent_default()
+  if not @is_space_for_report { event.prevent_default() }
   game.release(:space_bar)
 }
 
@@ -46,7 +49,12 @@ pub fn listen_for_escape() {
 
 // A dialog keeps keys and pointers from the rest of the page, so these are heard at the window.
 pub fn track_presses() {
-  window.on_keydown(event => if event.key == " " { game.note_press(:space_bar) }, capture: true)
+  window.on_keydown(event => {
+    if event.key != " " { return }
+    game.note_press(:space_bar)
+    if not event.repeat { @is_space_for_report = game.is_report_due }
+  }, capture: true)
+
   window.on_keyup(event => if event.key == " " { game.note_release(:space_bar) }, capture: true)
   window.on_pointerup(event => game.note_release(:pointer(event.pointer_id)), capture: true)
   window.on_pointermove(event => {
