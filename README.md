@@ -5,18 +5,18 @@ A game on a 2D canvas. A cleanup craft and its net whirl around each other on a 
 It's written in Stet, whose pages are experimental. It has only been tried in Chromium.
 
     stet run --watch    # serves it at http://127.0.0.1:8080, with Node 22.15 or later
-    stet test           # needs Chromium too
+    stet test --scripts # needs Chromium too
     stet prove
 
 ## How to play
 
 - **Hold** Space, the left mouse button or a finger to open the net. **Let go** to cinch it. It glows green while a piece is wholly inside. If you let go up to 0.1 seconds early, it waits for the piece.
 - Satellites pay best, but most have a flywheel that speeds you up. Heavy scrap slows you down, most of all when you meet it head on.
-- A tag gives a piece's value, and about how much it would change your spin. The strip along the bottom shows the next five seconds of chances, but not a piece that would only graze the net.
+- A tag gives a piece's value, and about how much it would change your spin. The strip along the bottom shows the next five seconds of chances, but not a piece that would only graze the net. A piece gets its note only once it has set off, so some chances have under five seconds' notice.
 - **Brake** (Down arrow) and **Spin up** (Up arrow) throw a piece out of the load to change your spin. Each button shows the spin that it would leave. You have three throws a flight.
 - When the time is up, the ship takes the load if its spin is within the limit, and otherwise pays nothing. You can call it early with a load that it would take.
 - Only the left mouse button counts, on the sky and on the throw buttons, whatever the others do.
-- While one finger holds the net, a second can tap any button, which does just what its key does. That tap is never a hold or a release. Apart from a throw, it acts as the finger lifts, and not if it has slid off the button.
+- While one finger holds the net, a second can tap any enabled button, which does just what its key does. That tap is never a hold or a release. Apart from a throw, it acts as the finger lifts, and not if it has slid off the button.
 - **C** calls the ship, **Esc** pauses, **R** starts over and **M** mutes. Whatever you're still holding when you press R starts to open the new flight's net at once.
 - In the menu, on the pause screen and in the report, Space or Enter presses the focused button or column heading. A Space that's still down from the flight presses nothing.
 
@@ -29,7 +29,7 @@ There are six orbits, with three stars each. Five start the same way every time,
 - It also closes at once if a green piece would leave before the other arrived. Only what's wholly inside the net can be caught, so waiting would lose the green one.
 - While it waits, it's drawn open and goes on opening. The sound, the flash, the status line and the 0.3 second wait all begin when it closes.
 - Pressing, letting go again or an interrupted touch doesn't change when it closes. If you're holding then, it reopens after the usual wait.
-- Pausing, either throw or calling the ship cinches it at once, and then acts as it would just after any cinch, so nothing is thrown. The keys do that whatever the load is, but a disabled button does nothing. Starting over leaves nothing of it.
+- Pausing, either throw or calling the ship cinches it at once, and then acts as it would just after any cinch, so nothing is thrown. The keys do that whatever the load is, but a disabled button doesn't. Starting over leaves nothing of it.
 - The automatic pilot gets no allowance, and the strip and tags don't show it.
 
 ## Throwing
@@ -144,11 +144,14 @@ A number too large for 64 bits would stop a rule before it gave an answer.
 - The allowance on the page: with Space, the mouse and a finger, at 10, 25 and 50 frames a second, the net's drawing and the status line while it waits, its reopening, and starting over. In random flights, each release is compared with holding on a millisecond at a time.
 - The ring of a piece that's across the rim, the color of the arrows, holds that are kept through R, and the report's rows.
 - The throw buttons' figures, their size and place in 64 sizes of window, a second finger, held keys, the warning, the puff, and a thrown satellite's tag and lack of arrows. The tests check a figure's color only by its class.
+- That the menu and the pause screen open as they should and scroll to all of their parts, and that the report shows a row, its totals and its buttons, in 64 sizes of window. Each row of a long list is read in the two smallest.
+- That a second finger's tap leaves the page as the button's key does, and that Space does what Enter does in the pause screen and the report.
+- That the right and middle mouse buttons change nothing, in 35 short sessions. A page test can't hold them, so test/mouse_buttons.mjs drives the built page.
 - That a careful automatic pilot earns three stars in each of the five fixed orbits, and a greedy one is refused in all but the first.
 - That the page saves a flight's pay, keeps the better of two tabs' records, and saves nothing for the pilot behind the menu.
 - The rest of the page: keys, mouse and touch, interrupted gestures, pausing, the instruments' figures, the order of the load's rows, the report, phone layouts, and a few pixels of the rig, the tags and the strip.
 
-No layout is tested with a touch screen, where text and buttons are larger. The rest of the drawing has only been looked at. Nobody has listened to the sound, and only its switch is tested.
+The tests of 64 sizes of window run with a touch screen and without, but it's an emulated one. Tags are only tested without. The rest of the drawing has only been looked at. Nobody has listened to the sound, and only its switch is tested.
 
 ## What the owner has decided
 
@@ -160,6 +163,11 @@ No layout is tested with a touch screen, where text and buttons are larger. The 
 - Starting over doesn't ask first.
 - The rig may jump at a catch, and pieces may fade in within view.
 - Shortcuts go by letter, and not by a key's place.
+- The shortcuts work only during a flight, and not on the pause screen or in the report.
+- The net waits for an arriving piece even if that makes the load too fast. A green piece that would leave first still wins.
+- A press on the disabled Call the ship now works the net, as the sky does.
+- The warning names Brake whenever Brake would slow the rig, even if it would throw the last piece.
+- A piece gets its note only once it has set off, so some chances have under five seconds' notice.
 
 ## Where the brief was silent
 
@@ -176,6 +184,6 @@ No layout is tested with a touch screen, where text and buttons are larger. The 
 
 ## The code
 
-site/src/rules has the rules, and site/src/picture draws them. site/src/game.stet holds the state, and the files beside it are the views, the keys and the sound.
+site/src/rules has the rules, and site/src/picture draws them. site/src/game.stet holds the state, and the files beside it are the views, the keys, the pointers and the sound.
 
 It uses Stet's look, dialog, data_table, shortcuts, tooltips and icons. It leaves out toasts, since a catch comes every few seconds and they would pile up over the play, so one status line does that job. Space isn't among the shortcuts, because they don't report a key's release. Esc is also heard at the window, because a tooltip that's showing would keep it.

@@ -168,3 +168,15 @@ test "on any button of a dialog, a fresh Space does what Enter does, and a held 
   expect after != before
   expect screens_around("space", interlude, role(:button, button)) == (before, after)
 }
+
+test "the shortcuts do nothing on the pause screen or in the report" with test_tabs {
+  set_time_limit(2m)
+  tab = start_on_a_phone()
+  hold_for(tab, 3040ms)
+  wait(400ms)
+  tab.press(each("escape", "c"))
+  wait(3200ms)
+  before = tab.screen()
+  for key in ["down", "up", "c", "r", "m"] { tab.press(key) }
+  expect tab.is_visible("All orbits") and tab.screen() == before
+}
