@@ -137,3 +137,21 @@ test "a second finger mutes, and the first goes on holding the net" {
   tab.finger_up()
   expect tab.is_visible("Unmute") and load_and_spin(tab) == "$50, 380 kg, 6.1 rpm"
 }
+
+test "a press on the disabled Call the ship now works the net, as the sky does" {
+  set_time_limit(2m)
+  is_finger = each(true, false)
+  tab = start_flying(orbit: "weather")
+  expect tab.is_disabled("Call the ship now")
+  box = tab.bounding_box("Call the ship now")
+  if is_finger {
+    tab.finger_down(sky, box.x + 20.0, box.y + 20.0)
+  } else {
+    tab.point_at(sky, box.x + 20.0, box.y + 20.0)
+    tab.pointer_down()
+  }
+
+  wait(3040ms)
+  if is_finger { tab.finger_up() } else { tab.pointer_up() }
+  expect reading(tab, "advice") == "Caught a spent booster."
+}
