@@ -124,3 +124,22 @@ test "a second finger that wobbles or rests on a button uses it once, and the ne
   tab.finger_up(finger: 2)
   expect reading(tab, "throws-left") == "2 throws left"
 }
+
+test "a finger that came down on the sky presses no button that has come up under it" {
+  set_time_limit(3m)
+  (key, button) = each(("escape", "All orbits"), ("escape", "Resume"), ("c", "Fly again"))
+
+  // One tab finds where the button will be.
+  scout = carry_booster()
+  scout.press(key)
+  wait(3200ms)
+  box = scout.bounding_box(button)
+  scout.close()
+
+  tab = carry_booster()
+  tab.finger_down(css("#stage"), box.x + box.width - 10.0, box.y + box.height - 10.0)
+  tab.press(key)
+  wait(3200ms)
+  tab.finger_up()
+  expect tab.is_visible(button)
+}
