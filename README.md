@@ -17,6 +17,7 @@ It's written in Stet, whose pages are experimental. It has only been tried in Ch
 - When the time is up, the ship takes the load if its spin is within the limit, and otherwise pays nothing. You can call it early with a load that it would take.
 - Only the left mouse button counts, on the sky and on the throw buttons, whatever the others do.
 - While one finger holds the net, a second can tap any enabled button, which does just what its key does. That tap is never a hold or a release. Apart from a throw, it acts as the finger lifts, and not if it has slid off the button.
+- A finger that came down on the sky presses no button as it lifts, even one that has come up or been enabled under it.
 - **C** calls the ship, **Esc** pauses, **R** starts over and **M** mutes. Whatever you're still holding when you press R starts to open the new flight's net at once.
 - In the menu, on the pause screen and in the report, Space or Enter presses the focused button or column heading. A Space that's still down from the flight presses nothing.
 

@@ -41,6 +41,9 @@ fn listen_for_holds(canvas: HTMLCanvasElement) {
   canvas.on_pointerdown(event => follow_pointer(canvas, event))
   canvas.on_pointermove(event => follow_pointer(canvas, event))
   canvas.on_pointerup(event => follow_pointer(canvas, event))
+
+  // A tap's click would go to any button that has come up or been enabled under the finger.
+  canvas.on_touchend(event => event.prevent_default())
 }
 
 // While it has captured a pointer, the canvas hears of a release that happens outside it.
