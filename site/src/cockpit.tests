@@ -54,6 +54,18 @@ test "a stray tap just after a catch isn't reported as a miss" {
   expect reading(tab, "advice") == "Caught a radio dish."
 }
 
+test "the status line tells of a catch for 2.5 s, and then gives the orbit's briefing" {
+  set_time_limit(2m)
+  tab = start_flying(orbit: "weather")
+  let_go_at(tab, [3800])
+  expect load_and_spin(tab) == "$600, 130 kg, 7.7 rpm"
+  expect reading(tab, "advice") == "Caught 2 pieces at once!"
+  wait(2400ms)
+  expect reading(tab, "advice") == "Caught 2 pieces at once!"
+  wait(200ms)
+  expect reading(tab, "advice") == "These satellites pay well, but their flywheels wind you up."
+}
+
 test "the mouse works the net, even if it's let go over a button" {
   tab = start_flying()
   tab.point_at(sky, 600.0, 300.0)

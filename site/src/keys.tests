@@ -1,6 +1,7 @@
 import test_tabs { BrowserTab, css, role, wait }
 import ./steps {
-  Holder, flown, hold_for, let_go_at, let_go_with, press_with, reading, start_flying,
+  Holder, flown, hold_for, let_go_at, let_go_with, press_with, reading, sample_picture,
+  start_flying,
 }
 
 test "every shortcut works at the first press, even while a tip is showing" with test_tabs {
@@ -21,6 +22,17 @@ test "every shortcut works at the first press, even while a tip is showing" with
     :restart => expect reading(tab, "mass") == "0 kg"
     :mute => expect tab.is_visible("Unmute")
   }
+}
+
+test "R gives other junk in Uncharted, and the same junk again in a fixed orbit" with test_tabs {
+  set_time_limit(2m)
+  (orbit, is_the_same) = each(("uncharted", false), ("weather", true))
+  tab = start_flying(orbit: orbit)
+  wait(200ms)
+  first = sample_picture(tab)
+  tab.press("r")
+  wait(200ms)
+  expect (sample_picture(tab) == first) == is_the_same
 }
 
 test "Space that's held through R opens the new flight's net" with test_tabs {

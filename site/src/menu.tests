@@ -38,6 +38,18 @@ test "the menu shows each orbit's record, and offers the first that has no star"
   expect tab.is_visible("Launch into Weather Belt")
 }
 
+test "with a star in each of the five fixed orbits, the menu offers Uncharted" {
+  tab = open_blank_tab()
+  records =
+    `{"by_orbit":{"parking":200,"weather":600,"crosstown":700,"graveyard":800,"storm":1200}}`
+  tab.store(:local, "records", records)
+  tab.visit("/")
+  tab.click("Launch into Uncharted")
+  expect tab.texts(role(:timer)) == ["1:30"] and reading(tab, "spin") == "12.0 rpm"
+  expect reading(tab, "limit") == "Over the 6.0 rpm limit"
+  expect tab.texts(css(".goals li")) == ["$1,200", "$3,000", "$5,000"]
+}
+
 test "records that can't be read don't stop the game" {
   tab = open_blank_tab()
   tab.store(:local, "records", "not json")

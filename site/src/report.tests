@@ -38,6 +38,48 @@ test "a slow load is delivered, and the report lists and adds up its pieces" {
   expect tab.texts(css(".orbit-weather small")) == ["Best $90"]
 }
 
+test "the report lists the pieces as they were caught, and its headings sort them" {
+  set_time_limit(2m)
+  tab = start_flying(orbit: "weather")
+  let_go_at(tab, [3040, 5120, 6840])
+  tab.press("c")
+  wait(3200ms)
+  expect tab.texts(css(".piece")) == ["Spent booster", "Solar panel", "Fuel tank"]
+  expect reading(tab, "totals") == "3 pieces · 570 kg · $110"
+  for (heading, rows) in [
+    ("Mass", "Solar panel, Fuel tank, Spent booster"),
+    ("Mass", "Spent booster, Fuel tank, Solar panel"),
+    ("Value", "Fuel tank, Solar panel, Spent booster"),
+  ] {
+    tab.click(role(:button, heading))
+    expect tab.texts(css(".piece")).join(", ") == rows
+    expect reading(tab, "totals") == "3 pieces · 570 kg · $110"
+  }
+}
+
+test "Escape leaves the report up, and pay that only equals the record isn't the best yet" {
+  set_time_limit(2m)
+  tab = start_flying(orbit: "weather")
+  let_go_at(tab, [3040])
+  tab.press("c")
+  wait(3200ms)
+  expect tab.is_visible("Your best yet")
+  for _ in 0..3 {
+    tab.press("escape")
+    wait(400ms)
+    expect tab.is_visible("Your best yet")
+  }
+
+  tab.key_up("space")
+  tab.click("Fly again")
+  let_go_at(tab, [3040])
+  tab.press("c")
+  wait(3200ms)
+  expect reading(tab, "pay") == "$50" and not tab.is_visible("Your best yet")
+  tab.click("All orbits")
+  expect tab.texts(css(".orbit-weather small")) == ["Best $50"]
+}
+
 test "a record is saved as soon as the ship is called" {
   tab = start_flying(orbit: "weather")
   deliver_booster(tab)
@@ -106,6 +148,21 @@ test "a net that's still empty when the ship comes gets a hint, and another try"
   expect tab.is_visible("An empty net") and reading(tab, "reason").starts_with("Hold to open")
   tab.press("enter")
   expect tab.texts(role(:timer)) == ["0:45"]
+}
+
+test "the report comes up three seconds after the ship, and an empty net's has no list" {
+  set_time_limit(2m)
+  tab = start_flying(orbit: "weather")
+  tab.resize(390, 700)
+  tab.set_frame_rate(10)
+  wait(60_100ms)
+  expect tab.texts(role(:timer)) == ["0:00"]
+  expect reading(tab, "advice") == "“Nothing for us? Next time, then.”"
+  wait(2800ms)
+  expect tab.count(css("dialog")) == 0
+  wait(200ms)
+  expect tab.is_visible("An empty net") and reading(tab, "pay") == "$0"
+  expect tab.count(css("dialog")) == 1 and tab.count(css(".manifest, #totals")) == 0
 }
 
 test "a load that's thrown away isn't paid for, and the report counts the throw" {

@@ -1,13 +1,13 @@
 import math { tau }
-import test_tabs { BoundingBox, BrowserTab, TestColor, css, wait }
+import test_tabs { BoundingBox, BrowserTab, TestColor, css, role, wait }
 import ./picture/beats { tag_words }
 import ./picture/shapes { polar }
 import ./rules/forecast { Forecast }
 import ./rules/orbits { Orbit }
 import ./rules/vector { Vector, nearest }
 import ./steps {
-  Device, color_round, flown, hold_for, hue_of, is_green, let_go_at, reading, start_flying,
-  window_sizes,
+  Device, color_round, flown, hold_for, hue_of, is_green, let_go_at, load_and_spin, open_game,
+  reading, sample_picture, start_flying, window_sizes,
 }
 
 with test_tabs
@@ -59,6 +59,42 @@ test "in the first orbit, time slows while a piece is inside the net" {
   wait(3160ms)
   tab.key_up("space")
   expect tab.is_visible("Caught a radio dish.")
+}
+
+test "below ten frames a second, the game slows down instead of jumping ahead" {
+  set_time_limit(2m)
+  (rate, clock) = each((5, "0:55"), (10, "0:50"))
+  tab = start_flying(orbit: "weather", rate: rate)
+  wait(10_500ms)
+  expect tab.texts(role(:timer)) == [clock]
+}
+
+test "reduced motion stills the picture behind the menu, but not a flight" {
+  set_time_limit(3m)
+  is_reduced = each(true, false)
+  tab = open_game(:desktop)
+  tab.set_reduced_motion(is_reduced)
+  tab.set_frame_rate(25)
+  wait(1s)
+  first = sample_picture(tab)
+  wait(5s)
+  expect (sample_picture(tab) == first) == is_reduced and first.any(color => color.a > 0)
+
+  tab.click(css(".orbit-weather"))
+  hold_for(tab, 3040ms)
+  expect load_and_spin(tab) == "$50, 380 kg, 6.1 rpm"
+}
+
+test "the net stays open while the window changes size" {
+  set_time_limit(2m)
+  tab = start_flying(orbit: "weather")
+  tab.key_down("space")
+  wait(2s)
+  tab.resize(390, 844)
+  expect reading(tab, "advice") == "Keep holding until a piece is wholly inside."
+  wait(1040ms)
+  tab.key_up("space")
+  expect load_and_spin(tab) == "$50, 380 kg, 6.1 rpm"
 }
 
 test "after a heavy catch, the craft is drawn further from the balance point, and the net nearer" {

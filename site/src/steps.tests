@@ -69,6 +69,13 @@ pub fn color_round(tab: BrowserTab, meters: F64, turns: F64) -> TestColor {
   tab.color_at(css("#stage"), 640.0 + pixels * angle.cos(), 376.0 + pixels * angle.sin())
 }
 
+// The canvas's colors on a grid round the rig, which is enough to tell two pictures apart.
+pub fn sample_picture(tab: BrowserTab) -> List<TestColor> {
+  List.filled_by(400, spot => {
+    tab.color_at(css("#stage"), F64(320 + spot % 20 * 40), F64(20 + spot / 20 * 35))
+  })
+}
+
 pub fn is_green(color: TestColor) -> Bool {
   color.a > 0 and color.g > color.r + 100 and color.g > color.b
 }
