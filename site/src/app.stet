@@ -2,20 +2,17 @@
 import widgets/tooltips
 import ./cockpit { Cockpit }
 import ./game
-import ./keys { key_down, key_up, listen_for_escape, track_presses }
+import ./keys
 import ./menu { Menu }
 import ./pause { Pause }
-import ./pointers { click_for_second_fingers }
+import ./pointers
 import ./report { Report }
 import ./stage { Stage }
 
-// A key that's let go in another window is never reported, and nobody wants to lose a flight while
-// they're looking away.
 task pause_when_left {
   loop {
     await Window.wait_for(["blur", "visibilitychange"])
-    game.pause()
-    game.forget_presses()
+    game.look_away()
   }
 }
 
@@ -23,12 +20,10 @@ view Page() {
   <main
     class="dark"
     on.mount={
-      listen_for_escape()
-      track_presses()
-      click_for_second_fingers()
+      keys.listen()
+      pointers.listen()
     }
-    on.keydown={key_down(event)}
-    on.keyup={key_up(event)}
+    on.keydown={keys.run_shortcut(event)}
   >
     <Stage/>
     if game.screen == :menu { <Menu/> } else { <Cockpit/> }

@@ -18,17 +18,20 @@ const docking_time = 3000
 
 pub type Screen = menu | flying | paused
 
-// The net stays open for as long as any of these is holding it.
+// What a player can hold the net with.
 pub type Grip = space_bar | pointer(id: Int)
 
 pub var screen = Screen.menu
 pub var flight = Flight(:crosstown, 7)
 pub var forecast = Forecast(@flight)
 pub var hauls: List<Haul> = []
-var grips = Set<Grip>()
 
-// All that's down, even if it has lost its grip to a pause, or came too late to get one.
-var pressed = Set<Grip>()
+// The net stays open for as long as any of these has hold of it.
+var holding_net = Set<Grip>()
+
+// All that's down, even if it lost the net to a pause, or came too late to take hold of it.
+var still_down = Set<Grip>()
+
 live is_in_control = @screen == :flying and @flight.ending is none
 pub live can_throw = @is_in_control and @flight.can_throw()
 
@@ -46,7 +49,7 @@ pub fn launch(orbit: Orbit) {
 // Whatever is still down takes hold of the new flight's net.
 pub fn restart() {
   launch(@flight.orbit)
-  for grip in copy @pressed { hold(grip) }
+  for grip in copy @still_down { take_hold(grip) }
 }
 
 pub fn show_menu() {
@@ -61,15 +64,22 @@ fn begin(take next: Flight) {
   @forecast = Forecast(@flight)
   @hauls = []
   @is_new_record = false
-  @grips = Set<Grip>()
+  @holding_net = Set<Grip>()
 }
 
 pub fn pause() {
   if not @is_in_control { return }
   cut_allowance_short()
   @screen = :paused
-  @grips = Set<Grip>()
+  @holding_net = Set<Grip>()
   @flight.furl_net()
+}
+
+// Nobody wants to lose a flight while they're in another window, and a key that's let go there is
+// never reported.
+pub fn look_away() {
+  pause()
+  @still_down = Set<Grip>()
 }
 
 pub fn resume() { @screen = :flying }
@@ -112,35 +122,42 @@ fn let_pilot_fly() {
   }
 }
 
-pub fn note_press(grip: Grip) { @pressed.add(grip) }
-pub fn note_release(grip: Grip) { _ = @pressed.swap_remove(grip) }
-pub fn forget_presses() { @pressed = Set<Grip>() }
-
-pub fn hold(grip: Grip) {
-  note_press(grip)
-  if not @is_in_control { return }
-  if @grips.is_empty() { sound.opening() }
-  @grips.add(grip)
-  @flight.open_net()
+pub fn press(grip: Grip) {
+  @still_down.add(grip)
+  take_hold(grip)
 }
 
+// A key that repeats is down, even if it went down in another window. It takes no new hold.
+pub fn note_still_down(grip: Grip) { @still_down.add(grip) }
+
 pub fn release(grip: Grip) {
-  if @grips.swap_remove(grip) and @grips.is_empty() { follow_cinch(@flight.let_go()) }
+  if lift(grip) { follow_cinch(@flight.let_go()) }
 }
 
 // A touch that the system interrupts wasn't meant as a cinch.
 pub fn lose(grip: Grip) {
-  if @grips.swap_remove(grip) and @grips.is_empty() { @flight.furl_net() }
+  if lift(grip) { @flight.furl_net() }
 }
 
-// Whatever is holding the net keeps its grip, and opens it again after the wait.
+fn take_hold(grip: Grip) {
+  if not @is_in_control { return }
+  if @holding_net.is_empty() { sound.opening() }
+  @holding_net.add(grip)
+  @flight.open_net()
+}
+
+// Returns whether that was the last grip on the net.
+fn lift(grip: Grip) -> Bool {
+  _ = @still_down.swap_remove(grip)
+  @holding_net.swap_remove(grip) and @holding_net.is_empty()
+}
+
 pub fn throw(aim: Aim) {
   if not @is_in_control { return }
   cut_allowance_short()
   haul = @flight.throw(aim) else return
   sound.throw(aim)
-  @hauls.push(haul)
-  if not @grips.is_empty() { @flight.open_net() }
+  note_haul(haul)
 }
 
 pub fn hand_over() {
@@ -167,10 +184,14 @@ fn cut_allowance_short() {
   @forecast.follow(@flight)
 }
 
-// If the net was taken hold of again before it closed, it reopens after the wait.
 fn follow_cinch(cinch: Haul?) {
   haul = cinch else return
   if @screen == :flying { sound.cinch(haul) }
+  note_haul(haul)
+}
+
+// Whatever has hold of the net keeps it, and opens it again after the wait.
+fn note_haul(haul: Haul) {
   @hauls.push(haul)
-  if not @grips.is_empty() { @flight.open_net() }
+  if not @holding_net.is_empty() { @flight.open_net() }
 }

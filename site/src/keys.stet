@@ -2,7 +2,6 @@
 import browser
 import widgets/shortcuts { Command }
 import ./game
-import ./pointers { is_left_release }
 import ./sound
 
 pub type Action = brake | spin_up | call_ship | pause | restart | mute
@@ -18,55 +17,56 @@ pub const commands: List<Command<Action>> = [
 
 var listener = shortcuts.Listener()
 
-// Whether the report was up when Space last went down. Only then may that press work its buttons.
+// Whether Space last went down in the report, where it works the buttons.
 var is_space_for_report = false
 
-pub fn key_down(event: KeyEvent) {
-  if game.screen != :flying { return }
-  if event.key == " " {
-    event.prevent_default()
-    if not event.repeat { game.hold(:space_bar) }
-  } else if not event.repeat and @listener.press(event, commands) is some(chosen) {
-    event.prevent_default()
-    run(chosen)
+// A dialog keeps keys from the rest of the page, and a tip that's showing keeps Escape. So Space
+// and Escape are heard at the window, before either of those can have them.
+pub fn listen() {
+  window.on_keydown(event => if event.key == " " { space_down(event) }, capture: true)
+  window.on_keyup(event => if event.key == " " { space_up(event) }, capture: true)
+  window.on_keydown(event => if event.key == "Escape" { escape_down(event) }, capture: true)
+}
+
+// A browser would press the focused button with Space. During a flight it works only the net, and
+// one that's still held from the flight mustn't answer a dialog.
+fn space_down(event: KeyboardEvent) {
+  if event.repeat {
+    if game.screen == :flying or is_in_dialog(event) { event.prevent_default() }
+    game.note_still_down(:space_bar)
+  } else {
+    @is_space_for_report = game.is_report_due
+    if game.screen == :flying and not @is_space_for_report { event.prevent_default() }
+    game.press(:space_bar)
   }
 }
 
-pub fn key_up(event: KeyEvent) {
-  if game.screen != :flying or event.key != " " { return }
-  if not @is_space_for_report { event.prevent_default() }
+// It's as Space comes up that a browser clicks the button.
+fn space_up(event: KeyboardEvent) {
+  if game.screen == :flying and not @is_space_for_report { event.prevent_default() }
   game.release(:space_bar)
 }
 
-// A tip that's showing keeps Escape from `key_down`, so this hears that key before the tip can.
-pub fn listen_for_escape() {
-  window.on_keydown(event => {
-    if game.screen != :flying or event.key != "Escape" or event.repeat { return }
+// A browser would close a dialog with Escape. Only a fresh press on the pause screen may do that.
+fn escape_down(event: KeyboardEvent) {
+  if event.repeat {
+    if is_in_dialog(event) { event.prevent_default() }
+  } else if game.screen == :flying {
     event.prevent_default()
     run(:pause)
-  }, capture: true)
+  }
 }
 
-// A dialog keeps keys and pointers from the rest of the page, so these are heard at the window.
-pub fn track_presses() {
-  window.on_keydown(event => {
-    if event.key != " " { return }
-    game.note_press(:space_bar)
-    if not event.repeat { @is_space_for_report = game.is_report_due }
-  }, capture: true)
-
-  window.on_keyup(event => if event.key == " " { game.note_release(:space_bar) }, capture: true)
-  window.on_pointerup(event => game.note_release(:pointer(event.pointer_id)), capture: true)
-  window.on_pointermove(event => {
-    if is_left_release(event) { game.note_release(:pointer(event.pointer_id)) }
-  }, capture: true)
-
-  window.on_pointercancel(event => game.note_release(:pointer(event.pointer_id)), capture: true)
+fn is_in_dialog(event: KeyboardEvent) -> Bool {
+  event.target?.as<Element>()?.closest("dialog") is not none
 }
 
-// A key may still be held from the flight when a dialog comes up, and mustn't answer it.
-pub fn ignore_held_key(event: KeyEvent) {
-  if event.repeat and event.key is " " | "Escape" { event.prevent_default() }
+// The other keys are heard in the page's markup, so a dialog keeps them from working.
+pub fn run_shortcut(event: KeyEvent) {
+  if game.screen != :flying or event.repeat { return }
+  chosen = @listener.press(event, commands) else return
+  event.prevent_default()
+  run(chosen)
 }
 
 fn run(chosen: Action) {

@@ -2,16 +2,11 @@
 import widgets/dialog
 import widgets/shortcuts
 import ./game
-import ./keys { commands, ignore_held_key }
+import ./keys { commands }
 import ./menu { Lessons }
 
 pub view Pause() {
-  <dialog.Dialog
-    class="pause"
-    aria-label="Paused"
-    on.close={game.resume()}
-    on.keydown={ignore_held_key(event)}
-  >
+  <dialog.Dialog class="pause" aria-label="Paused" on.close={game.resume()}>
     <div class="stack">
       <h2>"Paused in {game.flight.orbit.title}"</h2>
       <Lessons/>

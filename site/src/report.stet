@@ -3,7 +3,6 @@ import fields
 import extra/data_table
 import widgets/dialog
 import ./game
-import ./keys { ignore_held_key }
 import ./rules/flight { Verdict, throws_a_flight }
 import ./rules/junk { Kind }
 import ./rules/load { Load }
@@ -21,12 +20,7 @@ pub view Report(verdict: Verdict, orbit: Orbit, pay: Int) {
   live stars = orbit.stars_for(pay)
   live next = if @stars > 0 { Orbit.all.get(Int(orbit) + 1) } else { none }
 
-  <dialog.AlertDialog
-    class="report"
-    aria-label={headline(verdict)}
-    on.close={game.show_menu()}
-    on.keydown={ignore_held_key(event)}
-  >
+  <dialog.AlertDialog class="report" aria-label={headline(verdict)} on.close={game.show_menu()}>
     <div class="outcome">
       <h2>{headline(verdict)}</h2>
       <Stars count={@stars}/>

@@ -11,7 +11,7 @@ import ./picture/scene { draw_scene, focus_of }
 import ./picture/shapes { Pen, Point, point }
 import ./picture/sky { draw_sky }
 import ./picture/tags { Tag, place_tags }
-import ./pointers { is_left_press, is_left_release }
+import ./pointers
 
 // After a longer gap than this, the game slows down instead of jumping ahead.
 const longest_frame = 100
@@ -28,33 +28,10 @@ pub view Stage() {
     role="img"
     aria-label="The craft and its net, whirling among the junk"
     on.mount={
-      listen_for_holds(element)
+      pointers.listen_to_sky(element)
       await animate(element)
     }
-    on.pointercancel={game.lose(:pointer(event.id))}
-    on.contextmenu.prevent={}
   ></canvas>
-}
-
-// Handlers in the markup would have the canvas capture the mouse for any button.
-fn listen_for_holds(canvas: HTMLCanvasElement) {
-  canvas.on_pointerdown(event => follow_pointer(canvas, event))
-  canvas.on_pointermove(event => follow_pointer(canvas, event))
-  canvas.on_pointerup(event => follow_pointer(canvas, event))
-
-  // A tap's click would go to any button that has come up or been enabled under the finger.
-  canvas.on_touchend(event => event.prevent_default())
-}
-
-// While it has captured a pointer, the canvas hears of a release that happens outside it.
-fn follow_pointer(canvas: HTMLCanvasElement, event: browser.PointerEvent) {
-  if is_left_press(event) {
-    game.hold(:pointer(event.pointer_id))
-    canvas.set_pointer_capture(event.pointer_id)
-  } else if is_left_release(event) {
-    game.release(:pointer(event.pointer_id))
-    canvas.release_pointer_capture(event.pointer_id)
-  }
 }
 
 fn animate(canvas: HTMLCanvasElement) {

@@ -2,7 +2,7 @@
 import browser
 import icons { Icon }
 import ./game
-import ./pointers { is_left_press }
+import ./pointers
 import ./rules/rig { Aim }
 import ./tokens { Portrait }
 import ./words { dollars, tenths }
@@ -29,17 +29,10 @@ view ThrowButton(aim: Aim) {
     aria-label={aim.label}
     aria-describedby="after-{aim.name}"
     disabled={not game.can_throw}
-    // A pointer throws as it goes down, and not with its click. A click that no pointer made is
-    // from Enter or a screen reader.
-    on.mount={
-      element.on_pointerdown(event => throw_if_pressed(event, aim))
-      element.on_pointermove(event => throw_if_pressed(event, aim))
-    }
+    on.mount={pointers.listen_to_throw_button(element, aim)}
+    // A click that no pointer made is from a screen reader, or from Enter, which repeats if held.
     on.click={if event.click_count == 0 { game.throw(aim) }}
     on.keydown.enter={if event.repeat { event.prevent_default() }}
-    // The focus is left alone, since a button that's disabled while it has that may swallow keys.
-    on.mousedown.prevent={}
-    on.contextmenu.prevent={}
   >
     <span>
       <Icon name={if aim == :brake { icons.arrow_down } else { icons.arrow_up }}/>{aim.label}
@@ -48,9 +41,4 @@ view ThrowButton(aim: Aim) {
       if game.flight.spin_after(aim) is some(spin) { {tenths(spin)} } else { "–" }
     </b>
   </button>
-}
-
-// A disabled button hears pointers too.
-fn throw_if_pressed(event: MouseEvent, aim: Aim) {
-  if is_left_press(event) and game.can_throw { game.throw(aim) }
 }
