@@ -93,7 +93,7 @@ view LoadPanel(cargo: Load, orbit: Orbit) {
         </li>
       }
     </ol>
-    <button class="primary" disabled={not game.flight.can_hand_over()} on.click={game.hand_over()}>
+    <button class="primary" disabled={not game.flight.can_call_ship()} on.click={game.call_ship()}>
       "Call the ship now"
     </button>
     <ul id="pieces" aria-label="Pieces in the net">

@@ -160,10 +160,10 @@ pub fn throw(aim: Aim) {
   note_haul(haul)
 }
 
-pub fn hand_over() {
+pub fn call_ship() {
   cut_allowance_short()
-  if not @flight.can_hand_over() { return }
-  @flight.hand_over()
+  if not @flight.can_call_ship() { return }
+  @flight.call_ship()
   sound.verdict(:taken)
   save_record()
 }
@@ -175,7 +175,7 @@ fn save_record() {
   @records.change(it => it.note(orbit, pay))
 }
 
-// Cinches a net that's staying open for a piece.
+// Cinches a net that's waiting for a piece.
 fn cut_allowance_short() {
   if @flight.closes_at is none { return }
   follow_cinch(@flight.cinch())
@@ -190,7 +190,7 @@ fn follow_cinch(cinch: Haul?) {
   note_haul(haul)
 }
 
-// Whatever has hold of the net keeps it, and opens it again after the wait.
+// Whatever has hold of the net keeps it, and opens it again after the cooldown.
 fn note_haul(haul: Haul) {
   @hauls.push(haul)
   if not @holding_net.is_empty() { @flight.open_net() }

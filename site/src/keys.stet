@@ -73,7 +73,7 @@ fn run(chosen: Action) {
   match chosen {
     :brake => game.throw(:brake)
     :spin_up => game.throw(:spin_up)
-    :call_ship => game.hand_over()
+    :call_ship => game.call_ship()
     :pause => game.pause()
     :restart => game.restart()
     :mute => sound.toggle()

@@ -120,7 +120,7 @@ test "a throw shuts a green net on nothing, and it opens again if it's still hel
   expect reading(tab, "advice") == "Threw a spent booster."
   expect (reading(tab, "mass"), reading(tab, "spin")) == ("0 kg", "14.2 rpm")
 
-  // The wait ends at 4.74 s. Letting go at 4.60 s isn't a cinch, and at 4.76 s it is, across a
+  // The cooldown ends at 4.74 s. Letting go at 4.60 s isn't a cinch, and at 4.76 s it is, across a
   // panel.
   (time, status) = each(
     (160ms, "Threw a spent booster."),

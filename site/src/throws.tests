@@ -21,7 +21,7 @@ fn carry_booster() -> BrowserTab {
   tab
 }
 
-test "Brake does nothing during the wait, and afterward leaves the spin that it shows" {
+test "Brake does nothing during the cooldown, and afterward leaves the spin that it shows" {
   set_time_limit(2m)
   tab = start_flying(orbit: "weather")
   expect are_disabled(tab) and reading(tab, "next-throw") == "3 throws left"

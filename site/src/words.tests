@@ -15,7 +15,7 @@ test "the warning names Brake only while that would slow the rig" {
   expect not advice(flight, none).starts_with("Too fast")
   flight.advance(1)
 
-  // It stays through each wait, until the throws run out with the rig still at 9.9 rpm.
+  // It stays through each cooldown, until the throws run out with the rig still at 9.9 rpm.
   for _ in 0..3 {
     expect advice(flight, none) == "Too fast for the ship! Press Brake."
     expect flight.throw(:brake) is not none

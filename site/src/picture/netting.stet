@@ -4,7 +4,7 @@ import math { tau }
 import ../rules/flight { Flight, Haul }
 import ../rules/junk { Piece }
 import ../rules/load { Load }
-import ../rules/net { cinching_time }
+import ../rules/net { cooldown }
 import ../rules/vector { in_meters }
 import ./shapes {
   Pen, Point, disc, ease_out, glow, ink, mint, night, placed, point, polar, progress, ring, stroke,
@@ -19,8 +19,8 @@ const packed_scale = 0.7
 
 pub fn draw_net(pen: Pen, flight: Flight, last_haul: read Haul?) {
   var radius = in_meters(flight.mouth().radius), twist = 0.0
-  if last_haul is some(haul) and flight.time < haul.time + cinching_time {
-    twist = ease_out(progress(flight.time, haul.time, cinching_time))
+  if last_haul is some(haul) and flight.time < haul.time + cooldown {
+    twist = ease_out(progress(flight.time, haul.time, cooldown))
     radius = in_meters(haul.mouth.radius) * (1.0 - twist)
   }
 
@@ -82,7 +82,7 @@ fn draw_packed(pen: Pen, piece: Piece, index: Int, time: Int, last_haul: read Ha
   var place = polar(packing_distance(index), F64(index) * golden_angle), scale = packed_scale
   var angle = F64(piece.id)
   if last_haul is some(haul) and haul.caught.has(piece) {
-    slack = 1.0 - ease_out(progress(time, haul.time, cinching_time))
+    slack = 1.0 - ease_out(progress(time, haul.time, cooldown))
     offset = piece.position(haul.time).minus(haul.mouth.center)
     net_angle = haul.before.angle(haul.time)
     caught_at = polar(in_meters(offset.length()), F64(offset.y).atan2(F64(offset.x)) - net_angle)

@@ -37,7 +37,7 @@ pub fn draw_scene(pen: Pen, camera: Camera, flight: Flight, hauls: [Haul]) {
   if flight.ending is not none { collector.draw(pen) }
   pose = Pose(camera, flight.rig, flight.time)
   if flight.ending is some(ending) and ending.verdict == :taken {
-    draw_handover(pen, pose, collector, flight, ending.time)
+    draw_delivery(pen, pose, collector, flight, ending.time)
   } else {
     draw_rig(pen, pose, flight, hauls.last())
   }
@@ -60,7 +60,7 @@ fn draw_rig(pen: Pen, pose: Pose, flight: Flight, last_haul: read Haul?) {
 }
 
 // The ship's beam brings the rig to a stop, and then draws the load into the hold.
-fn draw_handover(pen: Pen, spinning: Pose, collector: Ship, flight: Flight, since: Int) {
+fn draw_delivery(pen: Pen, spinning: Pose, collector: Ship, flight: Flight, since: Int) {
   coasted = nearest(600.0 * ease_out(progress(flight.time, since, 1800)))
   pose = Pose { ..spinning, angle: flight.rig.angle(since + coasted) }
   draw_tether(pen, pose, flight.rig.load)

@@ -18,7 +18,7 @@ pub type Flight {
   pub readonly junk: List<Piece>,
   pub readonly time: Int = 0,
   pub readonly net: Net = :furled,
-  // When the net will close, if it has been let go and is staying open for a piece.
+  // When the net will close, if it has been let go and is waiting for a piece.
   pub readonly closes_at: Int? = none,
   pub readonly ending: Ending? = none,
   pub readonly throws_used: Int = 0,
@@ -28,7 +28,7 @@ pub type Flight {
 }
   // The ship is never late, and working the net doesn't bring it early.
   claim @ending is not none or @time < @orbit.seconds * second
-  claim every method except [play, advance, hand_over, end] { @ending == old @ending }
+  claim every method except [play, advance, call_ship, end] { @ending == old @ending }
   // Once it has come, the net stays shut, and the ending's verdict is true of the load.
   claim if @ending is some(ending) {
     @net is not :open(_) and is_fair(ending.verdict, @rig, @orbit)
@@ -53,20 +53,20 @@ pub type Flight {
   claim every method except [let_go, play, advance, cinch, throw] {
     @junk == old @junk and @time == old @time
   }
-  // Only a cinch or a throw starts a wait.
+  // Only a cinch or a throw starts a cooldown.
   claim every method except [let_go, play, cinch, throw] {
     shut_until(@net, @time) == max(@time, shut_until(old @net, old @time))
   }
-  // A wait that's under way ends on time, whatever is pressed or let go.
+  // A cooldown that's under way ends on time, whatever is pressed or let go.
   claim every method {
     if shut_until(old @net, old @time) > old @time {
       shut_until(@net, @time) == max(@time, shut_until(old @net, old @time))
     }
   }
-  // A net that's staying open for a piece is due to close within 0.1 s, and before the ship comes.
+  // A net that's waiting for a piece is due to close within 0.1 s, and before the ship comes.
   claim if @closes_at is some(time) {
-    @net is :open(since)
-      and since <= @time <= time <= @time + 100
+    @net is :open(opens_at)
+      and opens_at <= @time <= time <= @time + 100
       and time < @orbit.seconds * second
   }
   // Only a release leaves it so. Then nothing changes its time, and only a cinch ends it.
@@ -79,7 +79,7 @@ pub type Flight {
           and @net == old @net
           and identical(@rig, old @rig)
           and @green == old @green)
-        or (@closes_at is none and @net is :cinched(since) and since <= time)
+        or (@closes_at is none and @net is :shut(since) and since <= time)
     }
   }
   // Whenever and however that comes, it brings in all that was green.
@@ -161,7 +161,7 @@ pub fn Flight.inside(self) -> List<Piece> {
   inside
 }
 
-// Lets time pass. A net that's staying open for a piece is cinched on the way, at its own moment.
+// Lets time pass. A net that's waiting for a piece is cinched on the way, at its own moment.
 pub fn Flight.play(edit self, elapsed: Size) -> Haul? {
   claim @time == old @time + elapsed
   claim if old @ending is none { (@ending is none) == (@time < @orbit.seconds * second) }
@@ -173,7 +173,7 @@ pub fn Flight.play(edit self, elapsed: Size) -> Haul? {
   // However the time is cut into frames, there's one cinch, just when it's due.
   claim (result is not none) == (old @closes_at is some(time) and time <= @time)
   claim if result is some(haul) {
-    old @closes_at == some(haul.time) and @closes_at is none and @net == :cinched(haul.time)
+    old @closes_at == some(haul.time) and @closes_at is none and @net == :shut(haul.time)
   }
 
   // It's like any other, and catches just the pieces that are wholly inside at that moment.
@@ -252,8 +252,8 @@ pub fn Flight.advance(edit self, elapsed: Size) {
 pub fn Flight.open_net(edit self) {
   claim (@net is :open(_)) == (@ending is none)
   claim if old @net is :open(_) { @net == old @net }
-  claim if old @net is not :open(_) and @net is :open(since) {
-    since == shut_until(old @net, @time)
+  claim if old @net is not :open(_) and @net is :open(opens_at) {
+    opens_at == shut_until(old @net, @time)
   }
 
   if @ending is none { @net = @net.opened(@time) }
@@ -266,7 +266,7 @@ pub fn Flight.furl_net(edit self) {
   if @closes_at is none { @net = @net.slackened(@time) }
 }
 
-// The player's release. It's a cinch, unless the net stays open for a piece that's about to fit.
+// The player's release. It's a cinch, unless the net waits for a piece that's about to fit.
 pub fn Flight.let_go(edit self) -> Haul? {
   claim @time == old @time
   claim if result is none {
@@ -276,7 +276,7 @@ pub fn Flight.let_go(edit self) -> Haul? {
   }
 
   // It only counts if the net has started to open, and hasn't been let go already.
-  spec counts = old @closes_at is none and old @net is :open(since) and since <= old @time
+  spec counts = old @closes_at is none and old @net is :open(opens_at) and opens_at <= old @time
   claim if not counts { result is none and @closes_at == old @closes_at }
   claim if counts {
     is_fair_wait(@closes_at, old @junk, old @rig, old @net, @time, @orbit.seconds * second)
@@ -293,12 +293,12 @@ pub fn Flight.let_go(edit self) -> Haul? {
       and @rig.load.pieces == old @rig.load.pieces + inside
       and conserves(old @rig, inside, @rig, @time)
       and balances(old @rig, inside, @rig, @time)
-      and @net == :cinched(@time)
+      and @net == :shut(@time)
   }
 
   claim if (old @rig).angle(@time) returns was and @rig.angle(@time) returns now { now == was }
 
-  if @closes_at is none and @net is :open(since) and since <= @time {
+  if @closes_at is none and @net is :open(opens_at) and opens_at <= @time {
     green = @inside()
     prove every piece in green { @junk.has(piece) and fits(piece, @rig, @net, @time) }
     @green = proof_only(green)
@@ -308,12 +308,12 @@ pub fn Flight.let_go(edit self) -> Haul? {
   if @closes_at is none { @cinch() } else { none }
 }
 
-// Returns none if the net wasn't open. One that was still waiting to open just goes slack.
+// Returns none if the net wasn't open. One that was held during its cooldown just goes slack.
 pub fn Flight.cinch(edit self) -> Haul? {
   spec rim = old @mouth()
   spec inside = those_inside(old @junk, rim, old @time)
   spec outside = those_not_inside(old @junk, rim, old @time)
-  claim (result is not none) == (old @net is :open(since) and since <= old @time)
+  claim (result is not none) == (old @net is :open(opens_at) and opens_at <= old @time)
   claim @net is not :open(_) and @closes_at is none
   claim if old @net is not :open(_) { identical(self, old self) }
   claim if result is none { identical(@rig, old @rig) and @junk == old @junk }
@@ -335,7 +335,7 @@ pub fn Flight.cinch(edit self) -> Haul? {
   // A cinch takes no time, and the tether keeps its direction through it.
   claim @time == old @time and @rig.angle(@time) == old @rig.angle(@time)
   claim if result is not none {
-    @net == :cinched(@time) and shut_until(@net, @time) == @time + 300
+    @net == :shut(@time) and shut_until(@net, @time) == @time + 300
   }
 
   :open(opens_at) = @net else return none
@@ -346,7 +346,7 @@ pub fn Flight.cinch(edit self) -> Haul? {
 
   (mouth, time, before) = (@mouth(), @time, @rig)
   caught = mouth.close(edit @rig, edit @junk, time)
-  @net = :cinched(time)
+  @net = :shut(time)
   @closes_at = none
 
   var clipped = List<Piece>()
@@ -359,7 +359,7 @@ pub fn Flight.cinch(edit self) -> Haul? {
 
 pub fn Flight.throws_left(self) -> Int { throws_a_flight - @throws_used }
 
-// The piece that the next throw would take, even if that has to wait for the net.
+// The piece that the next throw would take, even during a cooldown.
 pub fn Flight.next_to_throw(self) -> Piece? {
   if @ending is not none or @throws_left() == 0 { return none }
   @rig.load.pieces[try @rig.load.next_to_throw()]
@@ -383,7 +383,7 @@ pub fn Flight.can_throw(self) -> Bool {
       and @rig.load.pieces.size > 0
       and shut_until(@net, @time) == @time)
 
-  @next_to_throw() is not none and not @net.is_waiting(@time)
+  @next_to_throw() is not none and not @net.is_cooling_down(@time)
 }
 
 // Returns none if there's no throw to be had. A net that has been let go has to be cinched first.
@@ -407,7 +407,7 @@ pub fn Flight.throw(edit self, aim: Aim) -> Haul? {
     if @rig.spin() returns spin { shown == some(spin) }
   }
 
-  // It takes no time, the net doesn't jump, and the wait is a cinch's.
+  // It takes no time, the net doesn't jump, and the cooldown is a cinch's.
   claim @time == old @time and @rig.angle(@time) == old @rig.angle(@time)
   claim @rig.net_position(@time) == old @rig.net_position(@time)
   claim if result is not none {
@@ -427,7 +427,7 @@ pub fn Flight.throw(edit self, aim: Aim) -> Haul? {
   (piece, after) = try before.after_throw(aim, time)
   @rig = after
   @junk.push(piece)
-  @net = :cinched(time)
+  @net = :shut(time)
   @throws_used += 1
   Haul { caught: [], clipped: [], thrown: piece, mouth, before, after, time }
 }
@@ -444,17 +444,17 @@ pub fn Flight.verdict(self) -> Verdict {
   if @is_too_fast() { :too_fast } else { :taken }
 }
 
-pub fn Flight.can_hand_over(self) -> Bool { @ending is none and @verdict() == :taken }
+pub fn Flight.can_call_ship(self) -> Bool { @ending is none and @verdict() == :taken }
 
-// Calls the ship early. A net that has been let go has to be cinched first.
-pub fn Flight.hand_over(edit self) {
+// A net that has been let go has to be cinched first.
+pub fn Flight.call_ship(edit self) {
   require @closes_at is none
 
   // Nobody can lose a load by calling too soon.
   claim @ending == old @ending or @ending?.verdict == some(Verdict.taken)
   claim if old @verdict() == :taken { @pay() == @rig.load.value }
 
-  if @can_hand_over() { @end(@time) }
+  if @can_call_ship() { @end(@time) }
 }
 
 fn Flight.end(edit self, time: Int) {

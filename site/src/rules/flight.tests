@@ -73,7 +73,7 @@ test "a tap doesn't open the net far enough to catch anything" {
   expect flight.cinch()?.caught.size == some(0)
 }
 
-test "letting the net go slack doesn't cut short the wait after a cinch" {
+test "letting the net go slack doesn't cut short the cooldown after a cinch" {
   var flight = flight_toward(:tank)
   _ = sweep(edit flight)
   flight.open_net()
@@ -86,7 +86,7 @@ test "letting the net go slack doesn't cut short the wait after a cinch" {
   expect flight.mouth().radius == 5400
 }
 
-test "a tap during the wait after a cinch doesn't make the wait longer" {
+test "a tap during the cooldown after a cinch doesn't make it longer" {
   var flight = flight_toward(:tank)
   _ = sweep(edit flight)
   flight.open_net()
@@ -113,10 +113,10 @@ test "the ship takes a load that's at its limit, and refuses one that's a tenth 
 test "the ship only comes early for a load that it would take" {
   (kind, does_come) = each((Kind.booster, true), (Kind.relay, false))
   var flight = flight_toward(kind)
-  flight.hand_over()
+  flight.call_ship()
   expect flight.ending is none
   _ = sweep(edit flight)
-  flight.hand_over()
+  flight.call_ship()
   expect (flight.ending is not none) == does_come
 }
 
@@ -157,19 +157,19 @@ test "once the ship has come, nothing that the player does changes the load or t
   var flight = flight_toward(kind)
   _ = sweep(edit flight)
   flight.open_net()
-  flight.hand_over()
+  flight.call_ship()
   flight.advance(59_500)
   for _ in 0..40 {
     flight.open_net()
     flight.advance(500)
     expect flight.cinch() is none
-    flight.hand_over()
+    flight.call_ship()
   }
 
   expect (flight.rig.load.mass, flight.pay()) == (kind.mass, pay)
 }
 
-test "there's no throw until the wait after a cinch is over, whether the net is held or not" {
+test "there's no throw until the cooldown after a cinch is over, whether the net is held or not" {
   var flight = flight_toward(:tank)
   _ = sweep(edit flight)
   if each(true, false) { flight.open_net() }

@@ -2,7 +2,7 @@
 // player plays to, and every catch changes them.
 import ./flight { Flight }
 import ./junk { Piece }
-import ./net { Mouth, cinching_time, full_radius }
+import ./net { Mouth, cooldown, full_radius }
 import ./rig { Rig }
 
 pub const look_ahead = 5000
@@ -48,7 +48,7 @@ fn chances_at(piece: Piece, rig: Rig, sweep: [(Int, Mouth)]) -> List<Chance> {
   var chances = List<Chance>(), from: Int? = none
   for index, (time, mouth) in sweep {
     // A thrown piece starts in the net's middle, but it's gone before the net can open again.
-    if piece.was_thrown and time < piece.since + cinching_time { continue }
+    if piece.was_thrown and time < piece.since + cooldown { continue }
     if index + 1 < sweep.size and mouth.surrounds(piece, time) {
       from = from else time
     } else if from.take() is some(start) and not is_graze(piece, rig, start, time - step) {

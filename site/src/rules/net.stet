@@ -5,54 +5,61 @@ import ./vector { Vector }
 
 pub const full_radius = 7200
 pub const opening_time = 400
-pub const cinching_time = 300
 
-// Each case has the time at which it began.
-pub type Net = furled | open(since: Int) | cinched(since: Int)
+// After a cinch or a throw, the net stays shut for this long.
+pub const cooldown = 300
 
-// Until this time, the net stays shut. It's `time` itself if there's nothing to wait for.
+pub type Net =
+  // Nothing has hold of it, and it's ready to open.
+  | furled
+  // It starts to open at this time, which is still to come if it was held during the cooldown.
+  | open(opens_at: Int)
+  // A cinch or a throw shut it at this time, and nothing has hold of it.
+  | shut(since: Int)
+
+// When the cooldown ends, or `time` itself if it's over.
 pub spec fn shut_until(net: Net, time: Int) -> Int {
   match net {
     :furled => time
-    :open(since) => max(time, since)
-    :cinched(since) => max(time, since + 300)
+    :open(opens_at) => max(time, opens_at)
+    :shut(since) => max(time, since + 300)
   }
 }
 
-pub fn Net.is_waiting(self, time: Int) -> Bool {
+pub fn Net.is_cooling_down(self, time: Int) -> Bool {
   claim result == (shut_until(self, time) > time)
 
   match self {
     :furled => false
-    :open(since) => time < since
-    :cinched(since) => time < since + cinching_time
+    :open(opens_at) => time < opens_at
+    :shut(since) => time < since + cooldown
   }
 }
 
-// A net that's still being cinched has to finish before it starts to open.
+// A net doesn't start to open until its cooldown is over.
 pub fn Net.opened(self, time: Int) -> Net {
   match self {
     :furled => :open(time)
     :open(_) => self
-    :cinched(since) => :open(max(time, since + cinching_time))
+    :shut(since) => :open(max(time, since + cooldown))
   }
 }
 
-// A net that was waiting to open goes back to finishing its cinch.
+// A net that hadn't started to open goes on with its cooldown.
 pub fn Net.slackened(self, time: Int) -> Net {
-  :open(since) = self else return self
-  if since > time { :cinched(since - cinching_time) } else { :furled }
+  :open(opens_at) = self else return self
+  if opens_at > time { :shut(opens_at - cooldown) } else { :furled }
 }
 
 pub fn Net.radius(self, time: Int) -> Int {
   claim 0 <= result <= 7200
   claim if self is not :open(_) or time < shut_until(self, time) { result == 0 }
-  claim if self is :open(since) and time >= since + 400 { result == 7200 }
+  claim if self is :open(opens_at) and time >= opens_at + 400 { result == 7200 }
 
-  :open(since) = self else return 0
+  :open(opens_at) = self else return 0
 
   // The net springs out quickly, and then eases to its full size.
-  left = opening_time - (time - since).clamp(0, opening_time)
+  left = opening_time - (time - opens_at).clamp(0, opening_time)
   full_radius - full_radius * left * left / (opening_time * opening_time)
 }
 

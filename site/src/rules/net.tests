@@ -31,7 +31,7 @@ test "the net takes 0.4 seconds to open" {
   expect net.opened(1200) == net
 }
 
-test "the net finishes cinching before it opens again" {
-  net = Net.cinched(1000).opened(1100)
+test "the net finishes its cooldown before it opens again" {
+  net = Net.shut(1000).opened(1100)
   expect [1200, 1300, 1700].map(time => net.radius(time)) == [0, 0, 7200]
 }
