@@ -25,7 +25,7 @@ pub view Cockpit() {
     <Throws/>
     <div id="status-place" data-longest={longest_advice}>
       <p id="advice" role="status" class.urgent={is_urgent(game.flight)}>
-        {advice(game.flight, game.hauls.last())}
+        {advice(game.flight, game.shuttings.last())}
       </p>
     </div>
     <div id="load-place"><LoadPanel cargo={game.flight.rig.load} orbit={game.flight.orbit}/></div>

@@ -1,6 +1,6 @@
 // The flight that's on the screen, and all that a player can do to it.
 import storage
-import ./rules/flight { Flight, Haul }
+import ./rules/flight { Flight, Shutting }
 import ./rules/forecast { Forecast }
 import ./rules/orbits { Orbit, seed_of }
 import ./rules/pilot { next_move }
@@ -10,7 +10,7 @@ import ./rules/slow_motion { slowed_time }
 import ./rules/vector { second }
 import ./sound
 
-// How long a haul is remembered for, so that its effects can play out.
+// How long a cinch or a throw is remembered for, so that its effects can play out.
 const afterglow = 2500
 
 // How long the ship has to take the load or leave it, before its report comes up.
@@ -24,7 +24,7 @@ pub type Grip = space_bar | pointer(id: Int)
 pub var screen = Screen.menu
 pub var flight = Flight(:crosstown, 7)
 pub var forecast = Forecast(@flight)
-pub var hauls: List<Haul> = []
+pub var shuttings: List<Shutting> = []
 
 // The net stays open for as long as any of these has hold of it.
 var holding_net = Set<Grip>()
@@ -62,7 +62,7 @@ fn any_seed() -> Int { Random.below(1_000_000_000) }
 fn begin(take next: Flight) {
   @flight = next
   @forecast = Forecast(@flight)
-  @hauls = []
+  @shuttings = []
   @is_new_record = false
   @holding_net = Set<Grip>()
 }
@@ -90,7 +90,7 @@ pub fn tick(now: Int, elapsed: Size) {
   is_slowed = @flight.orbit == :parking and not @flight.inside().is_empty()
   follow_cinch(@flight.play(if is_slowed { slowed_time(now - elapsed, now) } else { elapsed }))
   @forecast.follow(@flight)
-  @hauls.retain(haul => before.time < haul.time + afterglow)
+  @shuttings.retain(it => before.time < it.time + afterglow)
   if @screen == :menu {
     let_pilot_fly()
   } else if before.ending is none {
@@ -155,9 +155,9 @@ fn lift(grip: Grip) -> Bool {
 pub fn throw(aim: Aim) {
   if not @is_in_control { return }
   cut_allowance_short()
-  haul = @flight.throw(aim) else return
+  thrown = @flight.throw(aim) else return
   sound.throw(aim)
-  note_haul(haul)
+  note_shutting(thrown)
 }
 
 pub fn call_ship() {
@@ -184,14 +184,14 @@ fn cut_allowance_short() {
   @forecast.follow(@flight)
 }
 
-fn follow_cinch(cinch: Haul?) {
-  haul = cinch else return
-  if @screen == :flying { sound.cinch(haul) }
-  note_haul(haul)
+fn follow_cinch(outcome: Shutting?) {
+  cinch = outcome else return
+  if @screen == :flying { sound.cinch(cinch) }
+  note_shutting(cinch)
 }
 
 // Whatever has hold of the net keeps it, and opens it again after the cooldown.
-fn note_haul(haul: Haul) {
-  @hauls.push(haul)
+fn note_shutting(shutting: Shutting) {
+  @shuttings.push(shutting)
   if not @holding_net.is_empty() { @flight.open_net() }
 }

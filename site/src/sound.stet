@@ -2,7 +2,7 @@
 // tempo, and a catch can be heard to change it.
 import browser
 import storage
-import ./rules/flight { Haul, Verdict }
+import ./rules/flight { Shutting, Verdict }
 import ./rules/rig { Aim }
 
 // Pitches are in semitones from the A below middle C.
@@ -28,9 +28,9 @@ pub fn piece_inside() { note(24, 0.09, volume: 0.07) }
 pub fn countdown() { note(31, 0.05, volume: 0.05) }
 
 // A richer catch rings further up the scale.
-pub fn cinch(haul: Haul) {
+pub fn cinch(shutting: Shutting) {
   note(0, 0.2, slide: -18)
-  value = haul.after.load.value - haul.before.load.value
+  value = shutting.after.load.value - shutting.before.load.value
   for step in 0..min(value.ceil_div(110), chimes.size) {
     note(chimes[step], 0.5, delay: 0.06 * F64(step))
   }

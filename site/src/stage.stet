@@ -52,12 +52,12 @@ fn animate(canvas: HTMLCanvasElement) {
 fn draw_frame(pen: Pen, size: Point, edit tags: List<Tag>) {
   pen.clear_rect(0, 0, size.x, size.y)
   (top_left, bottom_right) = room_for_rig(size, game.screen)
-  focus = focus_of(game.flight.rig, game.hauls, game.flight.time)
+  focus = focus_of(game.flight.rig, game.shuttings, game.flight.time)
   camera = Camera(focus, top_left, bottom_right).kept_in(measure(size, reserved_places))
-  draw_scene(pen, camera, game.flight, game.hauls)
+  draw_scene(pen, camera, game.flight, game.shuttings)
 
   clearing = measure(size, covered_places)
-  outlook = Outlook(camera, clearing.window, game.flight, game.hauls, game.forecast.chances)
+  outlook = Outlook(camera, clearing.window, game.flight, game.shuttings, game.forecast.chances)
   tags = place_tags(outlook, clearing, tags)
   draw_tags(pen, camera, game.flight, tags)
   if game.screen != :menu and game.flight.ending is none {

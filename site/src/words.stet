@@ -1,5 +1,5 @@
 // How the page writes its figures, and what it says during a flight.
-import ./rules/flight { Flight, Haul, Verdict }
+import ./rules/flight { Cause, Flight, Shutting, Verdict }
 import ./rules/orbits { Orbit, briefing }
 import ./rules/vector { second }
 
@@ -26,7 +26,7 @@ pub fn is_urgent(flight: Flight) -> Bool {
 
 pub const longest_advice = Orbit.all.map(orbit => "{briefing(orbit)}").max_by(text => text.size)
 
-pub fn advice(flight: Flight, last_haul: read Haul?) -> Text {
+pub fn advice(flight: Flight, last_shutting: read Shutting?) -> Text {
   if flight.ending is some(ending) { return ship_says(ending.verdict) }
 
   is_beginning = flight.rig.load.pieces.is_empty()
@@ -36,19 +36,19 @@ pub fn advice(flight: Flight, last_haul: read Haul?) -> Text {
     return "Too fast for the ship! {remedy}."
   }
 
-  if last_haul is some(haul) { return describe(haul) }
+  if last_shutting is some(shutting) { return describe(shutting.cause) }
   if not is_beginning { return briefing(flight.orbit) }
   if flight.net is :open(_) { return "Keep holding until a piece is wholly inside." }
   "Hold Space, or press and hold on the sky, to open the net."
 }
 
-fn describe(haul: Haul) -> Text {
-  if haul.thrown is some(piece) { return "Threw a {piece.kind.label.lower_ascii()}." }
-  match haul.caught {
-    [] if haul.clipped.is_empty() => "The net closed on nothing."
-    [] => "It slipped out. A piece has to be wholly inside."
-    [piece] => "Caught a {piece.kind.label.lower_ascii()}."
-    else => "Caught {haul.caught.size} pieces at once!"
+fn describe(cause: Cause) -> Text {
+  match cause {
+    :throw(piece) => "Threw a {piece.kind.label.lower_ascii()}."
+    :cinch([], []) => "The net closed on nothing."
+    :cinch([], _) => "It slipped out. A piece has to be wholly inside."
+    :cinch([piece], _) => "Caught a {piece.kind.label.lower_ascii()}."
+    :cinch(caught, _) => "Caught {caught.size} pieces at once!"
   }
 }
 

@@ -1,5 +1,5 @@
 import test_tabs { BrowserTab, css, wait }
-import ../rules/flight { Flight, Haul }
+import ../rules/flight { Flight, Shutting }
 import ../rules/junk { Kind, Turn }
 import ../rules/orbits { Orbit, seed_of }
 import ../steps { flown, hue_of, let_go_at, reading, start_flying }
@@ -129,8 +129,8 @@ test "no circle across the rim is green, with a tag or without, even while the n
   expect seen_in_green_net > 0
 }
 
-fn camera_after(haul: Haul, time: Int) -> Camera {
-  Camera { focus: focus_of(haul.after, [haul], time), center: point(640.0, 376.0), scale: 12.0 }
+fn camera_after(throw: Shutting, time: Int) -> Camera {
+  Camera { focus: focus_of(throw.after, [throw], time), center: point(640.0, 376.0), scale: 12.0 }
 }
 
 test "a thrown satellite leaves in a puff, with no fade and no arrows, and the rig doesn't jump"
@@ -141,20 +141,20 @@ test "a thrown satellite leaves in a puff, with no fade and no arrows, and the r
   wait(3040ms)
   tab.press("up")
   var flight = flown(:weather, [3960], 7000)
-  haul = flight.throw(:spin_up) else panic("there was no throw")
-  piece = haul.thrown else panic("nothing was thrown")
+  throw = flight.throw(:spin_up) else panic("there was no throw")
+  :throw(piece) = throw.cause else panic("nothing was thrown")
   expect piece.kind == :weather
-  expect focus_of(flight.rig, [haul], 7000) == haul.before.balance_point(7000)
+  expect focus_of(flight.rig, [throw], 7000) == throw.before.balance_point(7000)
 
   // The puff is white, where a cinch that missed would leave only an orange ring.
   wait(200ms)
-  puff = camera_after(haul, 7200).show(piece.start) + point(22.0, 0.0)
+  puff = camera_after(throw, 7200).show(piece.start) + point(22.0, 0.0)
   cloud = tab.color_at(css("#stage"), puff.x, puff.y)
   expect cloud.a > 60 and cloud.b > 200
 
   // Now the puff has gone, and any other piece would still be fading in.
   wait(520ms)
-  center = camera_after(haul, 7720).show(piece.position(7720))
+  center = camera_after(throw, 7720).show(piece.position(7720))
   expect tab.color_at(css("#stage"), center.x, center.y).a == 255
 
   // There's a cubesat just above it, but any half of a ring of arrows would have one.

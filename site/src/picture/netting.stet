@@ -1,7 +1,7 @@
 // The net, and the load that's bundled at its middle. Both are drawn in meters from that middle.
 import browser
 import math { tau }
-import ../rules/flight { Flight, Haul }
+import ../rules/flight { Flight, Shutting }
 import ../rules/junk { Piece }
 import ../rules/load { Load }
 import ../rules/net { cooldown }
@@ -17,11 +17,11 @@ const golden_angle = 2.39996
 // Pieces are crushed to this share of their size.
 const packed_scale = 0.7
 
-pub fn draw_net(pen: Pen, flight: Flight, last_haul: read Haul?) {
+pub fn draw_net(pen: Pen, flight: Flight, last_shutting: read Shutting?) {
   var radius = in_meters(flight.mouth().radius), twist = 0.0
-  if last_haul is some(haul) and flight.time < haul.time + cooldown {
-    twist = ease_out(progress(flight.time, haul.time, cooldown))
-    radius = in_meters(haul.mouth.radius) * (1.0 - twist)
+  if last_shutting is some(shutting) and flight.time < shutting.time + cooldown {
+    twist = ease_out(progress(flight.time, shutting.time, cooldown))
+    radius = in_meters(shutting.mouth.radius) * (1.0 - twist)
   }
 
   if radius > 0.0 { draw_web(pen, radius, twist, not flight.inside().is_empty()) }
@@ -53,14 +53,14 @@ fn draw_web(pen: Pen, radius: F64, twist: F64, has_catch: Bool) {
   }
 }
 
-pub fn draw_bundle(pen: Pen, load: Load, time: Int, last_haul: read Haul?) {
+pub fn draw_bundle(pen: Pen, load: Load, time: Int, last_shutting: read Shutting?) {
   var radius = 1.0
   for index, piece in load.pieces {
     radius = max(radius, packing_distance(index) + in_meters(piece.kind.radius) * packed_scale)
   }
 
   disc(pen, Point {}, radius, "{night}b0")
-  for index, piece in load.pieces { draw_packed(pen, piece, index, time, last_haul) }
+  for index, piece in load.pieces { draw_packed(pen, piece, index, time, last_shutting) }
   pen.begin_path()
   for width in [0.3, 0.7] {
     for tilt in [tau / 8.0, -tau / 8.0] {
@@ -78,17 +78,17 @@ pub fn draw_bundle(pen: Pen, load: Load, time: Int, last_haul: read Haul?) {
 fn packing_distance(index: Int) -> F64 { 2.6 * (F64(index).sqrt() * 0.3).tanh() }
 
 // A piece that's just been caught is pulled in from where it was.
-fn draw_packed(pen: Pen, piece: Piece, index: Int, time: Int, last_haul: read Haul?) {
+fn draw_packed(pen: Pen, piece: Piece, index: Int, time: Int, last_shutting: read Shutting?) {
   var place = polar(packing_distance(index), F64(index) * golden_angle), scale = packed_scale
   var angle = F64(piece.id)
-  if last_haul is some(haul) and haul.caught.has(piece) {
-    slack = 1.0 - ease_out(progress(time, haul.time, cooldown))
-    offset = piece.position(haul.time).minus(haul.mouth.center)
-    net_angle = haul.before.angle(haul.time)
+  if last_shutting is some(cinch) and cinch.caught().has(piece) {
+    slack = 1.0 - ease_out(progress(time, cinch.time, cooldown))
+    offset = piece.position(cinch.time).minus(cinch.mouth.center)
+    net_angle = cinch.before.angle(cinch.time)
     caught_at = polar(in_meters(offset.length()), F64(offset.y).atan2(F64(offset.x)) - net_angle)
     place += (caught_at - place) * slack
     scale += (1.0 - scale) * slack
-    angle += ((piece.angle(haul.time) - net_angle - angle + tau / 2.0).floor_mod(tau) - tau / 2.0)
+    angle += ((piece.angle(cinch.time) - net_angle - angle + tau / 2.0).floor_mod(tau) - tau / 2.0)
       * slack
   }
 

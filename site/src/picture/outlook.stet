@@ -1,5 +1,5 @@
 // Where the rig and the pieces that are due a tag will be on the screen, over the next moments.
-import ../rules/flight { Flight, Haul }
+import ../rules/flight { Flight, Shutting }
 import ../rules/forecast { Chance }
 import ./areas { Area, Circle }
 import ./camera { Camera }
@@ -29,7 +29,7 @@ pub fn Outlook.new(
   camera: Camera,
   window: Area,
   flight: Flight,
-  hauls: [Haul],
+  shuttings: [Shutting],
   chances: [Chance],
 ) -> Outlook {
   var outlook = Outlook { time: flight.time, tracks: [], rig: [] }
@@ -43,7 +43,7 @@ pub fn Outlook.new(
 
   for moment in 0..moments {
     time = flight.time + moment * moment_length
-    later = Camera { ..camera, focus: focus_of(flight.rig, hauls, time) }
+    later = Camera { ..camera, focus: focus_of(flight.rig, shuttings, time) }
     craft = Circle.rounded(Pose(later, flight.rig, time).craft(), later.pixels(craft_radius))
     outlook.rig.push((craft, later.circle(flight.rig.net_position(time), net_radius)))
     for edit track in outlook.tracks {

@@ -1,5 +1,5 @@
 // Puts one frame together.
-import ../rules/flight { Flight, Haul }
+import ../rules/flight { Flight, Shutting }
 import ../rules/net { full_radius }
 import ../rules/rig { Rig }
 import ../rules/vector { Vector, nearest }
@@ -11,20 +11,20 @@ import ./sparks { draw_sparks }
 import ./tether { Pose, draw_sweep, draw_tether }
 import ./ship { Ship }
 
-// The camera follows the balance point, but takes a moment to catch up when a haul moves it.
-pub fn focus_of(rig: Rig, hauls: [Haul], time: Int) -> Vector {
+// The camera follows the balance point, but lags for a moment when a catch or a throw moves it.
+pub fn focus_of(rig: Rig, shuttings: [Shutting], time: Int) -> Vector {
   var focus = rig.balance_point(time)
-  for haul in hauls {
-    lag = haul.before.balance_point(time).minus(haul.after.balance_point(time))
-    share = 1.0 - ease_out(progress(time, haul.time, 1500).powi(2))
+  for shutting in shuttings {
+    lag = shutting.before.balance_point(time).minus(shutting.after.balance_point(time))
+    share = 1.0 - ease_out(progress(time, shutting.time, 1500).powi(2))
     focus = focus.plus(lag.times(nearest(share * 1000.0)).over(1000))
   }
 
   focus
 }
 
-// `hauls` are the latest few, oldest first.
-pub fn draw_scene(pen: Pen, camera: Camera, flight: Flight, hauls: [Haul]) {
+// `shuttings` are the latest few, oldest first.
+pub fn draw_scene(pen: Pen, camera: Camera, flight: Flight, shuttings: [Shutting]) {
   collector = Ship(camera, flight)
   if flight.ending is none { collector.draw(pen) }
 
@@ -39,23 +39,23 @@ pub fn draw_scene(pen: Pen, camera: Camera, flight: Flight, hauls: [Haul]) {
   if flight.ending is some(ending) and ending.verdict == :taken {
     draw_delivery(pen, pose, collector, flight, ending.time)
   } else {
-    draw_rig(pen, pose, flight, hauls.last())
+    draw_rig(pen, pose, flight, shuttings.last())
   }
 
   for piece in inside { draw_piece(pen, camera, piece, flight) }
   draw_clipped_circles(pen, camera, flight)
-  for haul in hauls { draw_sparks(pen, camera, haul, flight.time) }
+  for shutting in shuttings { draw_sparks(pen, camera, shutting, flight.time) }
 }
 
-fn draw_rig(pen: Pen, pose: Pose, flight: Flight, last_haul: read Haul?) {
+fn draw_rig(pen: Pen, pose: Pose, flight: Flight, last_shutting: read Shutting?) {
   draw_sweep(pen, pose, flight.rig.radians_a_second())
   draw_tether(pen, pose, flight.rig.load)
   placed(pen, pose.net(), pose.angle, pose.scale, () => {
-    draw_net(pen, flight, last_haul)
+    draw_net(pen, flight, last_shutting)
 
     // The load dims as the net opens, so that a loose piece stands out against it.
     opacity = 1.0 - 0.55 * F64(flight.mouth().radius) / F64(full_radius)
-    faded(pen, opacity, () => draw_bundle(pen, flight.rig.load, flight.time, last_haul))
+    faded(pen, opacity, () => draw_bundle(pen, flight.rig.load, flight.time, last_shutting))
   })
 }
 

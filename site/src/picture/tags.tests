@@ -1,4 +1,4 @@
-import ../rules/flight { Flight, Haul }
+import ../rules/flight { Flight, Shutting }
 import ../rules/forecast { Forecast }
 import ../rules/junk { Kind, Piece }
 import ../rules/orbits { Orbit, seed_of }
@@ -33,7 +33,7 @@ table throw_layout(device: Device) -> [(Int, Int, Int, Int); 3] {
 type Show {
   flight: Flight,
   forecast: Forecast,
-  hauls: List<Haul> = [],
+  shuttings: List<Shutting> = [],
   clearing: Clearing,
   camera: Camera,
   tags: List<Tag> = [],
@@ -59,9 +59,9 @@ fn Show.next_frame(edit self) {
   @flight.open_net()
   @flight.advance(40)
   @forecast.follow(@flight)
-  @camera.focus = focus_of(@flight.rig, @hauls, @flight.time)
+  @camera.focus = focus_of(@flight.rig, @shuttings, @flight.time)
   @tags = place_tags(
-    Outlook(@camera, @clearing.window, @flight, @hauls, @forecast.chances),
+    Outlook(@camera, @clearing.window, @flight, @shuttings, @forecast.chances),
     @clearing,
     @tags,
   )
@@ -69,7 +69,7 @@ fn Show.next_frame(edit self) {
 
 fn Show.catch_from(edit self, cheapest: Kind) {
   if @flight.inside().any(piece => piece.kind.value >= cheapest.value) {
-    @hauls.push(@flight.cinch() else panic("the net wasn't open"))
+    @shuttings.push(@flight.cinch() else panic("the net wasn't open"))
   }
 }
 
@@ -110,8 +110,8 @@ test "every piece that's due has a tag, which is in plain sight and off the rig"
 
     show.catch_from(cheapest)
     for (moment, aim) in throws {
-      if show.flight.time == Int(moment) * 80 and show.flight.throw(aim) is some(haul) {
-        show.hauls.push(haul)
+      if show.flight.time == Int(moment) * 80 and show.flight.throw(aim) is some(shutting) {
+        show.shuttings.push(shutting)
       }
     }
   }
@@ -140,7 +140,7 @@ test "in the charted orbits, a tag keeps each place for a while, and seldom cove
         moves += 1
 
         // A catch changes where everything is headed.
-        has_caught = show.hauls.any(haul => haul.time >= was.place.since)
+        has_caught = show.shuttings.any(shutting => shutting.time >= was.place.since)
         expect has_caught or show.flight.time - was.place.since >= 300
       }
 
@@ -159,14 +159,14 @@ test "a thrown satellite has no tag as it leaves, and gets one before it comes r
       first_tagged = first_tagged else show.flight.time
     }
 
-    haul = match show.flight.time {
+    shutting = match show.flight.time {
       3960 | 6520 => show.flight.cinch()
       7000 => show.flight.throw(:brake)
       8000 => show.flight.throw(:spin_up)
       else => continue
     }
 
-    show.hauls.push(haul else panic("nothing happened"))
+    show.shuttings.push(shutting else panic("nothing happened"))
   }
 
   expect first_tagged is some(time) and 9500 < time < 10_500

@@ -1,24 +1,24 @@
 import ../steps { flown }
-import ./flight { Flight, Haul }
+import ./flight { Flight, Shutting }
 import ./junk { Kind }
 import ./orbits { Orbit }
 
 // Lets go, and plays on for 0.2 s or more in frames of this length. Returns every cinch.
-fn let_go_and_play(edit flight: Flight, frame: Size) -> List<Haul> {
-  var hauls = List<Haul>()
-  if flight.let_go() is some(haul) { hauls.push(haul) }
+fn let_go_and_play(edit flight: Flight, frame: Size) -> List<Shutting> {
+  var cinches = List<Shutting>()
+  if flight.let_go() is some(cinch) { cinches.push(cinch) }
   until = flight.time + 200
   while flight.time < until {
-    if flight.play(frame) is some(haul) { hauls.push(haul) }
+    if flight.play(frame) is some(cinch) { cinches.push(cinch) }
   }
 
-  hauls
+  cinches
 }
 
 // When the net closes, what it catches, and the spin that's left.
 fn outcome(take flight: Flight, frame: Size = 40) -> (Int, List<Kind>, Int) {
-  [haul] = let_go_and_play(edit flight, frame) else panic("there wasn't just one cinch")
-  (haul.time, flight.rig.load.pieces.map(piece => piece.kind), flight.rig.spin())
+  [cinch] = let_go_and_play(edit flight, frame) else panic("there wasn't just one cinch")
+  (cinch.time, flight.rig.load.pieces.map(piece => piece.kind), flight.rig.spin())
 }
 
 test "the net closes at the first millisecond at which the piece is inside, at any frame rate" {
@@ -114,9 +114,9 @@ test "in any flight, a release makes the one cinch that holding on a little woul
 
     var model = at_closing(flight)
     (green, released_at) = (flight.inside(), flight.time)
-    [haul] = let_go_and_play(edit flight, Int(frame) + 1) else panic("there wasn't just one cinch")
-    expect model.cinch() == haul
-    expect haul.time <= released_at + 100 and green.all(piece => haul.caught.has(piece))
+    [cinch] = let_go_and_play(edit flight, Int(frame) + 1) else panic("there wasn't just one cinch")
+    expect model.cinch() == cinch
+    expect cinch.time <= released_at + 100 and green.all(piece => cinch.caught().has(piece))
     model.advance(flight.time - model.time)
     expect (flight.junk, flight.net, flight.ending) == (model.junk, model.net, model.ending)
   }

@@ -115,15 +115,17 @@ spec fn is_fair(verdict: Verdict, rig: Rig, orbit: Orbit) -> Bool {
   }
 }
 
-// What came of shutting the net once, by a cinch or by a throw.
-pub data Haul {
-  caught: List<Piece>,
-  clipped: List<Piece>,
-  thrown: Piece? = none,
-  mouth: Mouth,
-  before: Rig,
-  after: Rig,
-  time: Int,
+// What came of shutting the net once. `mouth` is its rim just before that.
+pub data Shutting { cause: Cause, mouth: Mouth, before: Rig, after: Rig, time: Int }
+
+// The pieces that a cinch `clipped` lay across the rim, and slipped out.
+pub type Cause = cinch(caught: List<Piece>, clipped: List<Piece>) | throw(piece: Piece)
+
+pub fn Shutting.caught(self) -> [Piece] {
+  match @cause {
+    :cinch(caught, _) => caught
+    :throw(_) => []
+  }
 }
 
 pub fn Flight.new(orbit: Orbit, seed: Int) -> Flight {
@@ -162,7 +164,7 @@ pub fn Flight.inside(self) -> List<Piece> {
 }
 
 // Lets time pass. A net that's waiting for a piece is cinched on the way, at its own moment.
-pub fn Flight.play(edit self, elapsed: Size) -> Haul? {
+pub fn Flight.play(edit self, elapsed: Size) -> Shutting? {
   claim @time == old @time + elapsed
   claim if old @ending is none { (@ending is none) == (@time < @orbit.seconds * second) }
   claim if result is none {
@@ -172,32 +174,32 @@ pub fn Flight.play(edit self, elapsed: Size) -> Haul? {
 
   // However the time is cut into frames, there's one cinch, just when it's due.
   claim (result is not none) == (old @closes_at is some(time) and time <= @time)
-  claim if result is some(haul) {
-    old @closes_at == some(haul.time) and @closes_at is none and @net == :shut(haul.time)
+  claim if result is some(cinch) {
+    old @closes_at == some(cinch.time) and @closes_at is none and @net == :shut(cinch.time)
   }
 
   // It's like any other, and catches just the pieces that are wholly inside at that moment.
-  claim if result is some(haul) {
-    @rig.load.pieces == old @rig.load.pieces + haul.caught
-      and conserves(old @rig, haul.caught, @rig, haul.time)
-      and balances(old @rig, haul.caught, @rig, haul.time)
-      and @rig.angle(haul.time) == (old @rig).angle(haul.time)
-      and (haul.caught.size > 0 or identical(@rig, old @rig))
+  claim if result is some(cinch) {
+    @rig.load.pieces == old @rig.load.pieces + cinch.caught()
+      and conserves(old @rig, cinch.caught(), @rig, cinch.time)
+      and balances(old @rig, cinch.caught(), @rig, cinch.time)
+      and @rig.angle(cinch.time) == (old @rig).angle(cinch.time)
+      and (cinch.caught().size > 0 or identical(@rig, old @rig))
   }
 
-  claim if result is some(haul) and Mouth.at(old @rig, old @net, haul.time) returns rim {
-    haul.mouth == rim
+  claim if result is some(cinch) and Mouth.at(old @rig, old @net, cinch.time) returns rim {
+    cinch.mouth == rim
   }
 
-  claim if result is some(haul) {
-    every piece in haul.caught { is_wholly_inside(piece, haul.mouth, haul.time) }
+  claim if result is some(cinch) {
+    every piece in cinch.caught() { is_wholly_inside(piece, cinch.mouth, cinch.time) }
   }
 
-  claim if result is some(haul) {
+  claim if result is some(cinch) {
     every piece in old @junk {
-      haul.caught.has(piece)
-        or not is_wholly_inside(piece, haul.mouth, haul.time)
-        or is_far_off(piece, old @rig, haul.time)
+      cinch.caught().has(piece)
+        or not is_wholly_inside(piece, cinch.mouth, cinch.time)
+        or is_far_off(piece, old @rig, cinch.time)
     }
   }
 
@@ -205,8 +207,8 @@ pub fn Flight.play(edit self, elapsed: Size) -> Haul? {
   claim every piece in old @junk {
     @junk.has(piece)
       or not is_inside_horizon(piece, @rig, @time)
-      or (result is some(haul)
-        and (haul.caught.has(piece) or not is_inside_horizon(piece, old @rig, haul.time)))
+      or (result is some(cinch)
+        and (cinch.caught().has(piece) or not is_inside_horizon(piece, old @rig, cinch.time)))
   }
 
   claim every piece in @junk {
@@ -216,14 +218,14 @@ pub fn Flight.play(edit self, elapsed: Size) -> Haul? {
   }
 
   until = @time + elapsed
-  var haul: Haul? = none
+  var cinch: Shutting? = none
   if @closes_at is some(time) and time <= until {
     @advance(time - @time)
-    haul = @cinch()
+    cinch = @cinch()
   }
 
   @advance(until - @time)
-  haul
+  cinch
 }
 
 // The sky goes on turning after the flight has ended, but nothing more can be caught.
@@ -267,7 +269,7 @@ pub fn Flight.furl_net(edit self) {
 }
 
 // The player's release. It's a cinch, unless the net waits for a piece that's about to fit.
-pub fn Flight.let_go(edit self) -> Haul? {
+pub fn Flight.let_go(edit self) -> Shutting? {
   claim @time == old @time
   claim if result is none {
     identical(@rig, old @rig)
@@ -286,8 +288,8 @@ pub fn Flight.let_go(edit self) -> Haul? {
   // What's green is caught now, or else is what the type's claims promise to catch.
   spec inside = those_inside(old @junk, old @mouth(), old @time)
   claim if counts and result is none { @green == inside and @net == old @net }
-  claim if result is some(haul) {
-    haul.caught == inside
+  claim if result is some(cinch) {
+    cinch.caught() == inside
       and @junk == those_not_inside(old @junk, old @mouth(), old @time)
       and (inside.size > 0 or identical(@rig, old @rig))
       and @rig.load.pieces == old @rig.load.pieces + inside
@@ -309,7 +311,7 @@ pub fn Flight.let_go(edit self) -> Haul? {
 }
 
 // Returns none if the net wasn't open. One that was held during its cooldown just goes slack.
-pub fn Flight.cinch(edit self) -> Haul? {
+pub fn Flight.cinch(edit self) -> Shutting? {
   spec rim = old @mouth()
   spec inside = those_inside(old @junk, rim, old @time)
   spec outside = those_not_inside(old @junk, rim, old @time)
@@ -317,19 +319,19 @@ pub fn Flight.cinch(edit self) -> Haul? {
   claim @net is not :open(_) and @closes_at is none
   claim if old @net is not :open(_) { identical(self, old self) }
   claim if result is none { identical(@rig, old @rig) and @junk == old @junk }
-  claim if result is some(haul) { haul.caught == inside and @junk == outside }
-  claim if result is some(haul) { @rig.load.pieces == old @rig.load.pieces + haul.caught }
-  claim if result is some(haul) { conserves(old @rig, haul.caught, @rig, @time) }
-  claim if result is some(haul) { balances(old @rig, haul.caught, @rig, @time) }
-  claim if result is some(haul) and haul.caught.is_empty() { identical(@rig, old @rig) }
+  claim if result is some(cinch) { cinch.caught() == inside and @junk == outside }
+  claim if result is some(cinch) { @rig.load.pieces == old @rig.load.pieces + cinch.caught() }
+  claim if result is some(cinch) { conserves(old @rig, cinch.caught(), @rig, @time) }
+  claim if result is some(cinch) { balances(old @rig, cinch.caught(), @rig, @time) }
+  claim if result is some(cinch) and cinch.caught().is_empty() { identical(@rig, old @rig) }
 
-  // The flash that says what a catch was worth, and the ring that shows a miss, go by the haul.
-  claim if result is some(haul) {
-    identical(haul.before, old @rig)
-      and identical(haul.after, @rig)
-      and haul.mouth == rim
-      and haul.time == @time
-      and haul.thrown is none
+  // The flash that says what a catch was worth, and the ring that shows a miss, go by the result.
+  claim if result is some(cinch) {
+    identical(cinch.before, old @rig)
+      and identical(cinch.after, @rig)
+      and cinch.mouth == rim
+      and cinch.time == @time
+      and cinch.cause is :cinch(_, _)
   }
 
   // A cinch takes no time, and the tether keeps its direction through it.
@@ -354,7 +356,7 @@ pub fn Flight.cinch(edit self) -> Haul? {
     if mouth.clips(piece, time) { clipped.push(piece) }
   }
 
-  Haul { caught, clipped, mouth, before, after: @rig, time }
+  Shutting { cause: :cinch(caught, clipped), mouth, before, after: @rig, time }
 }
 
 pub fn Flight.throws_left(self) -> Int { throws_a_flight - @throws_used }
@@ -387,22 +389,22 @@ pub fn Flight.can_throw(self) -> Bool {
 }
 
 // Returns none if there's no throw to be had. A net that has been let go has to be cinched first.
-pub fn Flight.throw(edit self, aim: Aim) -> Haul? {
+pub fn Flight.throw(edit self, aim: Aim) -> Shutting? {
   require @closes_at is none
   claim (result is not none) == old @can_throw()
   claim if result is none { identical(self, old self) }
   claim if result is not none { @throws_used == old @throws_used + 1 }
 
   // One piece goes from the load to the sky, and nothing comes the other way.
-  claim if result is some(haul) {
-    haul.thrown is some(piece)
+  claim if result is some(throw) {
+    throw.cause is :throw(piece)
       and is_thrown_from(old @rig, piece, @rig.load.pieces, @time)
       and @junk == old @junk + [piece]
       and conserves(@rig, [piece], old @rig, @time)
   }
 
   // It takes the piece that was shown, and leaves the spin that was shown.
-  claim if result is some(haul) { haul.thrown?.id == (old @next_to_throw())?.id }
+  claim if result?.cause is some(:throw(piece)) { some(piece.id) == (old @next_to_throw())?.id }
   claim if result is not none and (old self).spin_after(aim) returns shown {
     if @rig.spin() returns spin { shown == some(spin) }
   }
@@ -414,12 +416,9 @@ pub fn Flight.throw(edit self, aim: Aim) -> Haul? {
     @net is not :open(_) and shut_until(@net, @time) == @time + 300
   }
 
-  // The puff and the camera go by the haul.
-  claim if result is some(haul) {
-    haul.caught.is_empty()
-      and identical(haul.before, old @rig)
-      and identical(haul.after, @rig)
-      and haul.time == @time
+  // The puff and the camera go by the result.
+  claim if result is some(throw) {
+    identical(throw.before, old @rig) and identical(throw.after, @rig) and throw.time == @time
   }
 
   if not @can_throw() { return none }
@@ -429,7 +428,7 @@ pub fn Flight.throw(edit self, aim: Aim) -> Haul? {
   @junk.push(piece)
   @net = :shut(time)
   @throws_used += 1
-  Haul { caught: [], clipped: [], thrown: piece, mouth, before, after, time }
+  Shutting { cause: :throw(piece), mouth, before, after, time }
 }
 
 pub fn Flight.is_too_fast(self) -> Bool { @rig.spin() > @orbit.spin_limit }

@@ -9,7 +9,7 @@ fn flight_toward(kind: Kind, spin: Int = 100, aside: Int = 0) -> Flight {
   Flight { ..Flight(:weather, 1), rig, junk: [Piece { id: -1, kind, start }] }
 }
 
-fn sweep(edit flight: Flight) -> Haul {
+fn sweep(edit flight: Flight) -> Shutting {
   flight.open_net()
   flight.advance(500)
   flight.cinch() else panic("the net wasn't open")
@@ -17,7 +17,7 @@ fn sweep(edit flight: Flight) -> Haul {
 
 test "a piece is caught when the net is cinched round it, and only once" {
   var flight = flight_toward(:tank)
-  expect sweep(edit flight).caught.size == 1
+  expect sweep(edit flight).caught().size == 1
   expect flight.cinch() is none
   expect flight.rig.load.mass == 150 and not flight.junk.any(piece => piece.id == -1)
 }
@@ -29,7 +29,7 @@ test "two pieces that are caught at once both move the balance point, and don't 
   junk: List<Piece> = if each(true, false) { [booster, tank] } else { [tank, booster] }
   var flight = Flight { ..Flight(:weather, 1), rig: Rig(100), junk }
   flight.advance(1000)
-  expect sweep(edit flight).caught == junk
+  expect sweep(edit flight).caught() == junk
 
   // The three have 3,290 kg, and their center of mass is at (255.3, 3404.3).
   center = flight.rig.balance_point(1500)
@@ -41,13 +41,12 @@ test "a piece that passes through the open net isn't caught" {
   var flight = flight_toward(:tank)
   flight.open_net()
   flight.advance(500)
-  expect sweep(edit flight).caught.is_empty()
+  expect sweep(edit flight).caught().is_empty()
 }
 
 test "a piece that lies across the rim slips out" {
   var flight = flight_toward(:tank, aside: 7200 - 1900 + 1)
-  haul = sweep(edit flight)
-  expect haul.caught.is_empty() and haul.clipped.size == 1
+  expect sweep(edit flight).cause is :cinch([], [_])
 }
 
 test "a loose piece is kept until it reaches the horizon" {
@@ -70,7 +69,7 @@ test "a tap doesn't open the net far enough to catch anything" {
   flight.advance(460)
   flight.open_net()
   flight.advance(40)
-  expect flight.cinch()?.caught.size == some(0)
+  expect flight.cinch()?.caught().size == some(0)
 }
 
 test "letting the net go slack doesn't cut short the cooldown after a cinch" {
@@ -91,11 +90,11 @@ test "a tap during the cooldown after a cinch doesn't make it longer" {
   _ = sweep(edit flight)
   flight.open_net()
   flight.advance(299)
-  haul = flight.cinch()
+  cinch = flight.cinch()
   flight.open_net()
   flight.advance(201)
   expect flight.mouth().radius == 5400
-  expect haul is none
+  expect cinch is none
 }
 
 test "the ship takes a load that's at its limit, and refuses one that's a tenth over" {
@@ -138,8 +137,8 @@ test "the net waits for a piece that arrives just before the ship, but not for o
   flight.open_net()
   flight.advance(59_950)
   flight.junk = [tank]
-  hauls = [flight.let_go(), flight.play(100)]
-  expect hauls.filter_map(haul => haul?.time) == [closing]
+  cinches = [flight.let_go(), flight.play(100)]
+  expect cinches.filter_map(cinch => cinch?.time) == [closing]
   expect flight.ending?.time == some(60_000) and flight.pay() == pay
 }
 
@@ -176,7 +175,8 @@ test "there's no throw until the cooldown after a cinch is over, whether the net
   flight.advance(299)
   expect flight.throw(:brake) is none and flight.throws_left() == 3
   flight.advance(1)
-  expect flight.throw(:brake)?.thrown?.id == some(-1) and flight.throws_left() == 2
+  expect flight.throw(:brake)?.cause is some(:throw(piece)) and piece.id == -1
+  expect flight.throws_left() == 2
 }
 
 // The spin after a throw at this time, and which way that is.
@@ -224,14 +224,15 @@ test "a flight has three throws at most, each as it was shown, and no piece is i
       }
       :throw(aim) => {
         (shown, next) = (flight.spin_after(aim), flight.next_to_throw())
-        haul = flight.throw(aim) else continue
+        throw = flight.throw(aim) else continue
         throws += 1
-        expect shown == some(flight.rig.spin()) and next?.id == haul.thrown?.id
+        expect shown == some(flight.rig.spin())
+        expect throw.cause is :throw(piece) and next?.id == some(piece.id)
         expect flight.mouth().radius == 0 and not flight.can_throw()
 
         // Brake pushes against the rig's turn, and Spin up with it.
-        push = haul.after.radians_a_second() - haul.before.radians_a_second()
-        expect (push * F64(haul.before.turn().sign) < 0.0) == (aim == :brake)
+        push = throw.after.radians_a_second() - throw.before.radians_a_second()
+        expect (push * F64(throw.before.turn().sign) < 0.0) == (aim == :brake)
       }
     }
 

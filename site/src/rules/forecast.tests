@@ -34,9 +34,9 @@ test "cinching on a beat catches that piece, and leaves the spin that was foreca
   for chance in Forecast(start).chances.filter(chance => chance.beat() >= start.time) {
     var flight = copy start
     flight.advance(chance.beat() - start.time)
-    haul = flight.cinch() else panic("the net wasn't open")
-    expect haul.caught.has(chance.piece)
-    if haul.caught.size == 1 { expect flight.rig.spin() == chance.spin }
+    cinch = flight.cinch() else panic("the net wasn't open")
+    expect cinch.caught().has(chance.piece)
+    if cinch.caught().size == 1 { expect flight.rig.spin() == chance.spin }
   }
 }
 
