@@ -1,7 +1,7 @@
 import test_tabs { BrowserTab, css, role, wait }
+import ./rules/replay { flown }
 import ./steps {
-  Holder, flown, hold_for, let_go_at, let_go_with, press_with, reading, sample_picture,
-  start_flying,
+  Holder, hold_for, let_go_at, let_go_with, press_with, reading, sample_picture, start_flying,
 }
 
 test "every shortcut works at the first press, even while a tip is showing" with test_tabs {

@@ -1,7 +1,8 @@
 // The spins here were worked out apart from the code, from each piece's place and velocity.
 import test_tabs { BoundingBox, BrowserTab, css, role, wait }
+import ./rules/replay { flown }
 import ./steps {
-  Device, flown, hold_for, is_within, let_go_at, load_and_spin, reading, shows_whole, start_flying,
+  Device, hold_for, is_within, let_go_at, load_and_spin, reading, shows_whole, start_flying,
   window_sizes,
 }
 

@@ -5,9 +5,10 @@ import ./picture/shapes { polar }
 import ./rules/forecast { Forecast }
 import ./rules/orbits { Orbit }
 import ./rules/vector { Vector, nearest }
+import ./rules/replay { flown }
 import ./steps {
-  Device, color_round, flown, hold_for, hue_of, is_green, let_go_at, load_and_spin, open_game,
-  reading, sample_picture, start_flying, window_sizes,
+  Device, color_round, hold_for, hue_of, is_green, let_go_at, load_and_spin, open_game, reading,
+  sample_picture, start_flying, window_sizes,
 }
 
 with test_tabs
@@ -255,7 +256,7 @@ fn shows_tag(tab: BrowserTab, orbit: Orbit, until: Int, words: (Text, Text), hue
   (camera, clearing) = (camera_in(tab, Vector {}), clearing_in(tab, covered_places))
   var flight = flown(orbit, [], 0), tags = List<Tag>()
   while flight.time < until {
-    flight.advance(40)
+    _ = flight.play(40)
     outlook = Outlook(camera, clearing.window, flight, [], Forecast(flight).chances)
     tags = place_tags(outlook, clearing, tags)
   }

@@ -1,8 +1,6 @@
 // Steps that the page tests share.
 import math { tau }
 import test_tabs { BoundingBox, BrowserTab, TestColor, css, open_blank_tab, wait }
-import ./rules/flight { Flight }
-import ./rules/orbits { Orbit, seed_of }
 
 // Stet's look makes text, buttons and rows larger on a touch screen.
 pub type Device = desktop | touch_screen
@@ -131,33 +129,13 @@ pub fn hold_for(tab: BrowserTab, time: Duration) {
 }
 
 // Holds Space from the start of a flight, and presses it again at once after letting go at each of
-// these times, which are in milliseconds.
+// these times, which are in milliseconds. `flown` gives the same flight without a page.
 pub fn let_go_at(tab: BrowserTab, times: [Int]) {
   for index, time in times {
     hold_for(tab, Duration.from_ms(time - (times[..index].last() else 0)))
   }
 
   tab.key_down("space")
-}
-
-// The flight that `let_go_at` leads to, as it is at the time `until`.
-pub fn flown(orbit: Orbit, times: [Int], until: Int) -> Flight {
-  var flight = Flight(orbit, seed_of(orbit) else panic("the orbit has no seed"))
-  flight.open_net()
-  for time in times {
-    hold_until(edit flight, time)
-    _ = flight.let_go()
-  }
-
-  hold_until(edit flight, until)
-  flight
-}
-
-// A net that was let go early closes within 0.1 s, and the hold then opens it again.
-fn hold_until(edit flight: Flight, time: Int) {
-  _ = flight.play(min(time - flight.time, 100))
-  flight.open_net()
-  flight.advance(time - flight.time)
 }
 
 // The smallest windows, and those on each side of a change in the layout.

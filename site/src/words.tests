@@ -1,4 +1,4 @@
-import ./steps { flown }
+import ./rules/replay { flown }
 
 expect (dollars(12_340), kilograms(1005), rpm(80), rpm(7))
   == ("$12,340", "1,005 kg", "8.0 rpm", "0.7 rpm")
@@ -13,14 +13,14 @@ test "the countdown only reaches zero when the ship comes" {
 test "the warning names Brake only while that would slow the rig" {
   var flight = flown(:crosstown, [1880, 2560, 3160, 8680], 44_999)
   expect not advice(flight, none).starts_with("Too fast")
-  flight.advance(1)
+  _ = flight.play(1)
 
   // It stays through each cooldown, until the throws run out with the rig still at 9.9 rpm.
   for _ in 0..3 {
     expect advice(flight, none) == "Too fast for the ship! Press Brake."
     expect flight.throw(:brake) is not none
     expect advice(flight, none).ends_with("Press Brake.") == (flight.throws_left() > 0)
-    flight.advance(300)
+    _ = flight.play(300)
   }
 
   expect advice(flight, none) == "Too fast for the ship! Catch heavy scrap to brake."

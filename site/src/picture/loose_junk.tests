@@ -2,7 +2,8 @@ import test_tabs { BrowserTab, css, wait }
 import ../rules/flight { Flight, Shutting }
 import ../rules/junk { Kind, Turn }
 import ../rules/orbits { Orbit, seed_of }
-import ../steps { flown, hue_of, let_go_at, reading, start_flying }
+import ../rules/replay { flown }
+import ../steps { hue_of, let_go_at, reading, start_flying }
 import ./scene { focus_of }
 import ./shapes { point, polar }
 

@@ -57,7 +57,7 @@ fn Show.new(orbit: Orbit, seed: Int, device: Device) -> Show {
 
 fn Show.next_frame(edit self) {
   @flight.open_net()
-  @flight.advance(40)
+  _ = @flight.play(40)
   @forecast.follow(@flight)
   @camera.focus = focus_of(@flight.rig, @shuttings, @flight.time)
   @tags = place_tags(

@@ -1,4 +1,4 @@
-import ../steps { flown }
+import ./replay { flown }
 import ./flight { Flight, Shutting }
 import ./junk { Kind }
 import ./orbits { Orbit }

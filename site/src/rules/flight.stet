@@ -163,7 +163,8 @@ pub fn Flight.inside(self) -> List<Piece> {
   inside
 }
 
-// Lets time pass. A net that's waiting for a piece is cinched on the way, at its own moment.
+// Lets time pass. A net that's waiting for a piece is cinched on the way, at its own moment. The
+// sky goes on turning after the flight has ended, but nothing more can be caught.
 pub fn Flight.play(edit self, elapsed: Size) -> Shutting? {
   claim @time == old @time + elapsed
   claim if old @ending is none { (@ending is none) == (@time < @orbit.seconds * second) }
@@ -228,8 +229,9 @@ pub fn Flight.play(edit self, elapsed: Size) -> Shutting? {
   cinch
 }
 
-// The sky goes on turning after the flight has ended, but nothing more can be caught.
-pub fn Flight.advance(edit self, elapsed: Size) {
+// The part of `play` that has no cinch in it, so it can't pass the moment at which a waiting net
+// closes. Call `play` instead. The rules' tests use this to check `play` against.
+internal fn Flight.advance(edit self, elapsed: Size) {
   proved require @closes_at is none or @closes_at is some(time) and @time + elapsed <= time
   claim @time == old @time + elapsed
   claim if old @ending is none { (@ending is none) == (@time < @orbit.seconds * second) }

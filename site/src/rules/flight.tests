@@ -1,4 +1,4 @@
-import ../steps { flown }
+import ./replay { flown }
 import ./junk { Kind, Turn }
 import ./vector { Vector }
 
