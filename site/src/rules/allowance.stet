@@ -4,6 +4,7 @@ import ./net { Mouth, Net, is_wholly_inside }
 import ./rig { Rig }
 import ./traffic { is_inside_horizon }
 
+// The claims write this number out, so that a slip in it fails a proof.
 const allowance = 100
 
 pub spec fn fits(piece: Piece, rig: Rig, net: Net, time: Int) -> Bool {

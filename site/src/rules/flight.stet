@@ -1,4 +1,8 @@
 // One attempt at an orbit, from the first sweep to the collection ship's verdict.
+//
+// The claims here, in net.stet and in allowance.stet write out their numbers, such as 100, 300 and
+// 3, where the code has constants. They're README.md's numbers, and are kept apart on purpose: a
+// claim that named the constant would stay true after a slip in it.
 import ./allowance { fits, is_fair_wait, is_far_off, time_to_wait_for }
 import ./junk { Piece, count_with_id }
 import ./net { Mouth, Net, is_wholly_inside, shut_until, those_inside, those_not_inside }
@@ -128,6 +132,23 @@ pub fn Shutting.caught(self) -> [Piece] {
   }
 }
 
+// What any cinch does to the rig, whether `cinch`, `let_go` or `play` makes it.
+spec fn is_cinch(cinch: Shutting, before: Rig, after: Rig) -> Bool {
+  (caught, time) = (cinch.caught(), cinch.time)
+  keeps_direction = if before.angle(time) returns was and after.angle(time) returns now {
+    now == was
+  }
+
+  cinch.cause is :cinch(_, _)
+    and after.load.pieces == before.load.pieces + caught
+    and conserves(before, caught, after, time)
+    and balances(before, caught, after, time)
+    and keeps_direction
+    and (caught.size > 0 or identical(after, before))
+    and identical(cinch.before, before)
+    and identical(cinch.after, after)
+}
+
 pub fn Flight.new(orbit: Orbit, seed: Int) -> Flight {
   claim result.orbit == orbit and result.rig.load.pieces.is_empty() and result.ending is none
   claim result.time == 0 and result.net == :furled and result.throws_used == 0
@@ -180,14 +201,7 @@ pub fn Flight.play(edit self, elapsed: Size) -> Shutting? {
   }
 
   // It's like any other, and catches just the pieces that are wholly inside at that moment.
-  claim if result is some(cinch) {
-    @rig.load.pieces == old @rig.load.pieces + cinch.caught()
-      and conserves(old @rig, cinch.caught(), @rig, cinch.time)
-      and balances(old @rig, cinch.caught(), @rig, cinch.time)
-      and @rig.angle(cinch.time) == (old @rig).angle(cinch.time)
-      and (cinch.caught().size > 0 or identical(@rig, old @rig))
-  }
-
+  claim if result is some(cinch) { is_cinch(cinch, old @rig, @rig) }
   claim if result is some(cinch) and Mouth.at(old @rig, old @net, cinch.time) returns rim {
     cinch.mouth == rim
   }
@@ -291,16 +305,12 @@ pub fn Flight.let_go(edit self) -> Shutting? {
   spec inside = those_inside(old @junk, old @mouth(), old @time)
   claim if counts and result is none { @green == inside and @net == old @net }
   claim if result is some(cinch) {
-    cinch.caught() == inside
+    is_cinch(cinch, old @rig, @rig)
+      and cinch.time == @time
+      and cinch.caught() == inside
       and @junk == those_not_inside(old @junk, old @mouth(), old @time)
-      and (inside.size > 0 or identical(@rig, old @rig))
-      and @rig.load.pieces == old @rig.load.pieces + inside
-      and conserves(old @rig, inside, @rig, @time)
-      and balances(old @rig, inside, @rig, @time)
       and @net == :shut(@time)
   }
-
-  claim if (old @rig).angle(@time) returns was and @rig.angle(@time) returns now { now == was }
 
   if @closes_at is none and @net is :open(opens_at) and opens_at <= @time {
     green = @inside()
@@ -322,22 +332,13 @@ pub fn Flight.cinch(edit self) -> Shutting? {
   claim if old @net is not :open(_) { identical(self, old self) }
   claim if result is none { identical(@rig, old @rig) and @junk == old @junk }
   claim if result is some(cinch) { cinch.caught() == inside and @junk == outside }
-  claim if result is some(cinch) { @rig.load.pieces == old @rig.load.pieces + cinch.caught() }
-  claim if result is some(cinch) { conserves(old @rig, cinch.caught(), @rig, @time) }
-  claim if result is some(cinch) { balances(old @rig, cinch.caught(), @rig, @time) }
-  claim if result is some(cinch) and cinch.caught().is_empty() { identical(@rig, old @rig) }
+  claim if result is some(cinch) { is_cinch(cinch, old @rig, @rig) and cinch.time == @time }
 
-  // The flash that says what a catch was worth, and the ring that shows a miss, go by the result.
-  claim if result is some(cinch) {
-    identical(cinch.before, old @rig)
-      and identical(cinch.after, @rig)
-      and cinch.mouth == rim
-      and cinch.time == @time
-      and cinch.cause is :cinch(_, _)
-  }
+  // The ring that shows a miss goes by this rim.
+  claim if result is some(cinch) { cinch.mouth == rim }
 
-  // A cinch takes no time, and the tether keeps its direction through it.
-  claim @time == old @time and @rig.angle(@time) == old @rig.angle(@time)
+  // It takes no time, and starts the cooldown.
+  claim @time == old @time
   claim if result is not none {
     @net == :shut(@time) and shut_until(@net, @time) == @time + 300
   }

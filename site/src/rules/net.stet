@@ -3,6 +3,7 @@ import ./junk { Piece, count_with_id, x_at, y_at }
 import ./rig { Rig, balances, conserves }
 import ./vector { Vector }
 
+// The claims write these numbers out, so that a slip in one of them fails a proof.
 pub const full_radius = 7200
 pub const opening_time = 400
 
