@@ -4,12 +4,13 @@ import page
 import ./cockpit { covered_places, reserved_places }
 import ./game
 import ./picture/areas { Area, Clearing }
-import ./picture/beats { draw_strip, draw_tags, strip_area }
 import ./picture/camera { Camera }
 import ./picture/outlook { Outlook }
 import ./picture/scene { draw_scene, focus_of }
 import ./picture/shapes { Pen, Point, point }
 import ./picture/sky { draw_sky }
+import ./picture/strip { draw_strip, strip_area }
+import ./picture/tag_drawing { draw_tags }
 import ./picture/tags { Tag, place_tags }
 import ./pointers
 

@@ -1,7 +1,7 @@
 import math { tau }
 import test_tabs { BoundingBox, BrowserTab, TestColor, css, role, wait }
-import ./picture/beats { tag_words }
 import ./picture/shapes { polar }
+import ./picture/tag_drawing { tag_words }
 import ./rules/forecast { Forecast }
 import ./rules/orbits { Orbit }
 import ./rules/vector { Vector, nearest }

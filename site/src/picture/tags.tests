@@ -3,10 +3,10 @@ import ../rules/forecast { Forecast }
 import ../rules/junk { Kind, Piece }
 import ../rules/orbits { Orbit, seed_of }
 import ../rules/rig { Aim }
-import ./beats { strip_area }
 import ./camera { Camera }
 import ./scene { focus_of }
 import ./shapes { point }
+import ./strip { strip_area }
 
 type Device = wall | desktop | square | phone | small_phone | phone_on_its_side
 

@@ -1,4 +1,5 @@
 import ../rules/forecast { Forecast }
+import ./shapes { ember }
 
 test "the first satellite in Crosstown is tagged with its value, and the rise from 12.0 to 16.1 rpm" {
   crosstown = Flight(:crosstown, 1)
