@@ -56,14 +56,14 @@ pub fn place_tags(outlook: Outlook, clearing: Clearing, last: [Tag]) -> List<Tag
   claim result.size <= outlook.tracks.size
   claim every index in 0..result.size { result[index].chance == outlook.tracks[index].chance }
 
-  var places = outlook.tracks.map(track => {
+  last_places = outlook.tracks.map(track => {
     last.first_where(tag => tag.chance.piece == track.chance.piece).map(tag => tag.place)
   })
 
   var tags = List<Tag>()
   for index, track in outlook.tracks {
-    place = Search { outlook, clearing, places, sooner: tags, track }.choose() else break
-    places[index] = place
+    search = Search { outlook, clearing, index, track, sooner: tags, last_places }
+    place = search.choose() else break
     tags.push(Tag { chance: track.chance, anchor: track.anchors[0], place })
   }
 
@@ -87,44 +87,61 @@ fn places_round(radius: Int, time: Int) -> List<Place> {
   places
 }
 
-// The search for one track's place, after the `sooner` tags have been given theirs. `places` has
-// those, and then the ones that the other tracks had in the last frame.
+// How poor a place is, with what matters most first. The `shortfall` is the number of moments by
+// which it would miss the shortest stay.
+data Rank { is_on_rig: Bool, shortfall: Int, cost: Int }
+Rank is Ordered
+
+const worst_rank = Rank { is_on_rig: true, shortfall: shortest_stay, cost: Int.max_value() }
+
+// What a place's rank would be if nothing counted against it but its distance.
+fn Place.rank_at_best(self) -> Rank { Rank { is_on_rig: false, shortfall: 0, cost: @gap } }
+
+// The search for the place of one `track`, which is at `index` in the outlook.
 data Search {
   outlook: read Outlook,
   clearing: read Clearing,
-  places: [Place?],
-  sooner: [Tag],
+  index: Int,
   track: read Track,
+  // The tags that the tracks before it have been given in this frame.
+  sooner: [Tag],
+  // Each track's place in the last frame, if it had one.
+  last_places: [Place?],
+}
+
+// Where another track's tag is. A later one is expected to stay where it was.
+fn Search.place_of(self, index: Int) -> read Place? {
+  if index < @index { @sooner[index].place } else { @last_places[index] }
 }
 
 fn Search.choose(self) -> Place? {
   claim if result is some(place) { @is_free(place.offset) }
 
-  kept = @places[@sooner.size] else return @best_place()
+  kept = @last_places[@index] else return @best_place()
   if not @is_free(kept.offset) { return @best_place() }
-  if not @is_off_rig(kept.offset, 0, 0) {
+  if @is_on_rig(kept.offset) {
     best = @best_place() else return kept
-    return if @is_off_rig(best.offset, 0, 0) { best } else { kept }
+    return if @is_on_rig(best.offset) { kept } else { best }
   }
 
   // Anything else is no reason to move twice in a row. It's for a later tag to get out of a muddle.
   if @outlook.time - kept.since < shortest_stay * moment_length { return kept }
-  if kept.gap < cost_of_a_move and @is_plain(kept.offset, 0, 0, @places[..@sooner.size]) {
-    return kept
-  }
+  if kept.gap < cost_of_a_move and @is_plain(kept.offset, among: :sooner_tags) { return kept }
 
   best = @best_place() else return kept
-  (is_on_rig, shortfall, cost) = @rank(best)
-  is_better = not is_on_rig and shortfall == 0 and cost + cost_of_a_move < @rank(kept).2
+  rank = @rank(best)
+  is_better =
+    not rank.is_on_rig and rank.shortfall == 0 and rank.cost + cost_of_a_move < @rank(kept).cost
   if is_better { best } else { kept }
 }
 
 fn Search.best_place(self) -> Place? {
   claim if result is some(place) { @is_free(place.offset) }
 
-  var best: Place? = none, lowest = (true, shortest_stay, Int.max_value())
+  var best: Place? = none, lowest = worst_rank
   for place in places_round(@track.anchors[0].radius, @outlook.time) {
-    if lowest <= (false, 0, place.gap) { break }
+    // The places only get further off, so if this one can't win, none of the rest can.
+    if lowest <= place.rank_at_best() { break }
     if not @is_free(place.offset) { continue }
     rank = @rank(place)
     if rank < lowest {
@@ -136,13 +153,12 @@ fn Search.best_place(self) -> Place? {
   best
 }
 
-// Whether a place is on the rig, how far it falls short of the shortest stay, and its cost.
-fn Search.rank(self, place: Place) -> (Bool, Int, Int) {
+fn Search.rank(self, place: Place) -> Rank {
   stay = @stay(place.offset)
   plain = @plain_for(place.offset, stay)
   var cost = place.gap + (moments - plain) * cost_of_a_moment
   if plain < min(stay, shortest_stay) { cost += cost_of_a_muddle }
-  (not @is_off_rig(place.offset, 0, 0), max(shortest_stay - stay, 0), cost)
+  Rank { is_on_rig: @is_on_rig(place.offset), shortfall: max(shortest_stay - stay, 0), cost }
 }
 
 fn Search.is_free(self, offset: Vector) -> Bool {
@@ -150,20 +166,24 @@ fn Search.is_free(self, offset: Vector) -> Bool {
   @clearing.shows(area) and not @sooner.any(tag => tag.area().overlaps(area))
 }
 
-fn Search.is_off_rig(self, offset: Vector, moment: Int, margin: Int) -> Bool {
+// This and `is_plain` ask about now, with no pixels to spare, unless they're told otherwise.
+fn Search.is_on_rig(self, offset: Vector, moment: Int = 0, margin: Int = 0) -> Bool {
   area = area_at(@track.anchors[moment], offset).grown(margin)
   (craft, net) = @outlook.rig[moment]
-  not craft.overlaps(area) and not net.overlaps(area)
+  craft.overlaps(area) or net.overlaps(area)
 }
 
 // How many moments a tag could keep a place for. One that outlasts it counts as lasting them all.
 fn Search.stay(self, offset: Vector) -> Int {
   for moment, anchor in @track.anchors {
     area = area_at(anchor, offset).grown(spare)
-    if not @clearing.shows(area) or not @is_off_rig(offset, moment, spare) { return moment }
+    if not @clearing.shows(area) or @is_on_rig(offset, moment: moment, margin: spare) {
+      return moment
+    }
+
     for index, track in @outlook.tracks {
-      if index == @sooner.size or moment >= track.anchors.size { continue }
-      place = @places[index] else continue
+      if index == @index or moment >= track.anchors.size { continue }
+      place = @place_of(index) else continue
       if area.overlaps(area_at(track.anchors[moment], place.offset).grown(spare)) { return moment }
     }
   }
@@ -174,35 +194,39 @@ fn Search.stay(self, offset: Vector) -> Int {
 // For how many moments of its stay it would be plain whose tag it is.
 fn Search.plain_for(self, offset: Vector, stay: Int) -> Int {
   for moment in 0..min(stay, @track.anchors.size) {
-    if not @is_plain(offset, moment, spare, @places) { return moment }
+    if not @is_plain(offset, among: :all_tags, moment: moment, margin: spare) { return moment }
   }
 
   stay
 }
 
-// Whether it's plain whose tag this is. It mustn't cover a tagged piece, or the line of one of the
-// tags at `places`. Its own line mustn't run through another tagged piece, or behind those tags.
-fn Search.is_plain(self, offset: Vector, moment: Int, margin: Int, places: [Place?]) -> Bool {
+type Neighbors = sooner_tags | all_tags
+
+// Whether it's plain whose tag this is. It mustn't cover a tagged piece, or the line of a tag that
+// it's `among`. Its own line mustn't run through another tagged piece, or behind those tags.
+fn Search.is_plain(
+  self,
+  offset: Vector,
+  among: Neighbors,
+  moment: Int = 0,
+  margin: Int = 0,
+) -> Bool {
   anchor = @track.anchors[moment]
-  (area, end) = (area_at(anchor, offset).grown(margin), line_end(anchor, offset))
+  area = area_at(anchor, offset).grown(margin)
+  (start, end) = (anchor.center(), line_end(anchor, offset))
   for index, track in @outlook.tracks {
     other = track.anchors.get(moment) else continue
     if other.overlaps(area) { return false }
-    if index == @sooner.size { continue }
+    if index == @index { continue }
 
     // When two pieces lie on top of each other, no line could miss one of them.
     middle = other.bounds().grown(margin - other.radius / 3)
-    if middle.gap_squared(anchor.x, anchor.y) > 0 and middle.is_crossed(anchor.center(), end) {
-      return false
-    }
+    if middle.gap_squared(anchor.x, anchor.y) > 0 and middle.is_crossed(start, end) { return false }
 
-    if index < places.size and places[index] is some(place) {
-      if area_at(other, place.offset).grown(margin).is_crossed(anchor.center(), end) {
-        return false
-      }
-
-      if area.is_crossed(other.center(), line_end(other, place.offset)) { return false }
-    }
+    if among == :sooner_tags and index > @index { continue }
+    place = @place_of(index) else continue
+    if area_at(other, place.offset).grown(margin).is_crossed(start, end) { return false }
+    if area.is_crossed(other.center(), line_end(other, place.offset)) { return false }
   }
 
   true
