@@ -68,7 +68,8 @@ li { display: flex; align-items: center; gap: 8px }
 #pieces { display: grid; gap: 2px; font-size: 12px }
 #pieces small { margin-left: auto; color: var(--dim); font-size: inherit; white-space: nowrap }
 
-/* A small screen leaves the list of pieces to the ship's report. */
+/* A small screen leaves the list of pieces to the ship's report. Here and below, 540px is
+   `short_window` in layout.stet. */
 @media (width < 900px), (height < 540px) {
   .cockpit { inset: 8px; font-size: 12px }
   .panel { gap: 6px; padding: 8px 10px }

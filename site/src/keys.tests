@@ -1,4 +1,4 @@
-import test_tabs { BrowserTab, css, role, wait }
+import test_tabs { BrowserTab, role, wait }
 import ./rules/replay { flown }
 import ./steps {
   Holder, hold_for, let_go_at, let_go_with, press_with, reading, sample_picture, start_flying,

@@ -1,3 +1,4 @@
+/* Its width, less its right padding, is about `menu_width` in layout.stet. */
 .welcome {
   position: absolute;
   inset: 0 auto 0 0;
@@ -46,14 +47,15 @@ ol, ul { display: grid; gap: 10px; margin: 0; padding: 0; list-style: none }
 .orbits button:hover { border-color: var(--mint) }
 .orbits small { grid-column: 1 / 3; color: var(--dim) }
 
-/* A phone on its side has room for the first lesson only if the name takes one line. */
+/* A phone on its side has room for the first lesson only if the name takes one line. The 540px is
+   `short_window` in layout.stet. */
 @media (height < 540px) {
   .welcome { gap: 12px; padding-block: 16px 12px }
   h1 { max-width: none; font-size: 34px }
   h1 + p { font-size: 15px }
 }
 
-/* The pilot flies in the top 40% of an upright screen. */
+/* The pilot flies in the top 40% of an upright screen: `upright_pilot_share` in layout.stet. */
 @media (orientation: portrait) {
   .welcome {
     width: 100%;

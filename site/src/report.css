@@ -20,7 +20,8 @@ h2, p { margin: 0 }
 .manifest :global(td) { height: 36px; padding: 0 }
 .manifest :global(th) { height: 32px; padding: 0 }
 
-/* A phone on its side has room for the list and the buttons only if the rest is squeezed. */
+/* A phone on its side has room for the list and the buttons only if the rest is squeezed. The
+   540px is `short_window` in layout.stet. */
 @media (height < 540px) {
   .report { padding-block: 12px }
   .choices { margin-top: 8px }

@@ -1,15 +1,13 @@
 // The canvases, which fill the window, and the loop that keeps them moving.
 import browser
-import page
-import ./cockpit { covered_places, reserved_places }
 import ./game
-import ./picture/areas { Area, Clearing }
+import ./layout { flight_layout, menu_layout }
 import ./picture/camera { Camera }
 import ./picture/outlook { Outlook }
 import ./picture/scene { draw_scene, focus_of }
 import ./picture/shapes { Pen, Point, point }
 import ./picture/sky { draw_sky }
-import ./picture/strip { draw_strip, strip_area }
+import ./picture/strip { draw_strip }
 import ./picture/tag_drawing { draw_tags }
 import ./picture/tags { Tag, place_tags }
 import ./pointers
@@ -52,49 +50,17 @@ fn animate(canvas: HTMLCanvasElement) {
 
 fn draw_frame(pen: Pen, size: Point, edit tags: List<Tag>) {
   pen.clear_rect(0, 0, size.x, size.y)
-  (top_left, bottom_right) = room_for_rig(size, game.screen)
+  layout = if game.screen == :menu { menu_layout(size) } else { flight_layout(size) }
   focus = focus_of(game.flight.rig, game.shuttings, game.flight.time)
-  camera = Camera(focus, top_left, bottom_right).kept_in(measure(size, reserved_places))
+  camera = Camera(focus, layout.room, layout.for_rig)
   draw_scene(pen, camera, game.flight, game.shuttings)
 
-  clearing = measure(size, covered_places)
+  clearing = layout.for_tags
   outlook = Outlook(camera, clearing.window, game.flight, game.shuttings, game.forecast.chances)
   tags = place_tags(outlook, clearing, tags)
   draw_tags(pen, camera, game.flight, tags)
   if game.screen != :menu and game.flight.ending is none {
     draw_strip(pen, clearing.window, game.flight, game.forecast.chances)
-  }
-}
-
-// The sky that's left by the menu, or else by the strip and the elements that the selectors find.
-fn measure(size: Point, selectors: [Str]) -> Clearing {
-  if game.screen == :menu {
-    (from, to) = room_for_rig(size, :menu)
-    return Clearing {
-      window: Area.around(from.x, from.y, to.x - from.x, to.y - from.y),
-      instruments: [],
-    }
-  }
-
-  whole = Area.around(0.0, 0.0, size.x, size.y)
-  var instruments: List<Area> = [strip_area(whole)]
-  for selector in selectors {
-    box = page.rect(selector) else continue
-    instruments.push(Area.around(box.x, box.y, box.width, box.height))
-  }
-
-  Clearing { window: whole, instruments }
-}
-
-// The corners of the part of the window that the rig fills, unless an instrument is in the way.
-fn room_for_rig(size: Point, screen: game.Screen) -> (Point, Point) {
-  is_upright = size.y >= size.x
-  match screen {
-    :menu if is_upright => (Point {}, point(size.x, size.y * 0.4))
-    :menu => (point(min(500.0, size.x * 0.6), 0.0), size)
-    _ if is_upright => (point(0.0, 210.0), size - point(0.0, 70.0))
-    _ if size.y < 540.0 => (Point {}, size - point(0.0, 40.0))
-    else => (point(0.0, 40.0), size - point(0.0, 88.0))
   }
 }
 

@@ -40,7 +40,8 @@ button b { color: var(--tone); font-size: 2.1em }
 #next-value { color: var(--gold) }
 
 /* Elsewhere it's just above the strip, where the round sweep leaves corners free. It's kept small,
-   since a phone's tags need the sky. */
+   since a phone's tags need the sky. The 74px clears `strip_top` in picture/strip.stet by 4px, and
+   the 540px is `short_window` in layout.stet. */
 @media (width < 900px), (height < 540px), (orientation: portrait) {
   .throws { position: fixed; bottom: 74px; left: 8px; gap: 2px; height: 46px; font-size: 11px }
   button { flex: none }

@@ -7,7 +7,7 @@ import ../rules/load { Load }
 import ../rules/net { cooldown }
 import ../rules/vector { in_meters }
 import ./shapes {
-  Pen, Point, disc, ease_out, glow, ink, mint, night, placed, point, polar, progress, ring, stroke,
+  Pen, Point, disc, ease_out, glow, ink, mint, night, placed, polar, progress, ring, stroke,
 }
 import ./sprites { draw_sprite }
 

@@ -7,9 +7,9 @@ import ./camera { Camera }
 import ./loose_junk { draw_clipped_circles, draw_piece }
 import ./netting { draw_bundle, draw_net }
 import ./shapes { Pen, ease_out, faded, placed, progress }
+import ./ship { Ship }
 import ./sparks { draw_sparks }
 import ./tether { Pose, draw_sweep, draw_tether }
-import ./ship { Ship }
 
 // The camera follows the balance point, but lags for a moment when a catch or a throw moves it.
 pub fn focus_of(rig: Rig, shuttings: [Shutting], time: Int) -> Vector {

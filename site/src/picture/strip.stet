@@ -7,6 +7,13 @@ import ./notes { Note, stack_notes }
 import ./shapes { Pen, Point, faded, ink, label, line, night, placed, point, progress, slab }
 import ./sprites { draw_sprite }
 
+// The strip's top is this many pixels above the window's bottom. The throw buttons' `bottom` in
+// throws.css has to clear that.
+pub const strip_top = 70
+const strip_height = 56
+const widest_strip = 680
+const side_margin = 8
+
 const note_height = 42.0
 
 // Time runs from right to left along the strip, and the present is at `now`.
@@ -17,8 +24,9 @@ fn Strip.place(self, time: Int) -> Point {
 }
 
 pub fn strip_area(window: Area) -> Area {
-  left = max((window.right - 680) / 2, 8)
-  Area { left, top: window.bottom - 70, right: window.right - left, bottom: window.bottom - 14 }
+  left = max((window.right - widest_strip) / 2, side_margin)
+  top = window.bottom - strip_top
+  Area { left, top, right: window.right - left, bottom: top + strip_height }
 }
 
 pub fn draw_strip(pen: Pen, window: Area, flight: Flight, chances: [Chance]) {

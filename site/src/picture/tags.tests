@@ -3,15 +3,25 @@ import ../rules/forecast { Forecast }
 import ../rules/junk { Kind, Piece }
 import ../rules/orbits { Orbit, seed_of }
 import ../rules/rig { Aim }
-import ./camera { Camera }
+import ./camera { Camera, Room }
 import ./scene { focus_of }
 import ./shapes { point }
 import ./strip { strip_area }
 
-type Device = wall | desktop | square | phone | small_phone | phone_on_its_side
+type WindowShape = wall | desktop | square | phone | small_phone | phone_on_its_side
 
-// The window's size, and the edges of the two panels and the status line, as Chromium has them.
-table layout(device: Device) -> (Int, Int, [(Int, Int, Int, Int); 3]) {
+// These tests fly too many frames for a browser, so they use boxes that were measured in Chromium.
+// They're right to within a few pixels, with no touch screen and eight kinds in the Load panel. If
+// the instruments change, measure each shape again with `stet eval site/src/app.stet`:
+//
+//   tab = start_flying(orbit: "storm", rate: 10)
+//     steps.let_go_at(tab, List.filled_by(70, count => 750 * (count + 1)))
+//       tab.resize(1280, 800); tab.bounding_boxes(css(".panel, #status-place, .throws > *"))
+//
+// That gives the Spin panel, Brake, the next piece, Spin up, the status line and the Load panel.
+
+// The window's size, and the left, top, right and bottom of the two panels and the status line.
+table layout(shape: WindowShape) -> (Int, Int, [(Int, Int, Int, Int); 3]) {
   :wall              => (3840, 2160, [(16, 16, 266, 260), (3574, 16, 3824, 430), (1635, 16, 2205, 45)])
   :desktop           => (1280, 800, [(16, 16, 266, 260), (1014, 16, 1264, 430), (355, 16, 925, 45)])
   :square            => (900, 850, [(16, 16, 232, 242), (668, 16, 884, 430), (240, 16, 660, 68)])
@@ -21,7 +31,7 @@ table layout(device: Device) -> (Int, Int, [(Int, Int, Int, Int); 3]) {
 }
 
 // The same for Brake, the next piece and Spin up.
-table throw_layout(device: Device) -> [(Int, Int, Int, Int); 3] {
+table throw_layout(shape: WindowShape) -> [(Int, Int, Int, Int); 3] {
   :wall or :desktop  => [(16, 268, 103, 345), (107, 268, 175, 345), (179, 268, 266, 345)]
   :square            => [(16, 249, 86, 326), (90, 249, 158, 326), (162, 249, 232, 326)]
   :phone             => [(8, 724, 58, 770), (120, 750, 270, 770), (332, 724, 382, 770)]
@@ -39,10 +49,10 @@ type Show {
   tags: List<Tag> = [],
 }
 
-fn Show.new(orbit: Orbit, seed: Int, device: Device) -> Show {
-  (width, height, edges) = layout(device)
+fn Show.new(orbit: Orbit, seed: Int, shape: WindowShape) -> Show {
+  (width, height, edges) = layout(shape)
   window = Area { right: width, bottom: height }
-  panels = (edges[..] + throw_layout(device)).map(((left, top, right, bottom)) => Area {
+  panels = (edges[..] + throw_layout(shape)).map(((left, top, right, bottom)) => Area {
     left,
     top,
     right,
@@ -50,9 +60,11 @@ fn Show.new(orbit: Orbit, seed: Int, device: Device) -> Show {
   })
 
   clearing = Clearing { window, instruments: panels + [strip_area(window)] }
-  camera = Camera(Vector {}, point(0.0, 40.0), window.size() - point(0.0, 88.0))
+
+  // Every shape starts from a wide window's room, and the camera fits that to its instruments.
+  room = Room { top_left: point(0.0, 40.0), bottom_right: window.size() - point(0.0, 88.0) }
   flight = Flight(orbit, seed)
-  Show { flight, forecast: Forecast(flight), clearing, camera: camera.kept_in(clearing) }
+  Show { flight, forecast: Forecast(flight), clearing, camera: Camera(Vector {}, room, clearing) }
 }
 
 fn Show.next_frame(edit self) {
@@ -92,11 +104,11 @@ fn are_apart(a: Area, b: Area) -> Bool {
 test "every piece that's due has a tag, which is in plain sight and off the rig" (
   orbit: Orbit,
   seed: u32,
-  device: Device,
+  shape: WindowShape,
   cheapest: Kind,
   throws: List<(u8, Aim)>,
 ) {
-  var show = Show(orbit, seed, device)
+  var show = Show(orbit, seed, shape)
   while show.flight.time < 20_000 {
     show.next_frame()
     due = show.forecast.chances.filter(chance => chance.from - show.flight.time < 3200)
@@ -118,10 +130,10 @@ test "every piece that's due has a tag, which is in plain sight and off the rig"
 }
 
 test "in the charted orbits, a tag keeps each place for a while, and seldom covers a tagged piece" {
-  device = each(Device.all)
+  shape = each(WindowShape.all)
   var tags = 0, moves = 0, frames = 0, frames_on_a_piece = 0
   for orbit in Orbit.all {
-    var show = Show(orbit, seed_of(orbit) else continue, device)
+    var show = Show(orbit, seed_of(orbit) else continue, shape)
     while show.flight.ending is none {
       last = copy show.tags
       show.next_frame()

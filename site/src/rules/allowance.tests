@@ -1,7 +1,7 @@
-import ./replay { flown }
 import ./flight { Flight, Shutting }
 import ./junk { Kind }
 import ./orbits { Orbit }
+import ./replay { flown }
 
 // Lets go, and plays on for 0.2 s or more in frames of this length. Returns every cinch.
 fn let_go_and_play(edit flight: Flight, frame: Size) -> List<Shutting> {

@@ -1,5 +1,5 @@
-import ./replay { flown }
 import ./junk { Kind, Turn }
+import ./replay { flown }
 import ./vector { Vector }
 
 // A flight through an empty sky, but for one piece that's at rest where the net will be at 0.5 s.

@@ -1,6 +1,6 @@
-import ./replay { flown }
 import ./junk { Kind }
 import ./orbits { Orbit }
+import ./replay { flown }
 import ./rig { Aim }
 import ./vector { Vector }
 
