@@ -1,5 +1,5 @@
 import test_tabs { css, open_tab, wait }
-import ./steps { Device, hold_for, start_flying }
+import ./steps { Device, catch_booster, hold_for, start_flying }
 
 with test_tabs
 
@@ -8,7 +8,7 @@ test "the instruments, the report and the menu fit a phone, either way up" {
   (width, height) = each((320, 568), (360, 640), (844, 390))
   tab = start_flying(orbit: "weather", device: each(Device.all))
   tab.resize(width, height)
-  hold_for(tab, 3040ms)
+  catch_booster(tab)
   expect not tab.overflows_horizontally(css(".panel"))
 
   tab.click("Call the ship now")
@@ -24,7 +24,7 @@ test "the instruments, the report and the menu fit a phone, either way up" {
 test "nothing in the report is cut off at any width, even beside the longest name" {
   set_time_limit(2m)
   tab = start_flying(orbit: "weather", device: each(Device.all))
-  hold_for(tab, 3040ms)
+  catch_booster(tab)
   hold_for(tab, 1440ms)
   tab.click("Call the ship now")
   wait(3200ms)

@@ -1,7 +1,8 @@
 // In the first orbit, a radio dish is inside the open net from 2.3 to 2.9 seconds.
 import test_tabs { css, role, wait }
 import ./steps {
-  hold_for, let_go_at, load_and_spin, press_with, reading, start_flying, tap_second_finger,
+  catch_booster, hold_for, let_go_at, load_and_spin, make_frames_cheap, press_with, reading,
+  start_flying, tap_second_finger,
 }
 
 with test_tabs
@@ -10,8 +11,7 @@ const sky = css("#stage")
 
 test "the instruments start with an empty net that's over the limit" {
   tab = start_flying()
-  expect (reading(tab, "value"), reading(tab, "mass"), reading(tab, "spin"))
-    == ("$0", "0 kg", "9.5 rpm")
+  expect load_and_spin(tab) == "$0, 0 kg, 9.5 rpm"
   expect reading(tab, "limit") == "Over the 8.0 rpm limit"
   expect tab.attribute(css(".safe"), "stroke-dasharray") == "72 180"
   expect tab.attribute(css(".needle"), "style") == "rotate: 85.5deg;"
@@ -30,8 +30,7 @@ test "doing as the advice says catches a piece" {
   expect tab.attribute(css(".next"), "style") == "rotate: 78.3deg;"
   tab.key_up("space")
   expect reading(tab, "advice") == "Caught a radio dish."
-  expect (reading(tab, "value"), reading(tab, "mass"), reading(tab, "spin"))
-    == ("$120", "55 kg", "8.7 rpm")
+  expect load_and_spin(tab) == "$120, 55 kg, 8.7 rpm"
   expect tab.texts(css("#pieces li")) == ["Radio dish 55 kg"]
 }
 
@@ -101,12 +100,10 @@ test "a goal that a load reaches while it's too fast isn't gold, before the refu
   set_time_limit(3m)
   tab = start_flying(orbit: "crosstown")
   let_go_at(tab, [1880, 2560, 3160])
-  expect (reading(tab, "value"), reading(tab, "mass"), reading(tab, "spin"))
-    == ("$920", "210 kg", "15.9 rpm")
+  expect load_and_spin(tab) == "$920, 210 kg, 15.9 rpm"
   expect tab.texts(css(".met")).is_empty() and tab.texts(css(".too-fast")) == ["$700"]
 
-  tab.resize(390, 700)
-  tab.set_frame_rate(10)
+  make_frames_cheap(tab)
   wait(61s)
   expect tab.is_visible("Too fast to take")
     and tab.name_of(css(".outcome .stars")) == "0 of 3 stars"
@@ -116,7 +113,7 @@ test "a goal that a load reaches while it's too fast isn't gold, before the refu
 test "a second finger calls the ship, and lifting the first then catches nothing" {
   set_time_limit(2m)
   tab = start_flying(orbit: "weather", device: :touch_screen)
-  hold_for(tab, 3040ms)
+  catch_booster(tab)
   wait(400ms)
   press_with(tab, :finger)
   wait(1s)

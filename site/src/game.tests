@@ -1,8 +1,8 @@
 // The allowance for a release that's a blink early, as a player meets it.
 import test_tabs { BrowserTab, css, wait }
 import ./steps {
-  Holder, color_round, hold_for, hue_of, let_go_with, load_and_spin, press_with, reading,
-  start_flying,
+  Holder, catch_booster, color_round, hold_for, hue_of, let_go_with, load_and_spin, press_with,
+  reading, start_flying,
 }
 
 with test_tabs
@@ -140,9 +140,9 @@ test "R meanwhile starts a flight with a shut net and an empty load" {
 }
 
 // At 4.32 s, the booster is in the load, and the net is waiting for a satellite.
-fn wait_with_booster() -> BrowserTab {
+fn wait_with_a_load() -> BrowserTab {
   tab = start_flying(orbit: "weather")
-  hold_for(tab, 3040ms)
+  catch_booster(tab)
   hold_for(tab, 1240ms)
   wait(40ms)
   tab
@@ -150,7 +150,7 @@ fn wait_with_booster() -> BrowserTab {
 
 test "a loaded net waits for a piece too" {
   set_time_limit(2m)
-  tab = wait_with_booster()
+  tab = wait_with_a_load()
   expect reading(tab, "mass") == "380 kg"
   wait(40ms)
   expect load_and_spin(tab) == "$350, 445 kg, 7.7 rpm"
@@ -158,7 +158,7 @@ test "a loaded net waits for a piece too" {
 
 test "a throw meanwhile cinches the net at once, and throws nothing" {
   set_time_limit(2m)
-  tab = wait_with_booster()
+  tab = wait_with_a_load()
   match each(Aim.all) {
     :brake => tab.click("Brake")
     :spin_up => tab.press("up")
@@ -172,7 +172,7 @@ test "a throw meanwhile cinches the net at once, and throws nothing" {
 
 test "calling the ship meanwhile cinches the net at once, and pays for what's then in the load" {
   set_time_limit(2m)
-  tab = wait_with_booster()
+  tab = wait_with_a_load()
   tab.click("Call the ship now")
   wait(3100ms)
   expect reading(tab, "pay") == "$50"

@@ -1,14 +1,15 @@
-import test_tabs { BrowserTab, role, wait }
+import test_tabs { role, wait }
 import ./rules/replay { flown }
 import ./steps {
-  Holder, hold_for, let_go_at, let_go_with, press_with, reading, sample_picture, start_flying,
+  Holder, catch_booster, let_go_at, let_go_with, load_and_spin, make_frames_cheap, press_with,
+  reading, sample_picture, start_flying,
 }
 
 test "every shortcut works at the first press, even while a tip is showing" with test_tabs {
   set_time_limit(3m)
   command = each(commands)
   tab = start_flying(orbit: "weather")
-  hold_for(tab, 3040ms)
+  catch_booster(tab)
   if each(true, false) { tab.hover("Pause") } else { tab.focus("Mute") }
   wait(400ms)
   expect tab.is_visible(role(:tooltip))
@@ -43,25 +44,18 @@ test "Space that's held through R opens the new flight's net" with test_tabs {
   tab.press("r")
   wait(3040ms)
   tab.key_up("space")
-  expect (reading(tab, "mass"), reading(tab, "value"), reading(tab, "spin"))
-    == ("380 kg", "$50", "6.1 rpm")
+  expect load_and_spin(tab) == "$50, 380 kg, 6.1 rpm"
 }
 
 type Interlude = nothing | a_pause | the_ship
 
-fn start_on_a_phone() -> BrowserTab {
-  tab = start_flying(orbit: "weather")
-  tab.resize(390, 700)
-  tab.set_frame_rate(10)
-  tab
-}
-
 test "whatever is still held opens the net after R, whenever it was pressed" with test_tabs {
   set_time_limit(3m)
   (holder, interlude) = (each(Holder.all), each(Interlude.all))
-  tab = start_on_a_phone()
+  tab = start_flying(orbit: "weather")
+  make_frames_cheap(tab)
   if interlude == :the_ship {
-    hold_for(tab, 3040ms)
+    catch_booster(tab)
     tab.press("c")
     expect reading(tab, "advice") == "“Nice and steady. We have it.”"
   }
@@ -82,7 +76,8 @@ test "whatever is still held opens the net after R, whenever it was pressed" wit
 test "R leaves the net shut if the hold ended during a pause" with test_tabs {
   set_time_limit(2m)
   holder = each(Holder.all)
-  tab = start_on_a_phone()
+  tab = start_flying(orbit: "weather")
+  make_frames_cheap(tab)
   press_with(tab, holder)
   tab.press("escape")
   let_go_with(tab, holder)
@@ -93,7 +88,8 @@ test "R leaves the net shut if the hold ended during a pause" with test_tabs {
 
 test "R leaves the net shut after the tab was left, where a key may have been let go"
     with test_tabs {
-  tab = start_on_a_phone()
+  tab = start_flying(orbit: "weather")
+  make_frames_cheap(tab)
   tab.key_down("space")
   tab.hide()
   tab.show()
@@ -103,7 +99,8 @@ test "R leaves the net shut after the tab was left, where a key may have been le
 }
 
 test "only R keeps a hold, and the Start over button doesn't" with test_tabs {
-  tab = start_on_a_phone()
+  tab = start_flying(orbit: "weather")
+  make_frames_cheap(tab)
   tab.key_down("space")
   tab.press("escape")
   tab.click("Start over")
@@ -133,8 +130,9 @@ test "a throw shuts a green net on nothing, and it opens again if it's still hel
 
 test "a throw leaves the net shut if nothing is holding it" with test_tabs {
   set_time_limit(2m)
-  tab = start_on_a_phone()
-  hold_for(tab, 3040ms)
+  tab = start_flying(orbit: "weather")
+  make_frames_cheap(tab)
+  catch_booster(tab)
   wait(1s)
   tab.press("down")
   wait(3s)
@@ -144,7 +142,8 @@ test "a throw leaves the net shut if nothing is holding it" with test_tabs {
 // What the page shows before and after a key is pressed on a button of the pause screen or the
 // report. Space has been down since the flight, and is let go first.
 fn screens_around(key: Str, interlude: Interlude, button: Str) -> (Text, Text) {
-  tab = start_on_a_phone()
+  tab = start_flying(orbit: "weather")
+  make_frames_cheap(tab)
   let_go_at(tab, [3040, 5120])
   tab.press(if interlude == :a_pause { "escape" } else { "c" })
   wait(3200ms)
@@ -183,8 +182,9 @@ test "on any button of a dialog, a fresh Space does what Enter does, and a held 
 
 test "the shortcuts do nothing on the pause screen or in the report" with test_tabs {
   set_time_limit(2m)
-  tab = start_on_a_phone()
-  hold_for(tab, 3040ms)
+  tab = start_flying(orbit: "weather")
+  make_frames_cheap(tab)
+  catch_booster(tab)
   wait(400ms)
   tab.press(each("escape", "c"))
   wait(3200ms)

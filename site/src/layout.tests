@@ -4,7 +4,10 @@ import ./picture/camera { Camera }
 import ./picture/shapes { polar }
 import ./rules/replay { flown }
 import ./rules/vector { Vector, nearest }
-import ./steps { Device, let_go_at, reading, start_flying, window_sizes }
+import ./steps {
+  Device, balance_pixel, color_on_stage, let_go_at, pixels_a_meter, reading, start_flying,
+  window_sizes,
+}
 
 with test_tabs
 
@@ -25,7 +28,7 @@ fn sees_rim(tab: BrowserTab, center: Point, radius: F64) -> Bool {
   spots = List.filled_by(8, step => center + polar(radius, F64(step) / 8.0 * tau))
 
   // The web inside the rim is fainter than this.
-  spots.all(spot => tab.color_at(css("#stage"), spot.x, spot.y).a > 128)
+  spots.all(spot => color_on_stage(tab, spot).a > 128)
 }
 
 // Whether all of a circle is in the window, and clear of every instrument.
@@ -104,7 +107,7 @@ test "the rig keeps its size and place as the status line and the list of pieces
   tab.resize(width, height)
   first = camera_in(tab, Vector {})
   if width == 1280 {
-    expect (first.center, first.scale) == (point(640.0, 376.0), 12.0)
+    expect (first.center, first.scale) == (balance_pixel, pixels_a_meter)
   }
 
   tab.set_frame_rate(10)

@@ -1,5 +1,7 @@
 import test_tabs { BrowserTab, css, open_blank_tab, open_tab, role, wait }
-import ./steps { Device, open_game, reading, scrolls_through, shows_whole, window_sizes }
+import ./steps {
+  Device, make_frames_cheap, open_game, reading, scrolls_through, shows_whole, window_sizes,
+}
 
 with test_tabs
 
@@ -15,8 +17,7 @@ test "a flight starts afresh, whatever the pilot behind the menu has caught" {
 test "the pilot behind the menu earns the player no record" {
   set_time_limit(2m)
   tab = open_tab("/")
-  tab.resize(390, 700)
-  tab.set_frame_rate(10)
+  make_frames_cheap(tab)
   wait(62s)
   expect tab.stored(:local, "records") is none and tab.is_visible("Launch into Parking Orbit")
 }

@@ -1,6 +1,7 @@
 import test_tabs { BrowserTab, css, role, wait }
 import ./steps {
-  Device, hold_for, reading, scrolls_through, shows_whole, start_flying, window_sizes,
+  Device, catch_booster, hold_for, reading, scrolls_through, shows_whole, start_flying,
+  window_sizes,
 }
 
 with test_tabs
@@ -48,7 +49,7 @@ test "leaving the tab pauses the flight" {
 test "C calls the ship once the load is slow enough, and R starts over" {
   tab = start_flying(orbit: "weather")
   tab.press("c")
-  hold_for(tab, 3040ms)
+  catch_booster(tab)
   tab.press("c")
   expect reading(tab, "advice") == "“Nice and steady. We have it.”"
   tab.press("r")

@@ -1,24 +1,25 @@
 import test_tabs { BrowserTab, becomes_true, css, wait }
-import ./steps { hold_for, reading, start_flying, tap_second_finger }
+import ./steps { catch_booster, hold_for, reading, start_flying, tap_second_finger }
 
 with test_tabs
 
 type Presser = its_key | second_finger | lone_finger
 
-// The booster is in the load. A second later, an open net has a satellite in it.
-fn carry_booster() -> BrowserTab {
+// The booster is in the load, and the cooldown is over. A second later, an open net has a satellite
+// in it.
+fn start_on_a_sideways_phone() -> BrowserTab {
   tab = start_flying(orbit: "weather", device: :touch_screen)
 
   // In this window, the pause screen comes up under the Pause button.
   tab.resize(568, 320)
-  hold_for(tab, 3040ms)
+  catch_booster(tab)
   wait(400ms)
   tab
 }
 
 // What the page shows after a button is used during a hold, and after that hold has ended.
 fn outcome_of(button: Str, key: Str, presser: Presser) -> List<Text> {
-  tab = carry_booster()
+  tab = start_on_a_sideways_phone()
   is_touching = presser == :second_finger
   if is_touching { tab.finger_down(css("#stage"), 280.0, 280.0) } else { tab.key_down("space") }
   wait(1s)
@@ -56,7 +57,7 @@ test "during a hold, a tap on any of the flight's buttons does just what its key
 
 test "a finger that's left down doesn't keep a second from the other screens' buttons" {
   set_time_limit(2m)
-  tab = carry_booster()
+  tab = start_on_a_sideways_phone()
   tab.finger_down(css("#stage"), 280.0, 280.0)
   for (button, then) in [
     ("Pause", "Resume"),
@@ -130,13 +131,13 @@ test "a finger that came down on the sky presses no button that has come up unde
   (key, button) = each(("escape", "All orbits"), ("escape", "Resume"), ("c", "Fly again"))
 
   // One tab finds where the button will be.
-  scout = carry_booster()
+  scout = start_on_a_sideways_phone()
   scout.press(key)
   wait(3200ms)
   box = scout.bounding_box(button)
   scout.close()
 
-  tab = carry_booster()
+  tab = start_on_a_sideways_phone()
   tab.finger_down(css("#stage"), box.x + box.width - 10.0, box.y + box.height - 10.0)
   tab.press(key)
   wait(3200ms)

@@ -2,22 +2,16 @@
 import test_tabs { BoundingBox, BrowserTab, css, role, wait }
 import ./rules/replay { flown }
 import ./steps {
-  Device, hold_for, is_within, let_go_at, load_and_spin, reading, shows_whole, start_flying,
-  window_sizes,
+  Device, catch_booster, hold_for, is_within, let_go_at, load_and_spin, make_frames_cheap, reading,
+  shows_whole, start_flying, window_sizes,
 }
 
 with test_tabs
 
-// The booster that comes first in the Weather Belt slows the rig to 6.1 rpm.
-fn deliver_booster(tab: BrowserTab) {
-  hold_for(tab, 3040ms)
-  tab.click("Call the ship now")
-}
-
 test "a slow load is delivered, and the report lists and adds up its pieces" {
   set_time_limit(2m)
   tab = start_flying(orbit: "weather")
-  hold_for(tab, 3040ms)
+  catch_booster(tab)
   hold_for(tab, 2080ms)
   expect tab.texts(css("#pieces li")) == ["Spent booster 380 kg", "Solar panel 40 kg"]
   tab.click("Call the ship now")
@@ -32,7 +26,8 @@ test "a slow load is delivered, and the report lists and adds up its pieces" {
 
   // A poorer load leaves the record alone.
   tab.click("Fly again")
-  deliver_booster(tab)
+  catch_booster(tab)
+  tab.click("Call the ship now")
   wait(3100ms)
   expect reading(tab, "pay") == "$50" and not tab.is_visible("Your best yet")
   tab.click("All orbits")
@@ -83,7 +78,8 @@ test "Escape leaves the report up, and pay that only equals the record isn't the
 
 test "a record is saved as soon as the ship is called" {
   tab = start_flying(orbit: "weather")
-  deliver_booster(tab)
+  catch_booster(tab)
+  tab.click("Call the ship now")
   expect (reading(tab, "spin"), reading(tab, "limit")) == ("6.1 rpm", "Within the 8.0 rpm limit")
   tab.reload()
   expect tab.texts(css(".orbit-weather small")) == ["Best $50"]
@@ -94,7 +90,7 @@ test "two tabs that fly at once keep the better record" {
   better = start_flying(orbit: "weather")
   poorer = start_flying(orbit: "weather")
   poorer.key_down("space")
-  hold_for(better, 3040ms)
+  catch_booster(better)
   poorer.key_up("space")
   hold_for(better, 2080ms)
   expect (reading(better, "value"), reading(poorer, "value")) == ("$90", "$50")
@@ -143,8 +139,7 @@ test "a fast load gets a warning, and is then refused" {
 test "a net that's still empty when the ship comes gets a hint, and another try" {
   set_time_limit(2m)
   tab = start_flying()
-  tab.resize(390, 700)
-  tab.set_frame_rate(10)
+  make_frames_cheap(tab)
   wait(49s)
   expect tab.is_visible("An empty net") and reading(tab, "reason").starts_with("Hold to open")
   tab.press("enter")
@@ -154,8 +149,7 @@ test "a net that's still empty when the ship comes gets a hint, and another try"
 test "the report comes up three seconds after the ship, and an empty net's has no list" {
   set_time_limit(2m)
   tab = start_flying(orbit: "weather")
-  tab.resize(390, 700)
-  tab.set_frame_rate(10)
+  make_frames_cheap(tab)
   wait(60_100ms)
   expect tab.texts(role(:timer)) == ["0:00"]
   expect reading(tab, "advice") == "“Nothing for us? Next time, then.”"
@@ -172,8 +166,7 @@ test "a load that's thrown away isn't paid for, and the report counts the throw"
   let_go_at(tab, [3040])
   wait(960ms)
   tab.press("down")
-  tab.resize(390, 700)
-  tab.set_frame_rate(10)
+  make_frames_cheap(tab)
   wait(60s)
   expect tab.is_visible("An empty net") and reading(tab, "pay") == "$0"
   expect reading(tab, "throws-used") == "Throws used: 1 of 3"
@@ -194,16 +187,14 @@ test "Brake saves a load that's too fast, by its key or by a second finger" {
   wait(160ms)
   tab.set_frame_rate(10)
   wait(35s)
-  expect (reading(tab, "value"), reading(tab, "mass"), reading(tab, "spin"))
-    == ("$2,090", "960 kg", "8.9 rpm")
+  expect load_and_spin(tab) == "$2,090, 960 kg, 8.9 rpm"
   expect tab.texts(css(".too-fast")) == ["$700", "$1,800"]
   expect reading(tab, "advice") == "Too fast for the ship! Press Brake."
 
   if is_phone { tab.finger_down("Brake", 20.0, 20.0, finger: 2) } else { tab.press("down") }
   wait(500ms)
   if is_phone { tab.finger_up(finger: 2) }
-  expect (reading(tab, "value"), reading(tab, "mass"), reading(tab, "spin"))
-    == ("$2,040", "580 kg", "5.7 rpm")
+  expect load_and_spin(tab) == "$2,040, 580 kg, 5.7 rpm"
   expect tab.texts(css(".met")) == ["$700", "$1,800"]
   expect reading(tab, "advice") == "Threw a spent booster."
 
@@ -218,8 +209,7 @@ test "Brake saves a load that's too fast, by its key or by a second finger" {
 // Twenty-four pieces that turn much too fast, unless one is thrown.
 fn fly_a_long_storm(device: Device = :desktop, throws: Bool = false) -> BrowserTab {
   tab = start_flying(orbit: "storm", device: device)
-  tab.resize(390, 700)
-  tab.set_frame_rate(10)
+  make_frames_cheap(tab)
   let_go_at(tab, List.filled_by(95, count => 750 * (count + 1)))
   wait(1s)
   if throws { tab.press("up") }
@@ -271,8 +261,7 @@ test "the report of a long load shows nine rows at 1280 by 800, and its stars ar
 // button.
 fn deliver_a_long_load(device: Device) -> BrowserTab {
   tab = start_flying(orbit: "weather", device: device)
-  tab.resize(390, 700)
-  tab.set_frame_rate(10)
+  make_frames_cheap(tab)
   let_go_at(tab, [
     3100, 4400, 9200, 10_900, 19_700, 23_100, 26_400, 27_100, 30_800, 33_500, 34_700, 36_300,
     38_800, 41_900, 43_300, 45_000, 48_700, 54_200, 57_200, 59_100,
@@ -354,7 +343,7 @@ test "a fresh Space flies again, but not one that was down when the report came 
   set_time_limit(2m)
   was_held = each(false, true)
   tab = start_flying(orbit: "weather")
-  hold_for(tab, 3040ms)
+  catch_booster(tab)
   tab.press("c")
   if was_held { tab.key_down("space") }
   wait(3200ms)

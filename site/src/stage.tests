@@ -9,8 +9,8 @@ import ./rules/orbits { Orbit }
 import ./rules/replay { flown }
 import ./rules/vector { Vector, nearest }
 import ./steps {
-  color_round, hold_for, hue_of, is_green, load_and_spin, open_game, reading, sample_picture,
-  start_flying,
+  catch_booster, color_on_stage, color_round, hue_of, is_green, load_and_spin, open_game, reading,
+  sample_picture, start_flying,
 }
 
 with test_tabs
@@ -84,7 +84,7 @@ test "reduced motion stills the picture behind the menu, but not a flight" {
   expect (sample_picture(tab) == first) == is_reduced and first.any(color => color.a > 0)
 
   tab.click(css(".orbit-weather"))
-  hold_for(tab, 3040ms)
+  catch_booster(tab)
   expect load_and_spin(tab) == "$50, 380 kg, 6.1 rpm"
 }
 
@@ -102,7 +102,7 @@ test "the net stays open while the window changes size" {
 
 test "after a heavy catch, the craft is drawn further from the balance point, and the net nearer" {
   tab = start_flying(orbit: "weather")
-  hold_for(tab, 3040ms)
+  catch_booster(tab)
   wait(1600ms)
 
   // It has made 0.557 turns at 11 rpm and 0.164 at 6.14. The booster moved the balance point from
@@ -158,7 +158,7 @@ fn shows_tag(tab: BrowserTab, orbit: Orbit, until: Int, words: (Text, Text), hue
   on_line = piece + polar(camera.pixels(tag.chance.piece.kind.radius) + 4.0, step.y.atan2(step.x))
   has_price(tab, middle.x - 40.0, middle.x - 5.0, middle.y)
     and hue_of(tab.color_at(css("#stage"), middle.x, middle.y - 10.0)) == hue
-    and hue_of(tab.color_at(css("#stage"), on_line.x, on_line.y)) == hue
+    and hue_of(color_on_stage(tab, on_line)) == hue
     and not tags.any(other => other.anchor.overlaps(tag.area()))
 }
 
@@ -216,5 +216,5 @@ test "the tag of a piece that's off the screen points to it with an arrow at the
     24,
     step => point(320.0, place.y) + polar(9.0, tau * F64(step + 12) / 48.0 + 0.06),
   )
-  expect spots.count(spot => hue_of(tab.color_at(css("#stage"), spot.x, spot.y)) == "blue") >= 5
+  expect spots.count(spot => hue_of(color_on_stage(tab, spot)) == "blue") >= 5
 }

@@ -1,6 +1,7 @@
 // Steps that the page tests share.
 import math { tau }
 import test_tabs { BoundingBox, BrowserTab, TestColor, css, open_blank_tab, wait }
+import ./picture/shapes { Point, point, polar }
 
 // Stet's look makes text, buttons and rows larger on a touch screen.
 pub type Device = desktop | touch_screen
@@ -22,6 +23,13 @@ pub fn start_flying(
   tab.set_frame_rate(rate)
   tab.click(css(".orbit-{orbit}"))
   tab
+}
+
+// A browser has to draw every frame of a wait, so a long one is much quicker with a small canvas.
+// Ten frames a second is the fewest at which the game keeps its speed.
+pub fn make_frames_cheap(tab: BrowserTab) {
+  tab.resize(390, 700)
+  tab.set_frame_rate(10)
 }
 
 // A box that has been scrolled to may stop up to half a pixel short.
@@ -60,11 +68,19 @@ pub fn scrolls_through(tab: BrowserTab, screen: Str, parts: Str, pinned: Str) ->
   }
 }
 
+// In a test's window of 1280 by 800, this is where the balance point is drawn, and at what scale.
+// They're written out, and not taken from the camera, so that the tests check it.
+pub const balance_pixel = point(640.0, 376.0)
+pub const pixels_a_meter = 12.0
+
 // The color that's so many meters from the balance point, and so many turns clockwise from the
-// right. In a test's window, that point is at (640, 376), and a meter is 12 pixels.
+// right.
 pub fn color_round(tab: BrowserTab, meters: F64, turns: F64) -> TestColor {
-  (pixels, angle) = (meters * 12.0, turns * tau)
-  tab.color_at(css("#stage"), 640.0 + pixels * angle.cos(), 376.0 + pixels * angle.sin())
+  color_on_stage(tab, balance_pixel + polar(meters * pixels_a_meter, turns * tau))
+}
+
+pub fn color_on_stage(tab: BrowserTab, spot: Point) -> TestColor {
+  tab.color_at(css("#stage"), spot.x, spot.y)
 }
 
 // The canvas's colors on a grid round the rig, which is enough to tell two pictures apart.
@@ -127,6 +143,10 @@ pub fn hold_for(tab: BrowserTab, time: Duration) {
   wait(time)
   tab.key_up("space")
 }
+
+// Begins a flight in Weather Belt by catching its first booster, at 3.04 s. That leaves $50 and
+// 380 kg at 6.1 rpm, which the ship would take, and nothing holding the net.
+pub fn catch_booster(tab: BrowserTab) { hold_for(tab, 3040ms) }
 
 // Holds Space from the start of a flight, and presses it again at once after letting go at each of
 // these times, which are in milliseconds. `flown` gives the same flight without a page.

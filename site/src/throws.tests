@@ -13,14 +13,6 @@ fn figures(tab: BrowserTab) -> List<Text> {
 
 fn are_disabled(tab: BrowserTab) -> Bool { tab.is_disabled("Brake") and tab.is_disabled("Spin up") }
 
-// A booster in the load at 6.1 rpm, with Space held, at 4 s.
-fn carry_booster() -> BrowserTab {
-  tab = start_flying(orbit: "weather")
-  let_go_at(tab, [3040])
-  wait(960ms)
-  tab
-}
-
 test "Brake does nothing during the cooldown, and afterward leaves the spin that it shows" {
   set_time_limit(2m)
   tab = start_flying(orbit: "weather")
@@ -116,7 +108,9 @@ test "a thrown satellite can be caught again, for its value but not its throw or
 
 test "there's no throw during a pause, or once the ship has come" {
   set_time_limit(2m)
-  tab = carry_booster()
+  tab = start_flying(orbit: "weather")
+  let_go_at(tab, [3040])
+  wait(960ms)
   tab.press("escape")
   expect tab.count(css(".throws button:disabled")) == 2
   tab.press("down")

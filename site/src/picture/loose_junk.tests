@@ -3,9 +3,20 @@ import ../rules/flight { Flight, Shutting }
 import ../rules/junk { Kind, Turn }
 import ../rules/orbits { Orbit, seed_of }
 import ../rules/replay { flown }
-import ../steps { hue_of, let_go_at, reading, start_flying }
+import ../rules/vector { Vector }
+import ../steps {
+  balance_pixel, color_on_stage, hue_of, let_go_at, load_and_spin, pixels_a_meter, reading,
+  start_flying,
+}
 import ./scene { focus_of }
 import ./shapes { point, polar }
+
+fn in_pixels(length: Int) -> F64 { F64(length) / 1000.0 * pixels_a_meter }
+
+// Where a place that's measured from the balance point is drawn.
+fn pixel_at(place: Vector) -> Point {
+  balance_pixel + point(in_pixels(place.x), in_pixels(place.y))
+}
 
 // The number of a piece of each kind, and a time when it has no neighbor and no forecast ring.
 table specimen(kind: Kind) -> (Orbit, Int, Duration) {
@@ -33,16 +44,15 @@ test "each kind is drawn where the rules have it, and nearly fills its circle" w
   tab.resize(2600, 800)
   wait(100ms)
 
-  // The balance point is at (1300, 376), and a meter is 12 pixels.
-  place = piece.position(time.ms())
-  center = point(1300.0, 376.0) + point(F64(place.x), F64(place.y)) * 0.012
-  radius = F64(kind.radius) * 0.012
+  // The wider window has the balance point further to the right, at the same scale.
+  center = pixel_at(piece.position(time.ms())) + point((2600.0 - 1280.0) / 2.0, 0.0)
+  radius = in_pixels(kind.radius)
   var inside = 0, outside = 0
   for step in 0..48 {
     angle = piece.angle(time.ms()) + F64(step) / 48.0 * tau
     (near, far) = (center + polar(radius * 0.85, angle), center + polar(radius + 1.5, angle))
-    inside = max(inside, tab.color_at(css("#stage"), near.x, near.y).a)
-    outside = max(outside, tab.color_at(css("#stage"), far.x, far.y).a)
+    inside = max(inside, color_on_stage(tab, near).a)
+    outside = max(outside, color_on_stage(tab, far).a)
   }
 
   // A flywheel's arrows and a probe's glow lie outside the circle, and can be seen through.
@@ -54,14 +64,14 @@ test "each kind is drawn where the rules have it, and nearly fills its circle" w
 fn circle_of(flight: Flight, id: Int) -> (Point, F64) {
   piece = flight.junk.first_where(it => it.id == id) else panic("the piece isn't in the sky")
   place = piece.position(flight.time).minus(flight.rig.balance_point(flight.time))
-  (point(640.0, 376.0) + point(F64(place.x), F64(place.y)) * 0.012, F64(piece.kind.radius) * 0.012)
+  (pixel_at(place), in_pixels(piece.kind.radius))
 }
 
 // There's only an arrowhead at this spot if the arrows have been running the way that's given.
 fn arrow_color(tab: BrowserTab, flight: Flight, id: Int, way: Turn) -> Str {
   (center, radius) = circle_of(flight, id)
   head = center + polar(radius * 1.14, F64(way.sign) * (F64(flight.time) / 260.0 + 0.06))
-  hue_of(tab.color_at(css("#stage"), head.x, head.y))
+  hue_of(color_on_stage(tab, head))
 }
 
 test "arrows are orange with the rig and blue against it, so they swap when it reverses"
@@ -77,8 +87,7 @@ test "arrows are orange with the rig and blue against it, so they swap when it r
   wait(680ms)
   tab.key_up("space")
   wait(1720ms)
-  expect (reading(tab, "value"), reading(tab, "mass"), reading(tab, "spin"))
-    == ("$1,100", "940 kg", "2.1 rpm")
+  expect load_and_spin(tab) == "$1,100, 940 kg, 2.1 rpm"
   expect tab.texts(css(".met")) == ["$700"]
   after = flown(:crosstown, [9560, 13_280, 22_160, 32_680], 34_400)
   expect arrow_color(tab, after, 45, :clockwise) == "blue"
@@ -90,7 +99,7 @@ fn ring_colors(tab: BrowserTab, flight: Flight, id: Int) -> List<Str> {
   (center, radius) = circle_of(flight, id)
   List.filled_by(12, step => {
     spot = center + polar(radius, F64(step) / 12.0 * tau)
-    hue_of(tab.color_at(css("#stage"), spot.x, spot.y))
+    hue_of(color_on_stage(tab, spot))
   })
 }
 
@@ -131,7 +140,11 @@ test "no circle across the rim is green, with a tag or without, even while the n
 }
 
 fn camera_after(throw: Shutting, time: Int) -> Camera {
-  Camera { focus: focus_of(throw.after, [throw], time), center: point(640.0, 376.0), scale: 12.0 }
+  Camera {
+    focus: focus_of(throw.after, [throw], time),
+    center: balance_pixel,
+    scale: pixels_a_meter,
+  }
 }
 
 test "a thrown satellite leaves in a puff, with no fade and no arrows, and the rig doesn't jump"
@@ -150,17 +163,17 @@ test "a thrown satellite leaves in a puff, with no fade and no arrows, and the r
   // The puff is white, where a cinch that missed would leave only an orange ring.
   wait(200ms)
   puff = camera_after(throw, 7200).show(piece.start) + point(22.0, 0.0)
-  cloud = tab.color_at(css("#stage"), puff.x, puff.y)
+  cloud = color_on_stage(tab, puff)
   expect cloud.a > 60 and cloud.b > 200
 
   // Now the puff has gone, and any other piece would still be fading in.
   wait(520ms)
   center = camera_after(throw, 7720).show(piece.position(7720))
-  expect tab.color_at(css("#stage"), center.x, center.y).a == 255
+  expect color_on_stage(tab, center).a == 255
 
   // There's a cubesat just above it, but any half of a ring of arrows would have one.
   for step in 0..=12 {
-    spot = center + polar(F64(piece.kind.radius) * 0.012 * 1.14, F64(step) / 24.0 * tau)
-    expect hue_of(tab.color_at(css("#stage"), spot.x, spot.y)) == "faint"
+    spot = center + polar(in_pixels(piece.kind.radius) * 1.14, F64(step) / 24.0 * tau)
+    expect hue_of(color_on_stage(tab, spot)) == "faint"
   }
 }

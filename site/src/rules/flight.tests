@@ -206,7 +206,7 @@ test "a net that's held through a throw starts to open 0.3 s later, and is open 
     == [0, 0, 702, 7182, 7200]
 }
 
-type Press = hold | let_go | throw(Aim)
+type Press = hold | cinch_on_a_piece | throw(Aim)
 
 test "a flight has three throws at most, each as it was shown, and no piece is in two places" (
   orbit: Orbit,
@@ -218,7 +218,7 @@ test "a flight has three throws at most, each as it was shown, and no piece is i
     flight.advance(Int(wait) * 4)
     match press {
       :hold => flight.open_net()
-      :let_go => {
+      :cinch_on_a_piece => {
         while flight.net is :open(_) and flight.inside().is_empty() { flight.advance(40) }
         _ = flight.cinch()
       }

@@ -80,16 +80,16 @@ fn observe_piece(piece: Piece, origin: Vector, time: Int) -> Totals {
   observe(piece.kind.mass, t => piece.position(t).minus(origin), time) + own
 }
 
-data Throw { kind: Kind, turn: Turn, offset: (i8, i8), velocity: (i8, i8), tumble: u8, wait: u8 }
+data Catch { kind: Kind, turn: Turn, offset: (i8, i8), velocity: (i8, i8), tumble: u8, wait: u8 }
 
 test "the motion that can be seen has the same momentum and spin momentum after each catch" (
-  throws: [Throw; 6],
+  catches: [Catch; 6],
 ) {
-  expect_conserved_motion(throws)
+  expect_conserved_motion(catches)
 }
 
 test "catches whose roundings all fall the same way still look conserved" {
-  satellite = Throw {
+  satellite = Catch {
     kind: :weather,
     turn: :clockwise,
     offset: (-77, 0),
@@ -98,7 +98,7 @@ test "catches whose roundings all fall the same way still look conserved" {
     wait: 114,
   }
 
-  cubesat = Throw {
+  cubesat = Catch {
     kind: :cubesat,
     turn: :counterclockwise,
     offset: (73, 27),
@@ -107,22 +107,23 @@ test "catches whose roundings all fall the same way still look conserved" {
     wait: 59,
   }
 
-  last = Throw { ..cubesat, offset: (0, 0), velocity: (-15, -93), wait: 60 }
+  last = Catch { ..cubesat, offset: (0, 0), velocity: (-15, -93), wait: 60 }
   expect_conserved_motion([satellite, satellite, cubesat, last])
 }
 
-fn expect_conserved_motion(throws: [Throw]) {
+fn expect_conserved_motion(catches: [Catch]) {
   var rig = Rig(100), time = 0
-  for throw in throws {
-    time += Int(throw.wait) * 30
+  for arrival in catches {
+    time += Int(arrival.wait) * 30
     piece = Piece {
       id: 0,
-      kind: throw.kind,
-      start: rig.net_position(time).plus(Vector { x: throw.offset.0, y: throw.offset.1 }.times(30)),
+      kind: arrival.kind,
+      start: rig.net_position(time)
+        .plus(Vector { x: arrival.offset.0, y: arrival.offset.1 }.times(30)),
       since: time,
-      velocity: Vector { x: throw.velocity.0, y: throw.velocity.1 }.times(100),
-      turn: throw.turn,
-      tumble: Int(throw.tumble) * 10,
+      velocity: Vector { x: arrival.velocity.0, y: arrival.velocity.1 }.times(100),
+      turn: arrival.turn,
+      tumble: Int(arrival.tumble) * 10,
     }
 
     origin = rig.balance_point(time).plus(Vector { x: 3000, y: -4000 })
