@@ -1,5 +1,5 @@
 import test_tabs { css, open_tab, wait }
-import ./steps { Device, catch_booster, hold_for, start_flying }
+import ./steps { Device, catch_booster, start_flying }
 
 with test_tabs
 
@@ -19,22 +19,6 @@ test "the instruments, the report and the menu fit a phone, either way up" {
 
   tab.click("All orbits")
   expect not tab.overflows_horizontally(css(".welcome"))
-}
-
-test "nothing in the report is cut off at any width, even beside the longest name" {
-  set_time_limit(2m)
-  tab = start_flying(orbit: "weather", device: each(Device.all))
-  catch_booster(tab)
-  hold_for(tab, 1440ms)
-  tab.click("Call the ship now")
-  wait(3200ms)
-  expect tab.texts(css(".piece")) == ["Spent booster", "Weather satellite"]
-  for width in 320..=520 by 10 {
-    tab.resize(width, 568)
-    for part in ["dialog", ".manifest", ".manifest td"] {
-      expect not tab.overflows_horizontally(css(part))
-    }
-  }
 }
 
 test "nothing that's pressed at random breaks the page" {

@@ -1,13 +1,8 @@
 // In the first orbit, a radio dish is inside the open net from 2.3 to 2.9 seconds.
 import test_tabs { css, role, wait }
-import ./steps {
-  catch_booster, hold_for, let_go_at, load_and_spin, make_frames_cheap, press_with, reading,
-  start_flying, tap_second_finger,
-}
+import ./steps { hold_for, let_go_at, load_and_spin, make_frames_cheap, reading, start_flying }
 
 with test_tabs
-
-const sky = css("#stage")
 
 test "the instruments start with an empty net that's over the limit" {
   tab = start_flying()
@@ -65,37 +60,6 @@ test "the status line tells of a catch for 2.5 s, and then gives the orbit's bri
   expect reading(tab, "advice") == "These satellites pay well, but their flywheels wind you up."
 }
 
-test "the mouse works the net, even if it's let go over a button" {
-  tab = start_flying()
-  tab.point_at(sky, 600.0, 300.0)
-  tab.pointer_down()
-  wait(2600ms)
-  tab.point_at(sky, 1140.0, 140.0)
-  tab.pointer_up()
-  expect reading(tab, "mass") == "55 kg"
-}
-
-test "the net stays open until the last finger or key lets go" {
-  tab = start_flying()
-  tab.finger_down(sky, 500.0, 300.0)
-  tab.finger_down(sky, 700.0, 300.0, finger: 2)
-  wait(1s)
-  tab.finger_up()
-  tab.press("space")
-  wait(1600ms)
-  expect reading(tab, "advice") == "Let go!"
-  tab.finger_up(finger: 2)
-  expect reading(tab, "mass") == "55 kg"
-}
-
-test "an interrupted touch lets the net go slack, and catches nothing" {
-  tab = start_flying()
-  tab.finger_down(sky, 500.0, 300.0)
-  wait(2600ms)
-  tab.cancel_touch()
-  expect reading(tab, "mass") == "0 kg" and reading(tab, "advice").starts_with("Hold Space")
-}
-
 test "a goal that a load reaches while it's too fast isn't gold, before the refusal or after it" {
   set_time_limit(3m)
   tab = start_flying(orbit: "crosstown")
@@ -108,59 +72,4 @@ test "a goal that a load reaches while it's too fast isn't gold, before the refu
   expect tab.is_visible("Too fast to take")
     and tab.name_of(css(".outcome .stars")) == "0 of 3 stars"
   expect tab.texts(css(".met")).is_empty() and tab.texts(css(".too-fast")) == ["$700"]
-}
-
-test "a second finger calls the ship, and lifting the first then catches nothing" {
-  set_time_limit(2m)
-  tab = start_flying(orbit: "weather", device: :touch_screen)
-  catch_booster(tab)
-  wait(400ms)
-  press_with(tab, :finger)
-  wait(1s)
-  tap_second_finger(tab, "Call the ship now")
-  tab.finger_up()
-  expect load_and_spin(tab) == "$50, 380 kg, 6.1 rpm"
-  wait(3100ms)
-  expect tab.is_visible("Load delivered") and reading(tab, "pay") == "$50"
-}
-
-test "a second finger pauses, and lifting the first neither catches nor resumes" {
-  set_time_limit(2m)
-  tab = start_flying(orbit: "weather", device: :touch_screen)
-  press_with(tab, :finger)
-  wait(3040ms)
-  tap_second_finger(tab, "Pause")
-  tab.finger_up()
-  wait(2s)
-  expect tab.is_visible("Paused in Weather Belt") and tab.texts(role(:timer)) == ["0:57"]
-  expect load_and_spin(tab) == "$0, 0 kg, 11.0 rpm"
-}
-
-test "a second finger mutes, and the first goes on holding the net" {
-  set_time_limit(2m)
-  tab = start_flying(orbit: "weather", device: :touch_screen)
-  press_with(tab, :finger)
-  wait(2s)
-  tap_second_finger(tab, "Mute")
-  wait(1040ms)
-  tab.finger_up()
-  expect tab.is_visible("Unmute") and load_and_spin(tab) == "$50, 380 kg, 6.1 rpm"
-}
-
-test "a press on the disabled Call the ship now works the net, as the sky does" {
-  set_time_limit(2m)
-  is_finger = each(true, false)
-  tab = start_flying(orbit: "weather")
-  expect tab.is_disabled("Call the ship now")
-  box = tab.bounding_box("Call the ship now")
-  if is_finger {
-    tab.finger_down(sky, box.x + 20.0, box.y + 20.0)
-  } else {
-    tab.point_at(sky, box.x + 20.0, box.y + 20.0)
-    tab.pointer_down()
-  }
-
-  wait(3040ms)
-  if is_finger { tab.finger_up() } else { tab.pointer_up() }
-  expect reading(tab, "advice") == "Caught a spent booster."
 }

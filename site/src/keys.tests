@@ -1,11 +1,12 @@
-import test_tabs { role, wait }
-import ./rules/replay { flown }
+import test_tabs { css, role, wait }
 import ./steps {
-  Holder, catch_booster, let_go_at, let_go_with, load_and_spin, make_frames_cheap, press_with,
-  reading, sample_picture, start_flying,
+  Holder, catch_booster, hold_for, let_go_at, let_go_with, load_and_spin, make_frames_cheap,
+  press_with, reading, sample_picture, start_flying,
 }
 
-test "every shortcut works at the first press, even while a tip is showing" with test_tabs {
+with test_tabs
+
+test "every shortcut works at the first press, even while a tip is showing" {
   set_time_limit(3m)
   command = each(commands)
   tab = start_flying(orbit: "weather")
@@ -25,7 +26,26 @@ test "every shortcut works at the first press, even while a tip is showing" with
   }
 }
 
-test "R gives other junk in Uncharted, and the same junk again in a fixed orbit" with test_tabs {
+test "Escape pauses while the Pause button's tip, which names that key, is showing" {
+  tab = start_flying()
+  tab.hover("Pause")
+  wait(400ms)
+  expect tab.is_visible(role(:tooltip))
+  tab.press("escape")
+  expect tab.is_visible("Resume")
+}
+
+test "C calls the ship once the load is slow enough, and R starts over" {
+  tab = start_flying(orbit: "weather")
+  tab.press("c")
+  catch_booster(tab)
+  tab.press("c")
+  expect reading(tab, "advice") == "“Nice and steady. We have it.”"
+  tab.press("r")
+  expect tab.texts(role(:timer)) == ["1:00"] and reading(tab, "mass") == "0 kg"
+}
+
+test "R gives other junk in Uncharted, and the same junk again in a fixed orbit" {
   set_time_limit(2m)
   (orbit, is_the_same) = each(("uncharted", false), ("weather", true))
   tab = start_flying(orbit: orbit)
@@ -36,7 +56,7 @@ test "R gives other junk in Uncharted, and the same junk again in a fixed orbit"
   expect (sample_picture(tab) == first) == is_the_same
 }
 
-test "Space that's held through R opens the new flight's net" with test_tabs {
+test "Space that's held through R opens the new flight's net" {
   set_time_limit(2m)
   tab = start_flying(orbit: "weather")
   tab.key_down("space")
@@ -49,7 +69,7 @@ test "Space that's held through R opens the new flight's net" with test_tabs {
 
 type Interlude = nothing | a_pause | the_ship
 
-test "whatever is still held opens the net after R, whenever it was pressed" with test_tabs {
+test "whatever is still held opens the net after R, whenever it was pressed" {
   set_time_limit(3m)
   (holder, interlude) = (each(Holder.all), each(Interlude.all))
   tab = start_flying(orbit: "weather")
@@ -73,7 +93,7 @@ test "whatever is still held opens the net after R, whenever it was pressed" wit
   expect reading(tab, "mass") == "380 kg"
 }
 
-test "R leaves the net shut if the hold ended during a pause" with test_tabs {
+test "R leaves the net shut if the hold ended during a pause" {
   set_time_limit(2m)
   holder = each(Holder.all)
   tab = start_flying(orbit: "weather")
@@ -86,8 +106,7 @@ test "R leaves the net shut if the hold ended during a pause" with test_tabs {
   expect reading(tab, "advice").starts_with("Hold Space")
 }
 
-test "R leaves the net shut after the tab was left, where a key may have been let go"
-    with test_tabs {
+test "R leaves the net shut after the tab was left, where a key may have been let go" {
   tab = start_flying(orbit: "weather")
   make_frames_cheap(tab)
   tab.key_down("space")
@@ -98,44 +117,12 @@ test "R leaves the net shut after the tab was left, where a key may have been le
   expect reading(tab, "advice").starts_with("Hold Space")
 }
 
-test "only R keeps a hold, and the Start over button doesn't" with test_tabs {
+test "only R keeps a hold, and the Start over button doesn't" {
   tab = start_flying(orbit: "weather")
   make_frames_cheap(tab)
   tab.key_down("space")
   tab.press("escape")
   tab.click("Start over")
-  expect reading(tab, "advice").starts_with("Hold Space")
-}
-
-test "a throw shuts a green net on nothing, and it opens again if it's still held" with test_tabs {
-  set_time_limit(2m)
-  tab = start_flying(orbit: "weather")
-  let_go_at(tab, [3040])
-  wait(1400ms)
-  expect flown(:weather, [3040], 4440).inside().map(piece => piece.kind) == [:weather]
-  tab.press("up")
-  expect reading(tab, "advice") == "Threw a spent booster."
-  expect (reading(tab, "mass"), reading(tab, "spin")) == ("0 kg", "14.2 rpm")
-
-  // The cooldown ends at 4.74 s. Letting go at 4.60 s isn't a cinch, and at 4.76 s it is, across a
-  // panel.
-  (time, status) = each(
-    (160ms, "Threw a spent booster."),
-    (320ms, "It slipped out. A piece has to be wholly inside."),
-  )
-  wait(time)
-  tab.key_up("space")
-  expect reading(tab, "advice") == status and reading(tab, "mass") == "0 kg"
-}
-
-test "a throw leaves the net shut if nothing is holding it" with test_tabs {
-  set_time_limit(2m)
-  tab = start_flying(orbit: "weather")
-  make_frames_cheap(tab)
-  catch_booster(tab)
-  wait(1s)
-  tab.press("down")
-  wait(3s)
   expect reading(tab, "advice").starts_with("Hold Space")
 }
 
@@ -162,8 +149,7 @@ fn screens_around(key: Str, interlude: Interlude, button: Str) -> (Text, Text) {
   (before, after)
 }
 
-test "on any button of a dialog, a fresh Space does what Enter does, and a held one does nothing"
-    with test_tabs {
+test "on any button of a dialog, a fresh Space does what Enter does, and a held one does nothing" {
   set_time_limit(5m)
   (interlude, button) = each(
     (Interlude.a_pause, "All orbits"),
@@ -180,7 +166,7 @@ test "on any button of a dialog, a fresh Space does what Enter does, and a held 
   expect screens_around("space", interlude, role(:button, button)) == (before, after)
 }
 
-test "the shortcuts do nothing on the pause screen or in the report" with test_tabs {
+test "the shortcuts do nothing on the pause screen or in the report" {
   set_time_limit(2m)
   tab = start_flying(orbit: "weather")
   make_frames_cheap(tab)
@@ -191,4 +177,44 @@ test "the shortcuts do nothing on the pause screen or in the report" with test_t
   before = tab.screen()
   for key in ["down", "up", "c", "r", "m"] { tab.press(key) }
   expect tab.is_visible("All orbits") and tab.screen() == before
+}
+
+test "a fresh Space flies again, but not one that was down when the report came up" {
+  set_time_limit(2m)
+  was_held = each(false, true)
+  tab = start_flying(orbit: "weather")
+  catch_booster(tab)
+  tab.press("c")
+  if was_held { tab.key_down("space") }
+  wait(3200ms)
+  if was_held {
+    tab.key_repeat("space")
+    tab.key_up("space")
+  }
+
+  expect tab.is_focused("Fly again")
+  tab.press("space")
+  expect not tab.is_visible("Fly again") and load_and_spin(tab) == "$0, 0 kg, 11.0 rpm"
+  expect reading(tab, "advice").starts_with("Hold Space")
+}
+
+test "after the Pause button has been used, Space still works the net and not the button" {
+  tab = start_flying()
+  tab.click("Pause")
+  tab.press("escape")
+  hold_for(tab, 2600ms)
+  expect reading(tab, "mass") == "55 kg" and not tab.is_visible("Resume")
+}
+
+test "a key that was let go during a pause doesn't keep the net from closing afterward" {
+  tab = start_flying()
+  tab.key_down("space")
+  tab.click("Pause")
+  tab.key_up("space")
+  tab.click("Resume")
+  tab.point_at(css("#stage"), 600.0, 300.0)
+  tab.pointer_down()
+  wait(2600ms)
+  tab.pointer_up()
+  expect reading(tab, "mass") == "55 kg"
 }

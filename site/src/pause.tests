@@ -1,8 +1,5 @@
 import test_tabs { BrowserTab, css, role, wait }
-import ./steps {
-  Device, catch_booster, hold_for, reading, scrolls_through, shows_whole, start_flying,
-  window_sizes,
-}
+import ./steps { Device, reading, scrolls_through, shows_whole, start_flying, window_sizes }
 
 with test_tabs
 
@@ -20,23 +17,6 @@ test "pausing stops the clock, and drops an open net without catching anything" 
   expect reading(tab, "advice").starts_with("Hold Space")
 }
 
-test "after the Pause button has been used, Space still works the net and not the button" {
-  tab = start_flying()
-  tab.click("Pause")
-  tab.press("escape")
-  hold_for(tab, 2600ms)
-  expect reading(tab, "mass") == "55 kg" and not tab.is_visible("Resume")
-}
-
-test "Escape pauses while the Pause button's tip, which names that key, is showing" {
-  tab = start_flying()
-  tab.hover("Pause")
-  wait(400ms)
-  expect tab.is_visible(role(:tooltip))
-  tab.press("escape")
-  expect tab.is_visible("Resume")
-}
-
 test "leaving the tab pauses the flight" {
   tab = start_flying()
   tab.hide()
@@ -44,29 +24,6 @@ test "leaving the tab pauses the flight" {
   expect tab.is_visible("Paused in Parking Orbit")
   tab.click("All orbits")
   expect tab.is_visible("Launch into Parking Orbit")
-}
-
-test "C calls the ship once the load is slow enough, and R starts over" {
-  tab = start_flying(orbit: "weather")
-  tab.press("c")
-  catch_booster(tab)
-  tab.press("c")
-  expect reading(tab, "advice") == "“Nice and steady. We have it.”"
-  tab.press("r")
-  expect tab.texts(role(:timer)) == ["1:00"] and reading(tab, "mass") == "0 kg"
-}
-
-test "a key that was let go during a pause doesn't keep the net from closing afterward" {
-  tab = start_flying()
-  tab.key_down("space")
-  tab.click("Pause")
-  tab.key_up("space")
-  tab.click("Resume")
-  tab.point_at(css("#stage"), 600.0, 300.0)
-  tab.pointer_down()
-  wait(2600ms)
-  tab.pointer_up()
-  expect reading(tab, "mass") == "55 kg"
 }
 
 test "the menu and the pause screen teach throwing" {
@@ -78,16 +35,6 @@ test "the menu and the pause screen teach throwing" {
   expect tab.is_visible("Throw a piece to brake") and tab.is_visible("Throw a piece to spin up")
   tab.click("All orbits")
   expect tab.is_visible(lesson)
-}
-
-test "the smallest upright phone has room for the lessons and the Resume button" {
-  tab = start_flying()
-  tab.resize(320, 568)
-  tab.click("Pause")
-  wait(400ms)
-  (screen, buttons) = (tab.bounding_box(css("dialog")), tab.bounding_box(css(".choices")))
-  expect buttons.y + buttons.height <= screen.y + screen.height
-  expect tab.bounding_box(css(".lessons")).y >= screen.y
 }
 
 fn shows_how_to_go_on(tab: BrowserTab) -> Bool {

@@ -2,8 +2,8 @@
 import test_tabs { BoundingBox, BrowserTab, css, role, wait }
 import ./rules/replay { flown }
 import ./steps {
-  Device, catch_booster, hold_for, is_within, let_go_at, load_and_spin, make_frames_cheap, reading,
-  shows_whole, start_flying, window_sizes,
+  Device, catch_booster, hold_for, is_within, let_go_at, make_frames_cheap, reading, shows_whole,
+  start_flying, window_sizes,
 }
 
 with test_tabs
@@ -172,38 +172,20 @@ test "a load that's thrown away isn't paid for, and the report counts the throw"
   expect reading(tab, "throws-used") == "Throws used: 1 of 3"
 }
 
-test "Brake saves a load that's too fast, by its key or by a second finger" {
-  set_time_limit(5m)
-  (width, height) = each((1280, 800), (320, 568), (568, 320))
-  (is_phone, sky) = (width < 1280, css("#stage"))
-  tab = start_flying(orbit: "crosstown")
-  tab.resize(width, height)
-  let_go_at(tab, [1880, 2560, 3160, 8680, 11_640, 13_600, 14_240, 14_840])
-  if is_phone {
-    tab.finger_down(sky, 280.0, 260.0)
-    tab.key_up("space")
+test "nothing in the report is cut off at any width, even beside the longest name" {
+  set_time_limit(2m)
+  tab = start_flying(orbit: "weather", device: each(Device.all))
+  catch_booster(tab)
+  hold_for(tab, 1440ms)
+  tab.click("Call the ship now")
+  wait(3200ms)
+  expect tab.texts(css(".piece")) == ["Spent booster", "Weather satellite"]
+  for width in 320..=520 by 10 {
+    tab.resize(width, 568)
+    for part in ["dialog", ".manifest", ".manifest td"] {
+      expect not tab.overflows_horizontally(css(part))
+    }
   }
-
-  wait(160ms)
-  tab.set_frame_rate(10)
-  wait(35s)
-  expect load_and_spin(tab) == "$2,090, 960 kg, 8.9 rpm"
-  expect tab.texts(css(".too-fast")) == ["$700", "$1,800"]
-  expect reading(tab, "advice") == "Too fast for the ship! Press Brake."
-
-  if is_phone { tab.finger_down("Brake", 20.0, 20.0, finger: 2) } else { tab.press("down") }
-  wait(500ms)
-  if is_phone { tab.finger_up(finger: 2) }
-  expect load_and_spin(tab) == "$2,040, 580 kg, 5.7 rpm"
-  expect tab.texts(css(".met")) == ["$700", "$1,800"]
-  expect reading(tab, "advice") == "Threw a spent booster."
-
-  // The net has opened again, so letting go is a cinch, though a piece lies across the rim.
-  if is_phone { tab.finger_up() } else { tab.key_up("space") }
-  expect reading(tab, "advice") == "It slipped out. A piece has to be wholly inside."
-  wait(13s)
-  expect reading(tab, "pay") == "$2,040" and reading(tab, "totals") == "7 pieces · 580 kg · $2,040"
-  expect reading(tab, "throws-used") == "Throws used: 1 of 3"
 }
 
 // Twenty-four pieces that turn much too fast, unless one is thrown.
@@ -337,23 +319,4 @@ test "a touch screen shows nine of 27 rows at 1280 by 800, and a phone scrolls t
     tab.resize(width, height)
     expect read_rows(tab) == rows and rows.size == 27
   }
-}
-
-test "a fresh Space flies again, but not one that was down when the report came up" {
-  set_time_limit(2m)
-  was_held = each(false, true)
-  tab = start_flying(orbit: "weather")
-  catch_booster(tab)
-  tab.press("c")
-  if was_held { tab.key_down("space") }
-  wait(3200ms)
-  if was_held {
-    tab.key_repeat("space")
-    tab.key_up("space")
-  }
-
-  expect tab.is_focused("Fly again")
-  tab.press("space")
-  expect not tab.is_visible("Fly again") and load_and_spin(tab) == "$0, 0 kg, 11.0 rpm"
-  expect reading(tab, "advice").starts_with("Hold Space")
 }

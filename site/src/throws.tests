@@ -1,5 +1,9 @@
-import test_tabs { BoundingBox, BrowserTab, css, wait }
-import ./steps { Device, hold_for, let_go_at, load_and_spin, reading, start_flying, window_sizes }
+import test_tabs { BoundingBox, BrowserTab, css, role, wait }
+import ./rules/replay { flown }
+import ./steps {
+  Device, catch_booster, hold_for, let_go_at, load_and_spin, make_frames_cheap, reading,
+  start_flying, window_sizes,
+}
 
 with test_tabs
 
@@ -65,6 +69,72 @@ test "there are three throws, and R starts a flight with three more" {
   expect are_disabled(tab) and reading(tab, "next-throw") == "0 throws left"
   tab.press("r")
   expect reading(tab, "throws-left") == "3 throws left"
+}
+
+test "a throw shuts a green net on nothing, and it opens again if it's still held" {
+  set_time_limit(2m)
+  tab = start_flying(orbit: "weather")
+  let_go_at(tab, [3040])
+  wait(1400ms)
+  expect flown(:weather, [3040], 4440).inside().map(piece => piece.kind) == [:weather]
+  tab.press("up")
+  expect reading(tab, "advice") == "Threw a spent booster."
+  expect (reading(tab, "mass"), reading(tab, "spin")) == ("0 kg", "14.2 rpm")
+
+  // The cooldown ends at 4.74 s. Letting go at 4.60 s isn't a cinch, and at 4.76 s it is, across a
+  // panel.
+  (time, status) = each(
+    (160ms, "Threw a spent booster."),
+    (320ms, "It slipped out. A piece has to be wholly inside."),
+  )
+  wait(time)
+  tab.key_up("space")
+  expect reading(tab, "advice") == status and reading(tab, "mass") == "0 kg"
+}
+
+test "a throw leaves the net shut if nothing is holding it" {
+  set_time_limit(2m)
+  tab = start_flying(orbit: "weather")
+  make_frames_cheap(tab)
+  catch_booster(tab)
+  wait(1s)
+  tab.press("down")
+  wait(3s)
+  expect reading(tab, "advice").starts_with("Hold Space")
+}
+
+test "Brake saves a load that's too fast, by its key or by a second finger" {
+  set_time_limit(5m)
+  (width, height) = each((1280, 800), (320, 568), (568, 320))
+  (is_phone, sky) = (width < 1280, css("#stage"))
+  tab = start_flying(orbit: "crosstown")
+  tab.resize(width, height)
+  let_go_at(tab, [1880, 2560, 3160, 8680, 11_640, 13_600, 14_240, 14_840])
+  if is_phone {
+    tab.finger_down(sky, 280.0, 260.0)
+    tab.key_up("space")
+  }
+
+  wait(160ms)
+  tab.set_frame_rate(10)
+  wait(35s)
+  expect load_and_spin(tab) == "$2,090, 960 kg, 8.9 rpm"
+  expect tab.texts(css(".too-fast")) == ["$700", "$1,800"]
+  expect reading(tab, "advice") == "Too fast for the ship! Press Brake."
+
+  if is_phone { tab.finger_down("Brake", 20.0, 20.0, finger: 2) } else { tab.press("down") }
+  wait(500ms)
+  if is_phone { tab.finger_up(finger: 2) }
+  expect load_and_spin(tab) == "$2,040, 580 kg, 5.7 rpm"
+  expect tab.texts(css(".met")) == ["$700", "$1,800"]
+  expect reading(tab, "advice") == "Threw a spent booster."
+
+  // The net has opened again, so letting go is a cinch, though a piece lies across the rim.
+  if is_phone { tab.finger_up() } else { tab.key_up("space") }
+  expect reading(tab, "advice") == "It slipped out. A piece has to be wholly inside."
+  wait(13s)
+  expect reading(tab, "pay") == "$2,040" and reading(tab, "totals") == "7 pieces · 580 kg · $2,040"
+  expect reading(tab, "throws-used") == "Throws used: 1 of 3"
 }
 
 test "a key that's held throws once, whether it's the arrow or Enter on the button" {
